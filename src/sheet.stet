@@ -1,0 +1,89 @@
+// Reads the CSV sheet that the readings were written down in.
+import csv
+import unicode
+import ./fraction { Fraction }
+
+pub data Reading {
+  line: Size,
+  part: Text,
+  inspector: Text,
+  value: Fraction,
+  written: Text,  // The value as the sheet has it, with any trailing zeros.
+}
+
+// The names are in order of first appearance, and include those on rows whose reading is blank.
+pub data Sheet { parts: List<Text>, inspectors: List<Text>, readings: List<Reading> }
+
+pub table Column | headings: [Str] {
+  part           | ["part"]
+  inspector      | ["inspector", "operator", "appraiser"]
+  reading        | ["reading", "value", "measurement"]
+}
+
+pub type Problem =
+  | not_csv(csv.ParseError)
+  | no_column(Column)
+  | two_columns(Column)
+  | no_name(line: Size, column: Column)
+  | not_a_number(line: Size, written: Text)
+  | no_readings
+
+pub fn Problem.message(self) -> Text {
+  match self {
+    :not_csv(reason) => "{reason}"
+    :no_column(column) => "the first row needs a column named {column.headings.join(" or ")}"
+    :two_columns(column) => "more than one column is named {column.headings.join(" or ")}"
+    :no_name(line, column) => "line {line}: the {column.name} is blank"
+    :not_a_number(line, written) => "line {line}: can't use \"{written}\" as a reading"
+    :no_readings => "there are no readings"
+  }
+}
+
+pub fn parse(text: Str) -> Sheet {
+  if text.is_blank() { fail Problem.no_readings }
+  sheet = read_rows(text) catch csv.ParseError(reason) { fail Problem.not_csv(reason) }
+  if sheet.readings.is_empty() { fail Problem.no_readings }
+  sheet
+}
+
+fn read_rows(text: Str) -> Sheet {
+  separator = csv.guess_separator(text)
+  var reader = csv.named_reader(text, separator)
+  part_at = find_column(reader.names, :part)
+  inspector_at = find_column(reader.names, :inspector)
+  reading_at = find_column(reader.names, :reading)
+
+  var parts = Set<Text>(), inspectors = Set<Text>(), readings = List<Reading>()
+  while reader.next() {
+    if reader.row.all(cell => cell.is_blank()) { continue }
+    line = reader.line
+    part = parse_name(reader.row[part_at]) else fail Problem.no_name(line, :part)
+    inspector = parse_name(reader.row[inspector_at]) else fail Problem.no_name(line, :inspector)
+    parts.add(part)
+    inspectors.add(inspector)
+
+    written = unicode.trim(reader.row[reading_at])
+    if written.is_empty() { continue }
+    value = parse_value(written, separator) else fail Problem.not_a_number(line, written)
+    readings.push(Reading { line, part, inspector, value, written })
+  }
+
+  Sheet { parts: parts.keys(), inspectors: inspectors.keys(), readings }
+}
+
+fn find_column(headings: [Text], column: Column) -> Size {
+  matches = headings.map(heading => column.headings.any(name => name == unicode.name_key(heading)))
+  if matches.count(is_match => is_match) > 1 { fail Problem.two_columns(column) }
+  matches.find(true) else fail Problem.no_column(column)
+}
+
+fn parse_name(cell: Str) -> Text? {
+  name = unicode.trim(cell)
+  if name.is_empty() { none } else { unicode.nfc(name) }
+}
+
+// Spreadsheets separate by semicolons where people write a decimal comma. In any other file, a
+// comma might mark thousands, so it's refused.
+fn parse_value(written: Str, separator: csv.Separator) -> Fraction? {
+  if separator == ';' { fraction.parse(written.replace(",", ".")) } else { fraction.parse(written) }
+}

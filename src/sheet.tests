@@ -1,0 +1,35 @@
+const header = "part,inspector,reading\n"
+
+test "columns are found by name, in any order, and others are ignored" {
+  sheet = parse("\u{feff}Trial, Value ,OPERATOR,Part\r\n1, 2.50 , Ana ,\"Pin, long\"\r\n,,,\r\n")
+  value = fraction.ratio(5, 2)
+  expect sheet.readings
+    == [Reading { line: 2, part: "Pin, long", inspector: "Ana", value, written: "2.50" }]
+}
+
+test "a decimal comma is read only between semicolons" {
+  expect parse("part;inspector;reading\n1;Ana;2,5\n").readings[0].value == fraction.ratio(5, 2)
+  expect parse("part\tinspector\treading\n1\tAna\t2,500\n") fails :not_a_number(2, "2,500")
+}
+
+test "a blank reading wasn't taken, but its part and inspector belong to the study" {
+  sheet = parse("{header}9,Zoe,1\n2,Ben,\n")
+  expect sheet.parts == ["9", "2"]
+  expect sheet.inspectors == ["Zoe", "Ben"]
+  expect sheet.readings.size == 1
+}
+
+test "case tells names apart, and the way that an accent was typed doesn't" {
+  sheet = parse("{header}a,Zo\u{eb},1\nA,Zoe\u{308},1\n")
+  expect sheet.parts == ["a", "A"]
+  expect sheet.inspectors == ["Zo\u{eb}"]
+}
+
+expect parse("") fails :no_readings
+expect parse("{header}1,Ana,\n") fails :no_readings
+expect parse("part,reading\n1,2\n") fails :no_column(:inspector)
+expect parse("part,inspector,value,reading\n1,Ana,2,3\n") fails :two_columns(:reading)
+expect parse("{header}1,Ana,2\n ,Ana,2\n") fails :no_name(3, :part)
+expect parse("{header}1,,2\n") fails :no_name(2, :inspector)
+expect parse("{header}1,Ana,NaN\n") fails :not_a_number(2, "NaN")
+expect parse("{header}1,Ana,2,5\n") fails :not_csv(_)
