@@ -1,0 +1,94 @@
+// A study's readings, grouped into cells. A cell holds one inspector's repeats on one part.
+import ./fraction { Fraction }
+import ./sheet { Reading, Sheet }
+
+// It takes two parts, two inspectors or two repeats to see a difference between them.
+pub const fewest_to_compare = 2
+
+pub type Study {
+  pub readonly parts: List<Text>,
+  pub readonly inspectors: List<Text>,
+  pub readonly reading_count: Size,
+  cells: Map<(Text, Text), List<Reading>>,
+}
+
+// A combination of a part and an inspector that has too few readings, or too many.
+pub data Gap { part: Size, inspector: Size, found: Size }
+
+pub fn Study.of(sheet: Sheet) -> Study {
+  claim result.parts == sheet.parts and result.inspectors == sheet.inspectors
+
+  // A cell holds each reading of its own part and inspector once, and no others.
+  claim every part: Text {
+    every inspector: Text {
+      result.readings_of(part, inspector)
+        == sheet.readings.filter(reading => reading.part == part and reading.inspector == inspector)
+    }
+  }
+
+  var cells = Map<(Text, Text), List<Reading>>()
+  for reading in sheet.readings {
+    cells.get_or_insert((reading.part, reading.inspector), []).push(reading)
+  }
+
+  Study {
+    parts: sheet.parts,
+    inspectors: sheet.inspectors,
+    reading_count: sheet.readings.size,
+    cells,
+  }
+}
+
+pub fn Study.readings_of(self, part: Text, inspector: Text) -> [Reading] {
+  @cells.get((part, inspector)) else []
+}
+
+pub fn Study.cell(self, part: Size, inspector: Size) -> [Reading] {
+  @readings_of(@parts[part], @inspectors[inspector])
+}
+
+pub fn Study.values(self, part: Size, inspector: Size) -> List<Fraction> {
+  @cell(part, inspector).map(reading => reading.value)
+}
+
+// Returns how many readings each cell should have. The sheet doesn't say, so this is the commonest
+// number, or the larger in a tie, since a reading is likelier to be skipped than added.
+pub fn Study.repeats(self) -> Size {
+  claim result >= 2
+
+  var cells_by_size = Map<Size, Int>()
+  for _, cell in @cells { cells_by_size.increment(cell.size) }
+  commonest = cells_by_size.entry_list().max_by(entry => (entry.value, entry.key))
+    else return fewest_to_compare
+  max(commonest.key, fewest_to_compare)
+}
+
+// Lists the cells that don't have this many readings.
+pub fn Study.gaps(self, repeats: Size) -> List<Gap> {
+  claim every part in 0..@parts.size {
+    every inspector in 0..@inspectors.size {
+      @cell(part, inspector).size == repeats
+        or result.has(Gap { part, inspector, found: @cell(part, inspector).size })
+    }
+  }
+
+  claim every gap in result {
+    gap.found != repeats and gap.found == @cell(gap.part, gap.inspector).size
+  }
+
+  var gaps = List<Gap>()
+  for part in 0..@parts.size {
+    for inspector in 0..@inspectors.size {
+      found = @cell(part, inspector).size
+      if found != repeats { gaps.push(Gap { part, inspector, found }) }
+    }
+  }
+
+  gaps
+}
+
+pub fn Study.is_complete(self) -> Bool {
+  @parts.size >= fewest_to_compare
+    and @inspectors.size >= fewest_to_compare
+    and @gaps(@repeats()).is_empty()
+}
