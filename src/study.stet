@@ -51,6 +51,13 @@ pub fn Study.values(self, part: Size, inspector: Size) -> List<Fraction> {
   @cell(part, inspector).map(reading => reading.value)
 }
 
+// Summarizes each cell's values, in a row for each part.
+pub fn Study.map_cells<T: Owned>(self, summarize: fn([Fraction]) -> T) -> List<List<T>> {
+  List.filled_by(@parts.size, part => {
+    List.filled_by(@inspectors.size, inspector => summarize(@values(part, inspector)))
+  })
+}
+
 // Returns how many readings each cell should have. The sheet doesn't say, so this is the commonest
 // number, or the larger in a tie, since a reading is likelier to be skipped than added.
 pub fn Study.repeats(self) -> Size {
