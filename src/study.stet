@@ -47,6 +47,8 @@ pub fn Study.cell(self, part: Size, inspector: Size) -> [Reading] {
   @readings_of(@parts[part], @inspectors[inspector])
 }
 
+pub fn Study.cell_count(self) -> Int { @parts.size * @inspectors.size }
+
 pub fn Study.values(self, part: Size, inspector: Size) -> List<Fraction> {
   @cell(part, inspector).map(reading => reading.value)
 }

@@ -1,0 +1,85 @@
+// What a study says about its gauge.
+import ./anova { Variances }
+import ./fraction
+import ./shares { Percent }
+import ./sheet { Reading }
+import ./study { Study }
+
+// The AIAG's limits on measuring's share of the variance, in percent. They're often quoted as 10%
+// and 30% of the standard deviation.
+pub const acceptable_percent = 1
+pub const marginal_percent = 9
+
+pub type Verdict = acceptable | marginal | unacceptable | too_coarse
+
+pub data Analysis {
+  variances: Variances,
+  shares: List<Percent>?,
+  flat_cells: Int,  // How many cells have repeats that are all the same.
+  verdict: Verdict,
+}
+
+// Returns none if the study is incomplete.
+pub fn analyze(study: Study) -> Analysis? {
+  claim (result is not none) == study.is_complete()
+
+  // No verdict rests on a study with a hole in it.
+  claim if result is not none {
+    every part in 0..study.parts.size {
+      every inspector in 0..study.inspectors.size {
+        study.cell(part, inspector).size >= 2
+          and study.cell(part, inspector).size == study.cell(0, 0).size
+      }
+    }
+  }
+
+  // A gauge that never gave two different readings in a cell gets no other verdict.
+  claim if result is some(analysis) and never_varies(study) { analysis.verdict == :too_coarse }
+
+  if not study.is_complete() { return none }
+  variances = anova.divide(study)
+  flat_cells = count_flat_cells(study)
+  verdict = judge(variances, flat_cells, study.cell_count())
+  Analysis { variances, shares: shares.of(variances), flat_cells, verdict }
+}
+
+spec fn never_varies(study: Study) -> Bool {
+  every part in 0..study.parts.size {
+    every inspector in 0..study.inspectors.size {
+      every one in study.cell(part, inspector) {
+        every other in study.cell(part, inspector) { one.value == other.value }
+      }
+    }
+  }
+}
+
+fn is_flat(cell: [Reading]) -> Bool { cell.all(reading => reading.value == cell[0].value) }
+
+fn count_flat_cells(study: Study) -> Int {
+  claim if never_varies(study) { result == study.parts.size * study.inspectors.size }
+
+  var count = 0
+  for part in 0..study.parts.size {
+    invariant if never_varies(study) { count == part * study.inspectors.size }
+
+    for inspector in 0..study.inspectors.size {
+      invariant if never_varies(study) { count == part * study.inspectors.size + inspector }
+
+      if is_flat(study.cell(part, inspector)) { count += 1 }
+    }
+  }
+
+  count
+}
+
+fn judge(variances: Variances, flat_cells: Int, cells: Int) -> Verdict {
+  // A coarse gauge still flickers on a part that lies between two of its steps, so a few cells
+  // that vary don't show that its noise has been seen.
+  if flat_cells * 2 > cells { return :too_coarse }
+  if measuring_exceeds(variances, marginal_percent) { return :unacceptable }
+  if measuring_exceeds(variances, acceptable_percent) { :marginal } else { :acceptable }
+}
+
+pub fn measuring_exceeds(variances: Variances, percent: Int) -> Bool {
+  variances.measuring().exceeds(variances.total().mul(fraction.ratio(percent, 100)))
+}
