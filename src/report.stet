@@ -1,0 +1,61 @@
+// The printed report.
+import printf
+import unicode
+import unicode/wrapping
+import ./analysis { Analysis }
+import ./anova { Source }
+import ./shares { Percent }
+import ./study { Study }
+import ./wording
+
+const columns = 80.0
+
+pub fn write(study: Study, analysis: Analysis?) -> Text {
+  var sections: List<Text> = [paragraph("{wording.title}: {wording.size(study)}")]
+  sections.push(paragraph("{wording.headline(analysis)}\n{wording.explanation(study, analysis)}"))
+  if analysis is some(found) {
+    if found.shares is some(percents) { sections.push(share_table(found, percents)) }
+  } else if gap_table(study) is some(gaps) {
+    sections.push(gaps)
+  }
+
+  sections.join("\n")
+}
+
+// Names come from the sheet, so they may hold control characters.
+fn paragraph(text: Str) -> Text {
+  lines = wrapping.at_spaces(text, columns, word => F64(unicode.display_width(word)))
+  lines.map(line => "{printf.replace_control_chars(line)}\n").join("")
+}
+
+fn share_table(analysis: Analysis, percents: [Percent]) -> Text {
+  total_deviation = analysis.variances.total().sqrt()
+  places = total_deviation.places_for(4)
+  var rows: List<List<Text>> = [["Source", "Share", "Std dev"]]
+  for at, source in Source.all {
+    deviation = analysis.variances.of(source).sqrt().to_fixed(places)
+    rows.push([source.label, "{percents[at]}%", deviation, wording.meaning(source, analysis)])
+  }
+
+  rows.push(["Total", "{percents.sum(percent => percent)}%", total_deviation.to_fixed(places)])
+  unicode.format_table(rows, [:left, :right, :right])
+}
+
+fn gap_table(study: Study) -> Text? {
+  repeats = study.repeats()
+  gaps = study.gaps(repeats)
+  if gaps.is_empty() { return none }
+
+  var rows: List<List<Text>> = [["Part", "Inspector", "Readings"]]
+  for gap in gaps {
+    problem = if gap.found < repeats { "missing" } else { "too many" }
+    rows.push([
+      study.parts[gap.part],
+      study.inspectors[gap.inspector],
+      "{gap.found} of {repeats}",
+      "{(gap.found - repeats).abs()} {problem}",
+    ])
+  }
+
+  unicode.format_table(rows, [])
+}

@@ -1,0 +1,70 @@
+import ./analysis { analyze }
+import ./fixtures { Design, rows_of, study_of }
+
+fn report_on(rows: [Text]) -> Text {
+  study = study_of(rows)
+  write(study, analyze(study))
+}
+
+test "a complete study" {
+  expect report_on(["10 11 | 11 12", "20 21 | 21 22"]) == """
+    Where the variation comes from: 2 parts, 2 inspectors, 8 readings
+
+    Marginal: don't rely on the measuring for close calls.
+    Measuring accounts for 2.0% of the variance (gauge R&R is 14.0% of the standard
+    deviation). Up to 1% of the variance is acceptable, and up to 9% is marginal.
+
+    Source        Share  Std dev
+    Parts         98.0%    7.071  real differences between parts
+    Inspectors     1.0%    0.707  some read higher than others
+    Interaction    0.0%    0.000  disagreement on particular parts
+    Repetition     1.0%    0.707  noise in the gauge
+    Total        100.0%    7.141
+
+    """
+}
+
+test "the shares total one hundred as they're printed" (design: Design) {
+  text = report_on(rows_of(design.grid(), value => "{value}"))
+  values = design.grid().flat_map(row => row.flat_map(cell => cell))
+  if values.min() == values.max() {
+    expect not text.contains("%") and text.contains("Too coarse")
+    return
+  }
+
+  var tenths = 0
+  for line in text.lines() {
+    if line.words().list() is ["Parts" | "Inspectors" | "Interaction" | "Repetition", share, ..] {
+      tenths += share.trim_suffix("%").replace(".", "").to_int() else panic("not a share")
+    }
+  }
+
+  expect tenths == 1000
+}
+
+test "an incomplete study" {
+  expect report_on(["1 2 3 | 1 2 3", "1 2 | ", "1 2 3 4 | 1 2 3"]) == """
+    Where the variation comes from: 3 parts, 2 inspectors, 15 readings
+
+    Incomplete: this study can't judge the gauge yet.
+    Every inspector should measure every part 3 times. That isn't so for 3
+    combinations of 6.
+
+    Part  Inspector  Readings
+    P2    Ana        2 of 3    1 missing
+    P2    Ben        0 of 3    3 missing
+    P3    Ana        4 of 3    1 too many
+
+    """
+}
+
+expect report_on(["1 2"]).ends_with("It needs a second part. It needs a second inspector.\n")
+
+test "a coarse gauge's zero for repetition is explained" {
+  text = report_on(["1 1 | 1 1", "3 3 | 3 3"])
+  expect text.contains("Too coarse") and text.contains("identical in 4 of 4")
+  expect text.contains("Repetition     0.0%    0.000  hidden by the coarse gauge")
+  expect not text.lower_ascii().contains("acceptable")
+}
+
+expect report_on(["1 1 | 7 7", "2 2 | 9 9"]).contains("unacceptable")

@@ -1,0 +1,71 @@
+// The sentences that describe a study, wherever they're shown.
+import ./analysis { Analysis, acceptable_percent, marginal_percent, measuring_exceeds }
+import ./anova { Source }
+import ./shares
+import ./study { Study, fewest_to_compare }
+
+pub const title = "Where the variation comes from"
+
+pub fn size(study: Study) -> Text {
+  parts = study.parts.size.with_noun("part", "parts")
+  inspectors = study.inspectors.size.with_noun("inspector", "inspectors")
+  readings = study.reading_count.with_noun("reading", "readings")
+  "{parts}, {inspectors}, {readings}"
+}
+
+pub fn headline(analysis: Analysis?) -> Str {
+  verdict = analysis?.verdict else return "Incomplete: this study can't judge the gauge yet."
+  match verdict {
+    :acceptable => "Acceptable: the measuring can tell these parts apart."
+    :marginal => "Marginal: don't rely on the measuring for close calls."
+    :unacceptable => "Unacceptable: fix the measuring before rejecting any parts."
+    :too_coarse => "Too coarse: the gauge's repeatability is unknown."
+  }
+}
+
+pub fn explanation(study: Study, analysis: Analysis?) -> Text {
+  found = analysis else return what_is_lacking(study)
+  percents = found.shares
+    else return "Every reading is the same, so there is no variation to divide. Use a finer gauge."
+  if found.verdict == :too_coarse { return why_too_coarse(study, found) }
+
+  measuring = shares.hundred - percents[Int(Source.parts)]
+  of_deviation = found.variances.measuring().div(found.variances.total()).sqrt().times(100)
+  "Measuring accounts for {measuring}% of the variance (gauge R&R is {of_deviation.to_fixed(1)}% "
+    + "of the standard deviation). Up to {acceptable_percent}% of the variance is acceptable, and "
+    + "up to {marginal_percent}% is marginal."
+}
+
+// A coarse gauge's share for repetition is near zero, and mustn't be left to speak for itself.
+pub fn meaning(source: Source, analysis: Analysis) -> Str {
+  is_hidden = source == :repetition and analysis.verdict == :too_coarse
+  if is_hidden { "hidden by the coarse gauge" } else { source.meaning }
+}
+
+fn why_too_coarse(study: Study, analysis: Analysis) -> Text {
+  var text = "The repeats are identical in {analysis.flat_cells} of {study.cell_count()} "
+    + "combinations of part and inspector, so the gauge's steps hide its noise. Use a finer gauge, "
+    + "or record more digits."
+  if measuring_exceeds(analysis.variances, marginal_percent) {
+    text.add(" The measuring error that does show is already unacceptable.")
+  }
+
+  text
+}
+
+fn what_is_lacking(study: Study) -> Text {
+  var sentences = List<Text>()
+  if study.parts.size < fewest_to_compare { sentences.push("It needs a second part.") }
+  if study.inspectors.size < fewest_to_compare { sentences.push("It needs a second inspector.") }
+
+  repeats = study.repeats()
+  gaps = study.gaps(repeats).size
+  if gaps > 0 {
+    sentences.push("Every inspector should measure every part {repeats} times.")
+    sentences.push(
+      "That isn't so for {gaps.with_noun("combination", "combinations")} of {study.cell_count()}."
+    )
+  }
+
+  sentences.join(" ")
+}
