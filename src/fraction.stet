@@ -79,6 +79,13 @@ pub fn Fraction.floor(self) -> Fraction {
   Fraction { numerator: floor_quotient(@numerator, @denominator), denominator: Integer.from_int(1) }
 }
 
+// Returns the largest number that both are whole multiples of, or zero if both are zero.
+pub fn Fraction.gcd(self, other: Fraction) -> Fraction {
+  common =
+    @numerator.mul(other.denominator).magnitude.gcd(other.numerator.mul(@denominator).magnitude)
+  reduced(common.to_integer(), @denominator.mul(other.denominator))
+}
+
 // Good to at least 64 bits. This is the only operation that isn't exact.
 pub fn Fraction.sqrt(self) -> Fraction {
   if @numerator.negative { panic("square root of a negative number") }

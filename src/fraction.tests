@@ -31,3 +31,5 @@ expect [whole(999), whole(1000), ratio(1, 10), ratio(-1, 11)].map(x => x.order_o
   == [2, 3, -1, -2]
 
 expect [whole(12345), ratio(1, 30)].map(x => x.places_for(3)) == [0, 4]
+expect ratio(3, 20).gcd(ratio(-1, 4)) == ratio(1, 20)
+expect zero.gcd(zero) == zero

@@ -16,3 +16,25 @@ pub fn variance(values: [Fraction]) -> Fraction {
   center = mean(values)
   sum(values.map(value => value.sub(center).squared())).over(values.size - 1)
 }
+
+pub fn median(values: [Fraction]) -> Fraction {
+  var sorted = copy values
+  sorted.sort_with((earlier, later) => later.exceeds(earlier))
+  mean([sorted[(sorted.size - 1) / 2], sorted[sorted.size / 2]])
+}
+
+// Returns the lowest value and the highest.
+pub fn extremes(values: [Fraction]) -> (Fraction, Fraction) {
+  var lowest = values[0], highest = values[0]
+  for value in values {
+    if lowest.exceeds(value) { lowest = value }
+    if value.exceeds(highest) { highest = value }
+  }
+
+  (lowest, highest)
+}
+
+pub fn range(values: [Fraction]) -> Fraction {
+  (lowest, highest) = extremes(values)
+  highest.sub(lowest)
+}

@@ -53,6 +53,12 @@ pub fn Study.values(self, part: Size, inspector: Size) -> List<Fraction> {
   @cell(part, inspector).map(reading => reading.value)
 }
 
+pub fn Study.all_values(self) -> List<Fraction> {
+  var values = List<Fraction>()
+  for _, cell in @cells { values.append(cell.map(reading => reading.value)) }
+  values
+}
+
 // Summarizes each cell's values, in a row for each part.
 pub fn Study.map_cells<T: Owned>(self, summarize: fn([Fraction]) -> T) -> List<List<T>> {
   List.filled_by(@parts.size, part => {
