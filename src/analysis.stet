@@ -3,6 +3,7 @@ import ./anova { Variances }
 import ./fraction
 import ./shares { Percent }
 import ./sheet { Reading }
+import ./struggles { Struggle }
 import ./study { Study }
 
 // The AIAG's limits on measuring's share of the variance, in percent. They're often quoted as 10%
@@ -17,6 +18,7 @@ pub data Analysis {
   shares: List<Percent>?,
   flat_cells: Int,  // How many cells have repeats that are all the same.
   verdict: Verdict,
+  struggles: List<Struggle>,
 }
 
 // Returns none if the study is incomplete.
@@ -40,7 +42,13 @@ pub fn analyze(study: Study) -> Analysis? {
   variances = anova.divide(study)
   flat_cells = count_flat_cells(study)
   verdict = judge(variances, flat_cells, study.cell_count())
-  Analysis { variances, shares: shares.of(variances), flat_cells, verdict }
+  Analysis {
+    variances,
+    shares: shares.of(variances),
+    flat_cells,
+    verdict,
+    struggles: struggles.find(study),
+  }
 }
 
 spec fn never_varies(study: Study) -> Bool {

@@ -1,5 +1,4 @@
 // The printed report.
-import printf
 import unicode
 import unicode/wrapping
 import ./analysis { Analysis }
@@ -15,6 +14,7 @@ pub fn write(study: Study, analysis: Analysis?) -> Text {
   sections.push(paragraph("{wording.headline(analysis)}\n{wording.explanation(study, analysis)}"))
   if analysis is some(found) {
     if found.shares is some(percents) { sections.push(share_table(found, percents)) }
+    sections.push(struggle_list(study, found))
   } else if gap_table(study) is some(gaps) {
     sections.push(gaps)
   }
@@ -22,10 +22,9 @@ pub fn write(study: Study, analysis: Analysis?) -> Text {
   sections.join("\n")
 }
 
-// Names come from the sheet, so they may hold control characters.
 fn paragraph(text: Str) -> Text {
   lines = wrapping.at_spaces(text, columns, word => F64(unicode.display_width(word)))
-  lines.map(line => "{printf.replace_control_chars(line)}\n").join("")
+  lines.map(line => "{line}\n").join("")
 }
 
 fn share_table(analysis: Analysis, percents: [Percent]) -> Text {
@@ -39,6 +38,11 @@ fn share_table(analysis: Analysis, percents: [Percent]) -> Text {
 
   rows.push(["Total", "{percents.sum(percent => percent)}%", total_deviation.to_fixed(places)])
   unicode.format_table(rows, [:left, :right, :right])
+}
+
+fn struggle_list(study: Study, analysis: Analysis) -> Text {
+  if analysis.struggles.is_empty() { return paragraph(wording.no_struggles) }
+  analysis.struggles.map(struggle => paragraph(wording.struggle_sentence(study, struggle))).join("")
 }
 
 fn gap_table(study: Study) -> Text? {

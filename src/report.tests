@@ -1,5 +1,6 @@
 import ./analysis { analyze }
 import ./fixtures { Design, rows_of, study_of }
+import ./sheet
 
 fn report_on(rows: [Text]) -> Text {
   study = study_of(rows)
@@ -20,6 +21,8 @@ test "a complete study" {
     Interaction    0.0%    0.000  disagreement on particular parts
     Repetition     1.0%    0.707  noise in the gauge
     Total        100.0%    7.141
+
+    No inspector stands out on any particular part.
 
     """
 }
@@ -68,3 +71,20 @@ test "a coarse gauge's zero for repetition is explained" {
 }
 
 expect report_on(["1 1 | 7 7", "2 2 | 9 9"]).contains("unacceptable")
+
+test "each kind of struggle has its sentence" {
+  expect report_on(fixtures.textbook)
+    .ends_with("Ben's repeats on part P4 scatter widely, over a range of 1.02.\n")
+  expect report_on(["1 2 | 1 2 | 1 2", "5 6 | 5 6 | 5 6", "200 201 | 200 201 | 100 101"])
+    .ends_with("Cy reads part P3 lower than the others, by 100 beyond any usual bias.\n")
+  expect report_on(["1 2 | 1 2", "5 6 | 5 6", "30 31 | 10 11"])
+    .contains("Ana reads part P3 higher than a colleague, by 20 beyond any usual bias. Either")
+}
+
+test "a name can't forge a line of the report" {
+  text = fixtures.csv_of(fixtures.textbook).replace("Ben", "\"\u{1b}\nForged\"")
+    + each("", "P11,Ana,1\n")
+  study = Study.of(sheet.parse(text))
+  printed = write(study, analyze(study))
+  expect printed.contains("\u{fffd}\u{fffd}Forged") and not printed.contains("\nForged")
+}

@@ -1,7 +1,10 @@
 // The sentences that describe a study, wherever they're shown.
+import printf
 import ./analysis { Analysis, acceptable_percent, marginal_percent, measuring_exceeds }
 import ./anova { Source }
+import ./fraction
 import ./shares
+import ./struggles { Struggle }
 import ./study { Study, fewest_to_compare }
 
 pub const title = "Where the variation comes from"
@@ -40,6 +43,22 @@ pub fn explanation(study: Study, analysis: Analysis?) -> Text {
 pub fn meaning(source: Source, analysis: Analysis) -> Str {
   is_hidden = source == :repetition and analysis.verdict == :too_coarse
   if is_hidden { "hidden by the coarse gauge" } else { source.meaning }
+}
+
+pub const no_struggles = "No inspector stands out on any particular part."
+
+pub fn struggle_sentence(study: Study, struggle: Struggle) -> Text {
+  // A name with a line break or an escape in it could forge a line of the report.
+  inspector = printf.replace_control_chars(study.inspectors[struggle.inspector])
+  part = printf.replace_control_chars(study.parts[struggle.part])
+  amount = struggle.amount.abs().to_fixed(struggle.amount.places_for(3)).without_trailing_zeros()
+  direction = if struggle.amount.exceeds(fraction.zero) { "higher" } else { "lower" }
+  reads = "{inspector} reads part {part} {direction} than"
+  match struggle.kind {
+    :scatters => "{inspector}'s repeats on part {part} scatter widely, over a range of {amount}."
+    :strays => "{reads} the others, by {amount} beyond any usual bias."
+    :disagrees => "{reads} a colleague, by {amount} beyond any usual bias. Either may be right."
+  }
 }
 
 fn why_too_coarse(study: Study, analysis: Analysis) -> Text {
