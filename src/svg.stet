@@ -20,8 +20,9 @@ pub fn text_width(content: Str) -> F64 { F64(unicode.display_width(content)) * 7
 
 fn number(value: F64) -> Text { value.to_fixed(1).without_trailing_zeros() }
 
+// The text is centered on `y`. That's done by `dy`, since many viewers ignore dominant-baseline.
 pub fn text(class: Str, x: F64, y: F64, content: Str) -> Html {
-  "<text class='{class}' x='{number(x)}' y='{number(y)}'>{content}</text>\n"
+  "<text class='{class}' dy='.35em' x='{number(x)}' y='{number(y)}'>{content}</text>\n"
 }
 
 // Text that reads from the bottom up.

@@ -1,0 +1,162 @@
+// The nested dot chart. Each part has a panel, in which each inspector has a column of dots.
+import markup
+import ./fraction { Fraction }
+import ./scale { Scale }
+import ./statistics { extremes, mean }
+import ./study { Study }
+import ./svg { Block, Point, Rect }
+
+const plot_height = 340.0
+const tier_height = 28.0
+const padding = 6.0
+const narrowest_column = 28.0
+
+// Repeats stand side by side, so that equal readings don't hide each other.
+const dot_spacing = 7.0
+
+// style.html has this many colors for inspectors.
+const color_count = 6
+
+type Chart {
+  study: read Study,
+  scale: Scale,
+  overall_average: Fraction,
+  axis_width: F64,
+  column_width: F64,
+  name_width: F64,  // The room that the longest inspector's name needs.
+  parts_per_row: Int,
+}
+
+// Parts that don't fit in `width` go on further rows, on the same scale. The chart is only wider
+// than that if a single part is.
+pub fn draw(study: Study, width: F64) -> Block {
+  chart = lay_out(study, width)
+  var rows = List<Block>()
+  for first in 0..study.parts.size by chart.parts_per_row {
+    rows.push(chart.row(first, min(first + chart.parts_per_row, study.parts.size)))
+  }
+
+  svg.stack(rows, 28.0)
+}
+
+fn lay_out(study: Study, width: F64) -> Chart {
+  values = study.all_values()
+  scale = Scale.around(values)
+  axis_width = room_for(scale.ticks().map(tick => tick.label) + ["Inspector"])
+  available = width - axis_width
+
+  (parts, inspectors) = (study.parts.size, F64(study.inspectors.size))
+  most_dots =
+    study.map_cells(cell => cell.size).flat_map(row => row).max() else panic("a study has a cell")
+  least_column = max(narrowest_column, F64(most_dots) * dot_spacing + padding)
+  least_panel = max(least_column * inspectors, room_for(study.parts))
+  row_count = parts.ceil_div((available / least_panel).floor().to_int_clamped(1, parts))
+  parts_per_row = parts.ceil_div(row_count)
+
+  Chart {
+    study,
+    scale,
+    overall_average: mean(values),
+    axis_width,
+    column_width: max(least_panel, available / F64(parts_per_row)) / inspectors,
+    name_width: room_for(study.inspectors),
+    parts_per_row,
+  }
+}
+
+fn room_for(labels: [Text]) -> F64 {
+  var widest = 0.0
+  for label in labels { widest = max(widest, svg.text_width(label)) }
+  widest + padding
+}
+
+fn Chart.y(self, value: Fraction) -> F64 { (1.0 - @scale.position(value)) * plot_height }
+
+fn Chart.turns_names(self) -> Bool { @name_width > @column_width }
+
+fn Chart.inspector_tier_height(self) -> F64 {
+  if @turns_names() { @name_width + padding } else { tier_height }
+}
+
+fn Chart.part_tier_top(self) -> F64 { plot_height + @inspector_tier_height() }
+
+fn Chart.row(self, first_part: Size, end_part: Size) -> Block {
+  panel_width = @column_width * F64(@study.inspectors.size)
+  right = @axis_width + panel_width * F64(end_part - first_part)
+  var shapes = @axis(right)
+  for part in first_part..end_part {
+    left = @axis_width + panel_width * F64(part - first_part)
+    shapes.append(@panel(part, Rect { left, top: 0.0, width: panel_width, height: plot_height }))
+  }
+
+  Block { width: right, height: @part_tier_top() + tier_height, shapes }
+}
+
+fn Chart.axis(self, right: F64) -> List<Html> {
+  label_x = @axis_width - padding
+  var shapes = List<Html>()
+  for tick in @scale.ticks() {
+    shapes.push(svg.level_line("grid", @axis_width, right, @y(tick.value)))
+    shapes.push(svg.text("tick muted flush-right", label_x, @y(tick.value), tick.label))
+  }
+
+  shapes + [
+    svg.level_line("overall-average", @axis_width, right, @y(@overall_average)),
+    svg.text("flush-right", label_x, plot_height + @inspector_tier_height() / 2.0, "Inspector"),
+    svg.text("strong flush-right", label_x, @part_tier_top() + tier_height / 2.0, "Part"),
+  ]
+}
+
+fn Chart.panel(self, part: Size, area: Rect) -> List<Html> {
+  part_tier = Rect { ..area, top: @part_tier_top(), height: tier_height }
+  var backdrop = tier_box("part", part_tier, @study.parts[part], false)
+  var marks = List<Html>(), averages = List<Point>(), part_values = List<Fraction>()
+  for inspector, name in @study.inspectors {
+    column = Rect { ..area, left: area.left + @column_width * F64(inspector), width: @column_width }
+    tier = Rect { ..column, top: plot_height, height: @inspector_tier_height() }
+    backdrop.append(tier_box("inspector", tier, name, @turns_names()))
+
+    values = @study.values(part, inspector)
+    if values.is_empty() { continue }
+    marks.append(@cell(part, inspector, column.middle().x))
+    averages.push(Point { x: column.middle().x, y: @y(mean(values)) })
+    part_values.append(values)
+  }
+
+  backdrop.push(svg.rect("frame", Rect { ..area, height: @part_tier_top() + tier_height }))
+  if not part_values.is_empty() {
+    backdrop.push(svg.level_line("part-average", area.left, area.right(), @y(mean(part_values))))
+    backdrop.push(svg.line("link", averages))
+  }
+
+  backdrop + marks
+}
+
+fn tier_box(tier: Str, area: Rect, name: Str, is_turned: Bool) -> List<Html> {
+  Point { x, y } = area.middle()
+  class = "{tier}-name centered"
+  label = if is_turned { svg.turned_text(class, x, y, name) } else { svg.text(class, x, y, name) }
+  [svg.rect("{tier}-tier", area), label]
+}
+
+fn Chart.cell(self, part: Size, inspector: Size, center: F64) -> List<Html> {
+  color = "color-{inspector % color_count}"
+  values = @study.values(part, inspector)
+  (lowest, highest) = extremes(values)
+  width = F64(values.size) * dot_spacing
+  left = center - width / 2.0
+  top = @y(highest) - dot_spacing / 2.0
+  height = @y(lowest) - @y(highest) + dot_spacing
+
+  var shapes: List<Html> = [
+    svg.rect("range {color}", Rect { left, top, width, height }),
+    svg.level_line("cell-average", left, left + width, @y(mean(values))),
+  ]
+  for repeat, reading in @study.cell(part, inspector) {
+    x = left + (F64(repeat) + 0.5) * dot_spacing
+    tooltip = "Part {reading.part}, {reading.inspector}: {reading.written} (line {reading.line})"
+    shapes.push(svg.dot("reading {color}", x, @y(reading.value), tooltip))
+  }
+
+  shapes
+}
