@@ -3,6 +3,7 @@ import cli
 import io
 import system
 import ./analysis { analyze }
+import ./picture
 import ./report
 import ./sheet
 import ./study { Study }
@@ -10,9 +11,10 @@ import ./study { Study }
 // Divides the variation in a gauge study among parts, inspectors, their interaction and repetition.
 data Options {
   file: cli.FileOrDash?,  // a CSV file with the columns part, inspector and reading
+  svg: cli.File?,         // save the chart in this file
 }
 
-Options is cli.Cli { file as "FILE" }
+Options is cli.Cli { file as "FILE", svg as "--svg OUT" }
 
 table Outcome | exit_code: u8 {
   analyzed    | 0
@@ -25,19 +27,33 @@ data Failure { outcome: Outcome, message: Text }
 
 fn bad_input(message: Str) -> Failure { Failure { outcome: :bad_input, message } }
 
+fn output_lost(error: io.Error) -> Failure { Failure { outcome: :output_lost, message: "{error}" } }
+
 fn read_study(path: Path?) -> Study {
   bytes = io.reader_or_stdin(path).read_all() catch e { fail bad_input("{e}") }
   text = bytes.utf8() else fail bad_input("the input isn't UTF-8")
   Study.of(sheet.parse(text)) catch problem { fail bad_input(problem.message()) }
 }
 
-fn run(options: Options) -> Outcome {
-  study = read_study(options.file?.path())
-  analysis = analyze(study)
-  io.with_stdout(add => add(report.write(study, analysis))) catch e {
-    fail Failure { outcome: :output_lost, message: "{e}" }
+fn save_picture(out: Path, image: Str, input: Path?) {
+  if input is some(path) and io.is_same_file(path, out) {
+    fail bad_input("--svg would overwrite the readings")
   }
 
+  io.save_or_print(out, add => add(image))
+}
+
+fn run(options: Options) -> Outcome {
+  input = options.file?.path()
+  study = read_study(input)
+  analysis = analyze(study)
+  if options.svg is some(out) {
+    save_picture(out.path(), picture.draw(study, analysis), input) catch io.Error(e) {
+      fail output_lost(e)
+    }
+  }
+
+  io.with_stdout(add => add(report.write(study, analysis))) catch e { fail output_lost(e) }
   if analysis is none { :incomplete } else { :analyzed }
 }
 

@@ -1,6 +1,6 @@
 // These tests run the real main on a simulated machine.
 import tasks
-import server/scenarios { CommandResult, run_command, start_command, write_file }
+import server/scenarios { CommandResult, read_file, run_command, start_command, write_file }
 import ./fixtures { csv_of }
 
 const complete = csv_of(["10 11 | 10 11", "90.5 91 | 91 9e1"])
@@ -44,6 +44,26 @@ test "input that can't be used exits with 2" with scenarios {
   })
 }
 
+test "--svg saves the picture as well as printing the report" with scenarios {
+  with_tool(() => {
+    expect run_command("in.csv --svg out.svg") == run_command("in.csv")
+    expect read_file("out.svg") is some(image) and image.count("<circle") == 8
+  })
+}
+
+test "the picture never replaces the readings" with scenarios {
+  with_tool(() => {
+    expect run_command("in.csv --svg ./in.csv") == refusal("--svg would overwrite the readings")
+    expect read_file("in.csv") == complete
+  })
+}
+
+test "a picture that can't be saved exits with 3" with scenarios {
+  with_tool(() => {
+    expect run_command("in.csv --svg nowhere/out.svg").exit_code == 3
+  })
+}
+
 // Changes one byte of a valid input, or truncates the input there.
 test "damaged input doesn't hang or crash the program" (position: u16, new_byte: u8?) {
   var input = copy complete.bytes
@@ -51,7 +71,8 @@ test "damaged input doesn't hang or crash the program" (position: u16, new_byte:
   if new_byte is some(byte) { input[index] = byte } else { input.truncate(index) }
   _ = tasks.isolated(limits: tasks.Limits { cpu: :total(1s), memory: 1 << 28 }, () => {
     study = Study.of(sheet.parse(input.utf8_lossy())) catch _ { return 0 }
-    report.write(study, analyze(study)).size
+    analysis = analyze(study)
+    report.write(study, analysis).size + picture.draw(study, analysis).size
   })
 }
 

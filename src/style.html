@@ -2,6 +2,9 @@
 text { font: 12px Helvetica, Arial, sans-serif; fill: #1f2933 }
 polyline { fill: none }
 .paper { fill: #fff }
+.title { font-size: 24px; font-weight: bold }
+.heading { font-size: 15px; font-weight: bold }
+.prose { font-size: 14px }
 .centered { text-anchor: middle }
 .flush-right { text-anchor: end }
 .strong { font-weight: bold }
@@ -23,4 +26,12 @@ polyline { fill: none }
 .color-3 { fill: #8c6d1f }
 .color-4 { fill: #5b4bc4 }
 .color-5 { fill: #1b9fc4 }
+.track { fill: #f1f4f7 }
+.bar { fill: #d9822b }
+.bar.parts { fill: #486581 }
+.wash { opacity: 0.08 }
+.acceptable { fill: #1b7a43 }
+.marginal { fill: #9a6200 }
+.unacceptable, .too_coarse { fill: #b42318 }
+.incomplete { fill: #486581 }
 </style>

@@ -23,7 +23,8 @@ expect_exit 1 "$PROGRAM" in.csv
 expect_text out '2     Ben        0 of 2'
 
 printf '%s\n' 2,Ben,90 2,Ben,91 >> in.csv
-expect_exit 0 "$PROGRAM" in.csv
+expect_exit 0 "$PROGRAM" in.csv --svg chart.svg
+expect_text chart.svg 'Part 2, Ben: 91 (line 9)'
 expect_text out Acceptable
 
 expect_exit 2 "$PROGRAM" missing

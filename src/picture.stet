@@ -1,0 +1,94 @@
+// The whole SVG: the verdict, the chart, and a bar for each source's share.
+import markup
+import unicode/wrapping
+import ./analysis { Analysis }
+import ./anova { Source }
+import ./chart
+import ./shares { Percent }
+import ./study { Study }
+import ./svg { Block, Rect }
+import ./wording
+
+const width = 1120.0
+const margin = 32.0
+const line_height = 20.0
+
+pub fn draw(study: Study, analysis: Analysis?) -> Text {
+  var blocks: List<Block> = [
+    heading(study),
+    banner(study, analysis),
+    legend(),
+    chart.draw(study, width),
+  ]
+  if analysis is some(found) {
+    if found.shares is some(percents) { blocks.push(bars(found, percents)) }
+  }
+
+  svg.document(wording.title, svg.stack(blocks, line_height), margin)
+}
+
+fn heading(study: Study) -> Block {
+  shapes: List<Html> = [
+    svg.text("title", 0.0, 10.0, wording.title),
+    svg.text("prose muted flush-right", width, 13.0, wording.size(study)),
+  ]
+  Block { width, height: line_height, shapes }
+}
+
+fn banner(study: Study, analysis: Analysis?) -> Block {
+  inset = 18.0
+  tone = analysis?.verdict.name else "incomplete"
+  explanation = paragraph(wording.explanation(study, analysis), inset, 42.0)
+  area = Rect { left: 0.0, top: 0.0, width, height: 42.0 + explanation.height }
+  shapes: List<Html> = [
+    svg.rect("wash {tone}", area),
+    svg.rect(tone, Rect { ..area, width: 5.0 }),
+    svg.text("heading {tone}", inset, 20.0, wording.headline(analysis)),
+  ]
+  Block { width, height: area.height, shapes: shapes + explanation.shapes }
+}
+
+fn paragraph(text: Str, x: F64, y: F64) -> Block {
+  lines = wrapping.at_spaces(text, width - 2.0 * x, word => svg.text_width(word))
+  shapes =
+    List.filled_by(lines.size, at => svg.text("prose", x, y + line_height * F64(at), lines[at]))
+  Block { width, height: line_height * F64(lines.size), shapes }
+}
+
+fn legend() -> Block {
+  (y, key_width) = (10.0, 170.0)
+  keys = [
+    ("cell-average", "inspector's average"),
+    ("part-average", "part's average"),
+    ("overall-average", "overall average"),
+  ]
+  var shapes: List<Html> = [svg.text("heading", 0.0, y, "A dot for every reading")]
+  for at, (class, label) in keys {
+    x = width - key_width * F64(keys.size - at)
+    shapes.push(svg.level_line(class, x, x + 24.0, y))
+    shapes.push(svg.text("muted", x + 32.0, y, label))
+  }
+
+  Block { width, height: 14.0, shapes }
+}
+
+fn bars(analysis: Analysis, percents: [Percent]) -> Block {
+  (left, full_width, row_height) = (340.0, 700.0, 28.0)
+  var shapes: List<Html> = [svg.text("heading", 0.0, 18.0, "Each source's share of the variance")]
+  var top = 38.0
+  for at, source in Source.all {
+    track = Rect { left, top, width: full_width, height: line_height }
+    length = full_width * F64(percents[at].units) / F64(shares.hundred.units)
+    y = track.middle().y
+    shapes.append([
+      svg.text("prose strong", 0.0, y, source.label),
+      svg.text("prose muted", 96.0, y, wording.meaning(source, analysis)),
+      svg.rect("track", track),
+      svg.rect("bar {source.name}", Rect { ..track, width: length }),
+      svg.text("prose strong flush-right", width, y, "{percents[at]}%"),
+    ])
+    top += row_height
+  }
+
+  Block { width, height: top, shapes }
+}
