@@ -8,6 +8,7 @@ import ./svg { Block, Point, Rect }
 
 const plot_height = 340.0
 const tier_height = 28.0
+const flag_height = 16.0
 const padding = 6.0
 const narrowest_column = 28.0
 
@@ -17,8 +18,15 @@ const dot_spacing = 7.0
 // style.html has this many colors for inspectors.
 const color_count = 6
 
+// Shades a cell's column, and puts a short label on top of it.
+pub data Flag { class: Text, label: Text }
+
+// The keys are the positions of a part and an inspector.
+pub type Flags = Map<(Size, Size), Flag>
+
 type Chart {
   study: read Study,
+  flags: read Flags,
   scale: Scale,
   overall_average: Fraction,
   axis_width: F64,
@@ -29,17 +37,17 @@ type Chart {
 
 // Parts that don't fit in `width` go on further rows, on the same scale. The chart is only wider
 // than that if a single part is.
-pub fn draw(study: Study, width: F64) -> Block {
-  chart = lay_out(study, width)
+pub fn draw(study: Study, flags: Flags, width: F64) -> Block {
+  chart = lay_out(study, flags, width)
   var rows = List<Block>()
   for first in 0..study.parts.size by chart.parts_per_row {
     rows.push(chart.row(first, min(first + chart.parts_per_row, study.parts.size)))
   }
 
-  svg.stack(rows, 28.0)
+  svg.stack(rows, 2.0 * flag_height)
 }
 
-fn lay_out(study: Study, width: F64) -> Chart {
+fn lay_out(study: Study, flags: Flags, width: F64) -> Chart {
   values = study.all_values()
   scale = Scale.around(values)
   axis_width = room_for(scale.ticks().map(tick => tick.label) + ["Inspector"])
@@ -55,6 +63,7 @@ fn lay_out(study: Study, width: F64) -> Chart {
 
   Chart {
     study,
+    flags,
     scale,
     overall_average: mean(values),
     axis_width,
@@ -115,6 +124,9 @@ fn Chart.panel(self, part: Size, area: Rect) -> List<Html> {
     column = Rect { ..area, left: area.left + @column_width * F64(inspector), width: @column_width }
     tier = Rect { ..column, top: plot_height, height: @inspector_tier_height() }
     backdrop.append(tier_box("inspector", tier, name, @turns_names()))
+    if @flags.get((part, inspector)) is some(flag) {
+      backdrop.append(flag.shapes(Rect { ..column, height: @part_tier_top() }))
+    }
 
     values = @study.values(part, inspector)
     if values.is_empty() { continue }
@@ -130,6 +142,17 @@ fn Chart.panel(self, part: Size, area: Rect) -> List<Html> {
   }
 
   backdrop + marks
+}
+
+// The label stands above the plot, where it can't cover a dot.
+fn Flag.shapes(self, column: Rect) -> List<Html> {
+  tab = Rect { ..column, top: -flag_height, height: flag_height }
+  Point { x, y } = tab.middle()
+  [
+    svg.rect("shade {@class}", column),
+    svg.rect(@class, tab),
+    svg.text("flag centered", x, y, @label),
+  ]
 }
 
 fn tier_box(tier: Str, area: Rect, name: Str, is_turned: Bool) -> List<Html> {

@@ -54,7 +54,9 @@ test "every reading is drawn once, at its value, above its own names" (
   rows = more + [first]
   lines = rows.map(row => "{row.part.name},{row.inspector.name},{row.value}\n")
   study = Study.of(sheet.parse("part,inspector,reading\n{lines.join("")}"))
-  block = draw(study, 400.0 + 70.0 * F64(rows.size))  // This is wide enough for a single row.
+
+  // This is wide enough for a single row.
+  block = draw(study, Map(), 400.0 + 70.0 * F64(rows.size))
 
   dots = elements(block, "reading")
   expect dots.size == rows.size
@@ -70,7 +72,7 @@ test "every reading is drawn once, at its value, above its own names" (
 }
 
 test "the lines pass through the averages" {
-  block = draw(fixtures.study_of(["0 0 30 | 20 30 40", "50 60 70 | 80 80 80"]), 600.0)
+  block = draw(fixtures.study_of(["0 0 30 | 20 30 40", "50 60 70 | 80 80 80"]), Map(), 600.0)
   expect line_values(block, "link") == [[10.0, 30.0], [60.0, 80.0]]
   expect line_values(block, "cell-average").map(line => line[0]) == [10.0, 30.0, 60.0, 80.0]
   expect line_values(block, "part-average") == [[20.0, 20.0], [70.0, 70.0]]
@@ -78,7 +80,7 @@ test "the lines pass through the averages" {
 }
 
 test "a long study wraps, and each row has its own axes" {
-  block = draw(fixtures.study_of(List.filled(25, "1 2 | 3 4")), 600.0)
+  block = draw(fixtures.study_of(List.filled(25, "1 2 | 3 4")), Map(), 600.0)
   expect block.width < 600.1 and block.shapes.size == 3
   expect elements(block, "reading").size == 100
   for shape in block.shapes {
@@ -89,4 +91,13 @@ test "a long study wraps, and each row has its own axes" {
       expect dot.between(": ", " ").to_float() == value_at(row, dot.number("cy")).round()
     }
   }
+}
+
+test "a flag stands over its own cell" {
+  var flags: Flags = Map()
+  flags[(2, 1)] = Flag { class: "struggle", label: "1" }
+  block = draw(fixtures.study_of(List.filled(4, "1 2 | 3 4 | 5 6")), flags, 600.0)
+  [label] = elements(block, "flag") else panic("not drawn once")
+  expect name_under(block, "part", label.number("x")) == "P3"
+  expect name_under(block, "inspector", label.number("x")) == "Ben"
 }

@@ -3,7 +3,7 @@ import markup
 import unicode/wrapping
 import ./analysis { Analysis }
 import ./anova { Source }
-import ./chart
+import ./chart { Flag, Flags }
 import ./shares { Percent }
 import ./study { Study }
 import ./svg { Block, Rect }
@@ -14,17 +14,36 @@ const margin = 32.0
 const line_height = 20.0
 
 pub fn draw(study: Study, analysis: Analysis?) -> Text {
+  flags = if analysis is some(found) { struggle_flags(found) } else { gap_flags(study) }
   var blocks: List<Block> = [
     heading(study),
     banner(study, analysis),
     legend(),
-    chart.draw(study, width),
+    chart.draw(study, flags, width),
   ]
   if analysis is some(found) {
     if found.shares is some(percents) { blocks.push(bars(found, percents)) }
+    blocks.push(struggle_list(study, found))
   }
 
   svg.document(wording.title, svg.stack(blocks, line_height), margin)
+}
+
+// The numbers refer to the list below the chart.
+fn struggle_flags(analysis: Analysis) -> Flags {
+  var flags: Flags = Map()
+  for at, struggle in analysis.struggles {
+    flags[(struggle.part, struggle.inspector)] = Flag { class: "struggle", label: "{at + 1}" }
+  }
+
+  flags
+}
+
+fn gap_flags(study: Study) -> Flags {
+  repeats = study.repeats()
+  Map.of(study.gaps(repeats), gap => {
+    ((gap.part, gap.inspector), Flag { class: "incomplete", label: "{gap.found}/{repeats}" })
+  })
 }
 
 fn heading(study: Study) -> Block {
@@ -69,7 +88,7 @@ fn legend() -> Block {
     shapes.push(svg.text("muted", x + 32.0, y, label))
   }
 
-  Block { width, height: 14.0, shapes }
+  Block { width, height: 24.0, shapes }
 }
 
 fn bars(analysis: Analysis, percents: [Percent]) -> Block {
@@ -91,4 +110,21 @@ fn bars(analysis: Analysis, percents: [Percent]) -> Block {
   }
 
   Block { width, height: top, shapes }
+}
+
+fn struggle_list(study: Study, analysis: Analysis) -> Block {
+  y = line_height / 2.0
+  title = svg.text("heading", 0.0, y, "Who struggles with which parts")
+  var blocks: List<Block> = [Block { width, height: line_height, shapes: [title] }]
+  if analysis.struggles.is_empty() { blocks.push(paragraph(wording.no_struggles, 0.0, y)) }
+
+  badge = Rect { left: 0.0, top: 2.0, width: 28.0, height: 16.0 }
+  for at, struggle in analysis.struggles {
+    var entry = paragraph(wording.struggle_sentence(study, struggle), badge.right() + 10.0, y)
+    entry.shapes.push(svg.rect("struggle", badge))
+    entry.shapes.push(svg.text("flag centered", badge.middle().x, y, "{at + 1}"))
+    blocks.push(entry)
+  }
+
+  svg.stack(blocks, 6.0)
 }

@@ -27,3 +27,16 @@ test "a study with no shares has its dots and no bars" {
   image = picture_of(["5 5 | 5 5", each("5 5 | 5 5", "5 | 6 7 8")])
   expect image.count("<circle") == 8 and not image.contains("class='bar")
 }
+
+test "a struggle is flagged in the chart, and explained under the same number" {
+  image = picture_of(fixtures.textbook)
+  expect image.count("class='shade struggle'") == 1
+  expect image.lines().count(line => line.contains("class='flag") and line.contains(">1<")) == 2
+  expect image.contains("repeats on part P4 scatter widely")
+}
+
+test "each gap is flagged with its count of readings" {
+  image = picture_of(["1 2 3 | 1 2 3", "1 2 | "])
+  expect image.count("class='shade incomplete'") == 2
+  expect image.contains(">2/3<") and image.contains(">0/3<")
+}

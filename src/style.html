@@ -34,4 +34,7 @@ polyline { fill: none }
 .marginal { fill: #9a6200 }
 .unacceptable, .too_coarse { fill: #b42318 }
 .incomplete { fill: #486581 }
+.struggle { fill: #c2410c }
+.shade { opacity: 0.12 }
+.flag { fill: #fff; font-weight: bold }
 </style>
