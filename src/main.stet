@@ -35,22 +35,26 @@ fn read_study(path: Path?) -> Study {
   Study.of(sheet.parse(text)) catch problem { fail bad_input(problem.message()) }
 }
 
-fn save_picture(out: Path, image: Str, input: Path?) {
-  if input is some(path) and io.is_same_file(path, out) {
-    fail bad_input("--svg would overwrite the readings")
-  }
-
-  io.save_or_print(out, add => add(image))
+// Standard input may be a file too, but that only shows before any of it has been read.
+fn is_input(out: Path, input: Path?) -> Bool {
+  if input is some(path) { return io.is_same_file(path, out) }
+  io.open_stdin() is some(file)
+    and io.stat(out) is some(existing)
+    and existing.is_same_file(file.stat())
 }
 
 fn run(options: Options) -> Outcome {
   input = options.file?.path()
+  if options.svg is some(out) {
+    would_overwrite = is_input(out.path(), input) catch e { fail bad_input("{e}") }
+    if would_overwrite { fail bad_input("--svg would overwrite the readings") }
+  }
+
   study = read_study(input)
   analysis = analyze(study)
   if options.svg is some(out) {
-    save_picture(out.path(), picture.draw(study, analysis), input) catch io.Error(e) {
-      fail output_lost(e)
-    }
+    image = picture.draw(study, analysis)
+    io.save_or_print(out.path(), add => add(image)) catch e { fail output_lost(e) }
   }
 
   io.with_stdout(add => add(report.write(study, analysis))) catch e { fail output_lost(e) }

@@ -27,6 +27,10 @@ expect_exit 0 "$PROGRAM" in.csv --svg chart.svg
 expect_text chart.svg 'Part 2, Ben: 91 (line 9)'
 expect_text out Acceptable
 
+expect_exit 2 "$PROGRAM" --svg in.csv < in.csv
+expect_text err 'would overwrite'
+expect_text in.csv 2,Ben,91
+
 expect_exit 2 "$PROGRAM" missing
 expect_text err 'no such file or folder'
 
