@@ -13,3 +13,24 @@
 4. A gauge too coarse to show any variation is never praised.
 5. Variation is put down to the source that it came from, whatever the unit or the zero point.
 6. An inspector who struggles with a part is pointed out, and colleagues who agree aren't blamed.
+
+## Other rules
+- Shares are of the variance, by two-way random-effects ANOVA. A negative estimate counts as zero.
+  The interaction is never pooled into repetition, so figures can differ from tools that pool it.
+- Shares are rounded to tenths, and the largest remainders get the tenths that are left over.
+- Measuring is acceptable up to 1% of the variance and marginal up to 9%, judged before rounding.
+- A gauge is too coarse if the repeats are identical in more than half of the combinations.
+- Readings count exactly as written, so 0.30000000000000004 differs from 0.3. An exponent beyond
+  ±324 is refused.
+- A blank reading wasn't taken. Any other reading that isn't a number stops the run.
+- Each combination should have the commonest number of readings (the larger in a tie, and at least
+  two). One with too many also makes the study incomplete, since no reading is ever dropped.
+- Names are trimmed, their case matters, and they're shown in order of first appearance.
+- An inspector struggles with a part if their repeats on it scatter far more than their colleagues'
+  repeats do, or their average is far from the colleagues' once usual biases are taken out.
+- "Far" is more than one step of the gauge, and beyond chance at about 1% per study for each of the
+  two kinds. The step is the largest number that divides all differences between readings.
+- When only two inspectors can be compared on a part and they disagree, both are named.
+- An inspector's usual bias is their median one. So for someone who strays the same way on half of
+  the parts or more, the other parts may be the ones named.
+- `--svg` replaces an existing file, but never the readings.
