@@ -68,8 +68,6 @@ fn count_flat_cells(study: Study) -> Int {
 
   var count = 0
   for part in 0..study.parts.size {
-    invariant if never_varies(study) { count == part * study.inspectors.size }
-
     for inspector in 0..study.inspectors.size {
       invariant if never_varies(study) { count == part * study.inspectors.size + inspector }
 
