@@ -12,7 +12,15 @@ pub data Reading {
 }
 
 // The names are in order of first appearance, and include those on rows whose reading is blank.
-pub data Sheet { parts: List<Text>, inspectors: List<Text>, readings: List<Reading> }
+pub type Sheet {
+  pub readonly parts: List<Text>,
+  pub readonly inspectors: List<Text>,
+  pub readonly readings: List<Reading>,
+}
+  claim @parts.all_distinct(name => name) and @inspectors.all_distinct(name => name)
+  claim every reading in @readings {
+    @parts.has(reading.part) and @inspectors.has(reading.inspector)
+  }
 
 pub table Column | headings: [Str] {
   part           | ["part"]
@@ -55,6 +63,10 @@ fn read_rows(text: Str) -> Sheet {
 
   var parts = Set<Text>(), inspectors = Set<Text>(), readings = List<Reading>()
   while reader.next() {
+    invariant every reading in readings {
+      parts.has(reading.part) and inspectors.has(reading.inspector)
+    }
+
     if reader.row.all(cell => cell.is_blank()) { continue }
     line = reader.line
     part = parse_name(reader.row[part_at]) else fail Problem.no_name(line, :part)

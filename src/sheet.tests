@@ -33,3 +33,42 @@ expect parse("{header}1,Ana,2\n ,Ana,2\n") fails :no_name(3, :part)
 expect parse("{header}1,,2\n") fails :no_name(2, :inspector)
 expect parse("{header}1,Ana,NaN\n") fails :not_a_number(2, "NaN")
 expect parse("{header}1,Ana,2,5\n") fails :not_csv(_)
+
+// Names that a careless reader would split, skip or take for one another.
+table Name  | text: Str {
+  digit     | "1"
+  padded    | "01"
+  comment   | "#1"
+  heading   | "part"
+  separated | "a,b;c|d\te"
+  quoted    | "3\" pin"
+  two_lines | "a\nb"
+}
+
+data Row { part: Name, inspector: Name, tenths: i8? }
+
+fn quote(name: Name) -> Text { "\"{name.text.replace("\"", "\"\"")}\"" }
+
+test "each row with a value becomes one reading, and each name is listed once" (rows: List<Row>) {
+  (separator, line_end) = (each(",", ";", "\t", "|"), each("\n", "\r\n"))
+  var text = ["part", "inspector", "reading"].join(separator) + line_end
+  var parts = List<Text>(), inspectors = List<Text>(), readings = List<Reading>()
+  for row in rows {
+    (part, inspector) = (row.part.text, row.inspector.text)
+    parts.push_unique(part)
+    inspectors.push_unique(inspector)
+    written = row.tenths.map(tenths => "{tenths}e-1") else ""
+    if row.tenths is some(tenths) {
+      line = text.count("\n") + 1
+      readings.push(Reading { line, part, inspector, value: fraction.ratio(tenths, 10), written })
+    }
+
+    text.add([quote(row.part), quote(row.inspector), written].join(separator) + line_end)
+  }
+
+  if readings.is_empty() {
+    expect parse(text) fails :no_readings
+  } else {
+    expect parse(text) == Sheet { parts, inspectors, readings }
+  }
+}

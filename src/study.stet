@@ -11,12 +11,18 @@ pub type Study {
   pub readonly reading_count: Size,
   cells: Map<(Text, Text), List<Reading>>,
 }
+  // Walking the two lists of names reaches every cell, and reaches it once.
+  claim @parts.all_distinct(name => name) and @inspectors.all_distinct(name => name)
+  claim every names, cell in @cells {
+    @parts.has(names.0) and @inspectors.has(names.1) and not cell.is_empty()
+  }
 
 // A combination of a part and an inspector that has too few readings, or too many.
 pub data Gap { part: Size, inspector: Size, found: Size }
 
 pub fn Study.of(sheet: Sheet) -> Study {
   claim result.parts == sheet.parts and result.inspectors == sheet.inspectors
+  claim result.reading_count == sheet.readings.size
 
   // A cell holds each reading of its own part and inspector once, and no others.
   claim every part: Text {
@@ -24,6 +30,23 @@ pub fn Study.of(sheet: Sheet) -> Study {
       result.readings_of(part, inspector)
         == sheet.readings.filter(reading => reading.part == part and reading.inspector == inspector)
     }
+  }
+
+  // The analysis and the chart reach cells by position. That way too, they meet each reading as
+  // often as the sheet has it, under its own names and nowhere else.
+  claim every reading in sheet.readings {
+    result.parts.find(reading.part) is some(own_part)
+      and result.inspectors.find(reading.inspector) is some(own_inspector)
+      and every part in 0..result.parts.size {
+        every inspector in 0..result.inspectors.size {
+          result.cell(part, inspector).count_of(reading)
+            == if part == own_part and inspector == own_inspector {
+              sheet.readings.count_of(reading)
+            } else {
+              0
+            }
+        }
+      }
   }
 
   var cells = Map<(Text, Text), List<Reading>>()
