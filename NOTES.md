@@ -23,8 +23,9 @@
 - Readings count exactly as written, so 0.30000000000000004 differs from 0.3. An exponent beyond
   ±324 is refused.
 - A blank reading wasn't taken. Any other reading that isn't a number stops the run.
-- Each combination should have the commonest number of readings (the larger in a tie, and at least
-  two). One with too many also makes the study incomplete, since no reading is ever dropped.
+- Each combination should have the commonest number of readings among those that have any (the
+  larger in a tie, and at least two). One with too many also makes the study incomplete, since no
+  reading is ever dropped.
 - Names are trimmed, their case matters, and they're shown in order of first appearance.
 - An inspector struggles with a part if their repeats on it scatter far more than their colleagues'
   repeats do, or their average is far from the colleagues' once usual biases are taken out.

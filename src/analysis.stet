@@ -23,7 +23,7 @@ pub data Analysis {
 
 // Returns none if the study is incomplete.
 pub fn analyze(study: Study) -> Analysis? {
-  claim (result is not none) == study.is_complete()
+  claim (result is not none) == study.is_balanced()
 
   // No verdict rests on a study with a hole in it.
   claim if result is not none {

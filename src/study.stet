@@ -67,6 +67,8 @@ pub fn Study.readings_of(self, part: Text, inspector: Text) -> [Reading] {
 }
 
 pub fn Study.cell(self, part: Size, inspector: Size) -> [Reading] {
+  claim result.size == @size_of(part, inspector)
+
   @readings_of(@parts[part], @inspectors[inspector])
 }
 
@@ -89,13 +91,45 @@ pub fn Study.map_cells<T: Owned>(self, summarize: fn([Fraction]) -> T) -> List<L
   })
 }
 
+// True if there are parts and inspectors to compare, and every cell has the same number of repeats.
+pub spec fn Study.is_balanced(self) -> Bool {
+  @parts.size >= 2
+    and @inspectors.size >= 2
+    and @size_of(0, 0) >= 2
+    and every part in 0..@parts.size {
+      every inspector in 0..@inspectors.size { @size_of(part, inspector) == @size_of(0, 0) }
+    }
+}
+
+spec fn Study.size_of(self, part: Int, inspector: Int) -> Int {
+  if @cells.get((@parts[part], @inspectors[inspector])) is some(cell) { cell.size } else { 0 }
+}
+
+// Empty cells aren't kept, so they aren't counted.
+spec fn Study.cells_of_size(self, size: Int) -> Int {
+  @cells.entry_list().count(entry => entry.value.size == size)
+}
+
+// True if no other size is commoner, or as common and larger.
+spec fn Study.is_commonest(self, size: Int) -> Bool {
+  every _, cell in @cells {
+    (@cells_of_size(cell.size), cell.size) <= (@cells_of_size(size), size)
+  }
+}
+
 // Returns how many readings each cell should have. The sheet doesn't say, so this is the commonest
 // number, or the larger in a tie, since a reading is likelier to be skipped than added.
 pub fn Study.repeats(self) -> Size {
   claim result >= 2
+  claim @is_commonest(result) or (result == 2 and @is_commonest(1))
+
+  // A study that has the same number of readings everywhere is never asked for another number.
+  claim if @is_balanced() { result == @size_of(0, 0) }
 
   var cells_by_size = Map<Size, Int>()
   for _, cell in @cells { cells_by_size.increment(cell.size) }
+
+  prove every size: Size { (cells_by_size.get(size) else 0) == @cells_of_size(size) }
   commonest = cells_by_size.entry_list().max_by(entry => (entry.value, entry.key))
     else return fewest_to_compare
   max(commonest.key, fewest_to_compare)
@@ -105,13 +139,23 @@ pub fn Study.repeats(self) -> Size {
 pub fn Study.gaps(self, repeats: Size) -> List<Gap> {
   claim every part in 0..@parts.size {
     every inspector in 0..@inspectors.size {
-      @cell(part, inspector).size == repeats
-        or result.has(Gap { part, inspector, found: @cell(part, inspector).size })
+      @size_of(part, inspector) == repeats
+        or result.has(Gap { part, inspector, found: @size_of(part, inspector) })
     }
   }
 
   claim every gap in result {
-    gap.found != repeats and gap.found == @cell(gap.part, gap.inspector).size
+    gap.part < @parts.size
+      and gap.inspector < @inspectors.size
+      and gap.found != repeats
+      and gap.found == @size_of(gap.part, gap.inspector)
+  }
+
+  // They're in order of part and inspector, so none is listed twice.
+  claim every at, gap in result {
+    every earlier in result[..at] {
+      (earlier.part, earlier.inspector) < (gap.part, gap.inspector)
+    }
   }
 
   var gaps = List<Gap>()
@@ -126,6 +170,8 @@ pub fn Study.gaps(self, repeats: Size) -> List<Gap> {
 }
 
 pub fn Study.is_complete(self) -> Bool {
+  claim result == @is_balanced()
+
   @parts.size >= fewest_to_compare
     and @inspectors.size >= fewest_to_compare
     and @gaps(@repeats()).is_empty()

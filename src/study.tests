@@ -20,6 +20,7 @@ test "missing, short and overfull cells are all gaps" {
 }
 
 expect study_of(["1 2 | 1 2 3", "1 2 | 1 2 3"]).repeats() == 3
+expect study_of(["1 2 3 | | ", " | 1 2 3 | ", " | | 1 2"]).repeats() == 3
 expect study_of(["1 2 | 1 2", "1 2 | 1 2"]).is_complete()
 expect not study_of(["1 | 1", "2 | 2"]).is_complete()
 expect not study_of(["1 2 | 1 2"]).is_complete()
