@@ -1,45 +1,14 @@
-// These tests read the SVG's text back, and locate each dot as a person would, by the axes.
-import ./sheet
+import ./drawing { Drawing }
 import ./fixtures
+import ./sheet
 
-data Element { source: Text }
-
-fn elements(block: Block, class: Str) -> List<Element> {
-  lines = svg.document("", block, 0.0).lines().map(line => Element { source: line })
-  lines.filter(line => line.source.contains("class='{class}"))
-}
-
-fn Element.between(self, before: Str, after: Str) -> Text {
-  rest = @source.cut_text(before).1 else panic("the element lacks that")
-  rest.cut_text(after).0
-}
-
-fn Element.number(self, name: Str) -> F64 {
-  @between(" {name}='", "'").to_float() else panic("not a number")
-}
-
-fn Element.label(self) -> Text {
-  @between("<text", "<").cut('>').1 else panic("not a text element")
-}
-
-fn name_under(block: Block, tier: Str, x: F64) -> Text? {
-  boxes = elements(block, "{tier}-tier")
-  at = try boxes.find_where(box => box.number("x") < x < box.number("x") + box.number("width"))
-  elements(block, "{tier}-name")[at].label()
-}
-
-fn value_at(block: Block, y: F64) -> F64 {
-  ticks = elements(block, "tick")
-    .map(tick => (tick.number("y"), tick.label().to_float() else panic("not a number")))
-  ((bottom, lowest), (top, highest)) = (ticks[0], ticks[ticks.size - 1])
-  lowest + (highest - lowest) * (y - bottom) / (top - bottom)
-}
+fn drawing_of(block: Block) -> Drawing { Drawing { source: svg.document("", block, 0.0) } }
 
 // Returns the rounded values that each line of a class passes through.
-fn line_values(block: Block, class: Str) -> List<List<F64>> {
-  elements(block, class).map(line => line.between("points='", "'").words().map(point => {
+fn line_values(chart: Drawing, class: Str) -> List<List<F64>> {
+  chart.elements(class).map(line => line.between("points='", "'").words().map(point => {
     y = point.cut(',').1?.to_float() else panic("not a point")
-    value_at(block, y).round()
+    chart.value_at(y).round()
   }))
 }
 
@@ -55,40 +24,44 @@ test "every reading is drawn once, at its value, above its own names" (
   lines = rows.map(row => "{row.part.name},{row.inspector.name},{row.value}\n")
   study = Study.of(sheet.parse("part,inspector,reading\n{lines.join("")}"))
 
-  // This is wide enough for a single row.
-  block = draw(study, Map(), 400.0 + 70.0 * F64(rows.size))
+  // The narrowest has a row for each part, and the widest has a single row.
+  width = each(0.0, 300.0, 400.0 + 70.0 * F64(rows.size))
 
-  dots = elements(block, "reading")
-  expect dots.size == rows.size
-  for at, row in rows {
-    [dot] =
-      dots.filter(drawn => drawn.source.contains("(line {at + 2})")) else panic("not drawn once")
-    x = dot.number("cx")
-    expect name_under(block, "part", x) == row.part.name
-    expect name_under(block, "inspector", x) == row.inspector.name
-    expect (value_at(block, dot.number("cy")) - F64(row.value)).abs() < 0.1
-    expect dots.count(other => (other.number("cx") - x).abs() < 6.5) == 1
+  var lines_drawn = List<Int>()
+  for chart in drawing_of(draw(study, Map(), width)).chart_rows() {
+    dots = chart.elements("reading")
+    for dot in dots {
+      line = dot.between("(line ", ")").to_int() else panic("not a line number")
+      lines_drawn.push(line)
+      (row, x) = (rows[line - 2], dot.number("cx"))
+      expect chart.names_under(x) == "{row.part.name} {row.inspector.name}"
+      expect (chart.value_at(dot.number("cy")) - F64(row.value)).abs() < 0.1
+      expect dots.count(other => (other.number("cx") - x).abs() < 6.5) == 1
+    }
   }
+
+  expect lines_drawn.sorted() == List.filled_by(rows.size, at => at + 2)
 }
 
 test "the lines pass through the averages" {
-  block = draw(fixtures.study_of(["0 0 30 | 20 30 40", "50 60 70 | 80 80 80"]), Map(), 600.0)
-  expect line_values(block, "link") == [[10.0, 30.0], [60.0, 80.0]]
-  expect line_values(block, "cell-average").map(line => line[0]) == [10.0, 30.0, 60.0, 80.0]
-  expect line_values(block, "part-average") == [[20.0, 20.0], [70.0, 70.0]]
-  expect line_values(block, "overall-average") == [[45.0, 45.0]]
+  study = fixtures.study_of(["0 0 30 | 20 30 40", "50 60 70 | 80 80 80"])
+  chart = drawing_of(draw(study, Map(), 600.0))
+  expect line_values(chart, "link") == [[10.0, 30.0], [60.0, 80.0]]
+  expect line_values(chart, "cell-average").map(line => line[0]) == [10.0, 30.0, 60.0, 80.0]
+  expect line_values(chart, "part-average") == [[20.0, 20.0], [70.0, 70.0]]
+  expect line_values(chart, "overall-average") == [[45.0, 45.0]]
 }
 
 test "a long study wraps, and each row has its own axes" {
   block = draw(fixtures.study_of(List.filled(25, "1 2 | 3 4")), Map(), 600.0)
   expect block.width < 600.1 and block.shapes.size == 3
-  expect elements(block, "reading").size == 100
+  expect drawing_of(block).elements("reading").size == 100
   for shape in block.shapes {
-    row = Block { ..block, shapes: [shape] }
-    for dot in elements(row, "reading") {
-      expect name_under(row, "part", dot.number("cx")) == dot.between("Part ", ",")
-      expect name_under(row, "inspector", dot.number("cx")) == dot.between(", ", ":")
-      expect dot.between(": ", " ").to_float() == value_at(row, dot.number("cy")).round()
+    row = drawing_of(Block { ..block, shapes: [shape] })
+    for dot in row.elements("reading") {
+      expect row.name_under("part", dot.number("cx")) == dot.between("Part ", ",")
+      expect row.name_under("inspector", dot.number("cx")) == dot.between(", ", ":")
+      expect dot.between(": ", " ").to_float() == row.value_at(dot.number("cy")).round()
     }
   }
 }
@@ -96,8 +69,8 @@ test "a long study wraps, and each row has its own axes" {
 test "a flag stands over its own cell" {
   var flags: Flags = Map()
   flags[(2, 1)] = Flag { class: "struggle", label: "1" }
-  block = draw(fixtures.study_of(List.filled(4, "1 2 | 3 4 | 5 6")), flags, 600.0)
-  [label] = elements(block, "flag") else panic("not drawn once")
-  expect name_under(block, "part", label.number("x")) == "P3"
-  expect name_under(block, "inspector", label.number("x")) == "Ben"
+  chart = drawing_of(draw(fixtures.study_of(List.filled(4, "1 2 | 3 4 | 5 6")), flags, 600.0))
+  [label] = chart.elements("flag") else panic("not drawn once")
+  expect chart.name_under("part", label.number("x")) == "P3"
+  expect chart.name_under("inspector", label.number("x")) == "Ben"
 }

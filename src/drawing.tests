@@ -1,0 +1,52 @@
+// Reads an SVG's text back for the other tests, and locates each mark as a person would, by the
+// axes.
+
+// A whole picture, or some of its lines.
+pub data Drawing { source: Text }
+
+pub data Element { source: Text }
+
+// Finds the elements whose list of classes starts with `class`.
+pub fn Drawing.elements(self, class: Str) -> List<Element> {
+  lines = @source.lines().filter(line => line.contains("class='{class}"))
+  lines.map(line => Element { source: line })
+}
+
+// Each row of the chart has its own origin and its own axes.
+pub fn Drawing.chart_rows(self) -> List<Drawing> {
+  groups = @source.split_text("<g transform='translate(").map(group => Drawing { source: group })
+  groups.filter(group => group.source.contains("class='part-tier"))
+}
+
+pub fn Drawing.name_under(self, tier: Str, x: F64) -> Text? {
+  boxes = @elements("{tier}-tier")
+  box = try boxes.first_where(drawn => drawn.spans(x))
+  @elements("{tier}-name").first_where(name => box.spans(name.number("x")))?.label()
+}
+
+// Returns the names of the part and the inspector, as in "P3 Ben".
+pub fn Drawing.names_under(self, x: F64) -> Text {
+  "{@name_under("part", x) else "nothing"} {@name_under("inspector", x) else "nobody"}"
+}
+
+pub fn Drawing.value_at(self, y: F64) -> F64 {
+  ticks = @elements("tick")
+    .map(tick => (tick.number("y"), tick.label().to_float() else panic("not a number")))
+  ((bottom, lowest), (top, highest)) = (ticks[0], ticks[ticks.size - 1])
+  lowest + (highest - lowest) * (y - bottom) / (top - bottom)
+}
+
+pub fn Element.between(self, before: Str, after: Str) -> Text {
+  rest = @source.cut_text(before).1 else panic("the element lacks that")
+  rest.cut_text(after).0
+}
+
+pub fn Element.number(self, name: Str) -> F64 {
+  @between(" {name}='", "'").to_float() else panic("not a number")
+}
+
+pub fn Element.label(self) -> Text {
+  @between("<text", "<").cut('>').1 else panic("not a text element")
+}
+
+fn Element.spans(self, x: F64) -> Bool { @number("x") < x < @number("x") + @number("width") }
