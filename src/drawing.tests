@@ -29,6 +29,15 @@ pub fn Drawing.names_under(self, x: F64) -> Text {
   "{@name_under("part", x) else "nothing"} {@name_under("inspector", x) else "nobody"}"
 }
 
+// Returns the names under each shaded column, and the label on top of it, as in "P3 Ben 1/2".
+pub fn Drawing.flags(self, class: Str) -> List<Text> {
+  @chart_rows().flat_map(row => row.elements("shade {class}").map(shade => {
+    [flag] = row.elements("flag").filter(label => shade.spans(label.number("x")))
+      else panic("a column has one label")
+    "{row.names_under(flag.number("x"))} {flag.label()}"
+  }))
+}
+
 pub fn Drawing.value_at(self, y: F64) -> F64 {
   ticks = @elements("tick")
     .map(tick => (tick.number("y"), tick.label().to_float() else panic("not a number")))

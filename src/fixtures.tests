@@ -17,6 +17,13 @@ pub fn csv_of(rows: [Text]) -> Text {
   text
 }
 
+// Keeps the heading first.
+pub fn shuffled(csv: Str, seed: u64) -> Text {
+  var lines = csv.lines(), rng = random.new(seed)
+  rng.shuffle(edit lines[1..])
+  lines.map(line => "{line}\n").join("")
+}
+
 pub fn study_of(rows: [Text]) -> Study { Study.of(sheet.parse(csv_of(rows))) }
 
 // The worked example of the AIAG's Measurement Systems Analysis manual.

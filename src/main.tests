@@ -1,7 +1,8 @@
 // These tests run the real main on a simulated machine.
 import tasks
 import server/scenarios { CommandResult, read_file, run_command, start_command, write_file }
-import ./fixtures { csv_of }
+import ./drawing { Drawing }
+import ./fixtures { csv_of, shuffled }
 
 const complete = csv_of(["10 11 | 10 11", "90.5 91 | 91 9e1"])
 
@@ -81,5 +82,109 @@ test "a reader that goes away ends the tool with 141" with scenarios {
     process = start_command("in.csv")
     process.close_output()
     expect process.wait_for_exit(1m) == 141
+  })
+}
+
+// All that one run gives its user.
+data Output { exit_code: Int, report: Text, picture: Drawing }
+
+fn output_for(csv: Str) -> Output {
+  ran = run_command("--svg out.svg", input: csv)
+  expect ran.stderr == ""
+  source = read_file("out.svg") else panic("there's no picture")
+  Output { exit_code: ran.exit_code, report: ran.stdout, picture: Drawing { source } }
+}
+
+// The report's sections are its title, its verdict, its table and who struggles.
+fn Output.section(self, at: Size) -> List<Text> {
+  text = @report.split_text("\n\n").get(at) else return []
+  text.lines().map(line => line.words().list().join(" "))
+}
+
+// Returns the headline, which the picture has to have too, in the color for this tone.
+fn Output.headline(self, tone: Str) -> Text {
+  headline = @section(1)[0]
+  drawn = @picture.elements("heading {tone}'").map(text => text.label().replace("&#39;", "'"))
+  expect drawn == [headline]
+  headline
+}
+
+type Few = Int where 0 <= it <= 4
+type PartNumber = Int where 1 <= it <= 9
+data Exception { part: PartNumber, inspector: Few, readings: Few }
+type Exceptions = List<Exception> where it.size <= 8
+
+// A study with the usual number of readings in most combinations. Nine parts wrap the chart.
+data Ragged {
+  last_part: PartNumber,
+  last_inspector: Few,
+  usual: Few,
+  exceptions: Exceptions,
+  seed: u64,
+}
+
+fn Ragged.csv(self) -> Text {
+  var text = "part,inspector,reading\n"
+  for part in 1..=@last_part {
+    for inspector in 0..=@last_inspector {
+      exception = @exceptions.first_where(it => it.part == part and it.inspector == inspector)
+      readings = exception?.readings else @usual
+      fewest = if part == 1 and inspector == 0 { 1 } else { 0 }  // A sheet with none is refused.
+      for value in 0..max(readings, fewest) { text.add("P{part},I{inspector},{value}\n") }
+
+      // A reading that wasn't taken may be left blank, or have no row at all.
+      if (part + inspector) % 2 == 0 { text.add("P{part},I{inspector},\n") }
+    }
+  }
+
+  shuffled(text, @seed)
+}
+
+data Combination { names: Text, found: Int }
+
+// Counts the readings of each combination straight from the text.
+fn combinations_in(csv: Str) -> List<List<Combination>> {
+  rows = csv.lines()[1..].map(line => line.split(',').list())
+  (parts, inspectors) = (Set.of(rows.map(row => row[0])), Set.of(rows.map(row => row[1])))
+  parts.map(part => inspectors.map(inspector => {
+    found = rows.count(row => row[0] == part and row[1] == inspector and row[2] != "")
+    Combination { names: "{part} {inspector}", found }
+  }))
+}
+
+test "the report and the chart show every gap once, and only a study with none is judged" (
+  study: Ragged,
+) with scenarios {
+  csv = study.csv()
+  grid = combinations_in(csv)
+  combinations = grid.flat_map(row => row)
+  frequency = List.filled_by(5, size => combinations.count(cell => cell.found == size))
+  commonest = [1, 2, 3, 4].max_by(size => (frequency[size], size)) else panic("there are sizes")
+  wanted = max(commonest, 2)
+  gaps = combinations.filter(cell => cell.found != wanted)
+
+  with_tool(() => {
+    output = output_for(csv)
+    expect output.picture.flags("incomplete") == gaps.map(gap => "{gap.names} {gap.found}/{wanted}")
+    expect output.picture.elements("reading").size == combinations.sum(cell => cell.found)
+    if gaps.is_empty() and grid.size >= 2 and grid[0].size >= 2 {
+      expect output.exit_code == 0 and not output.report.contains("Incomplete")
+      return
+    }
+
+    expect output.exit_code == 1
+    expect output.headline("incomplete") == "Incomplete: this study can't judge the gauge yet."
+    expect not output.report.contains("%") and output.picture.elements("bar").is_empty()
+    expect output.report.contains("second part") == (grid.size < 2)
+    expect output.section(1).join(" ").contains("second inspector") == (grid[0].size < 2)
+    expect output.section(2).filter(line => line != "Part Inspector Readings") == gaps.map(gap => {
+      problem = if gap.found < wanted {
+        "{wanted - gap.found} missing"
+      } else {
+        "{gap.found - wanted} too many"
+      }
+
+      "{gap.names} {gap.found} of {wanted} {problem}"
+    })
   })
 }
