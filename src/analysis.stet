@@ -38,6 +38,13 @@ pub fn analyze(study: Study) -> Analysis? {
   // A gauge that never gave two different readings in a cell gets no other verdict.
   claim if result is some(analysis) and never_varies(study) { analysis.verdict == :too_coarse }
 
+  // A gauge is too coarse just when over half of the cells show no variation.
+  claim if result is some(analysis) {
+    analysis.flat_cells == flat_cells_in(study, study.parts.size)
+      and (analysis.verdict == :too_coarse)
+        == (2 * analysis.flat_cells > study.parts.size * study.inspectors.size)
+  }
+
   if not study.is_complete() { return none }
   variances = anova.divide(study)
   flat_cells = count_flat_cells(study)
@@ -61,15 +68,37 @@ spec fn never_varies(study: Study) -> Bool {
   }
 }
 
-fn is_flat(cell: [Reading]) -> Bool { cell.all(reading => reading.value == cell[0].value) }
+spec fn all_agree(cell: [Reading]) -> Bool {
+  every one in cell {
+    every other in cell { one.value == other.value }
+  }
+}
+
+spec fn flat_cells_in(study: Study, parts: Int) -> Int {
+  range_list(0, parts).sum(part => flat_cells_on(study, part, study.inspectors.size))
+}
+
+spec fn flat_cells_on(study: Study, part: Int, inspectors: Int) -> Int {
+  range_list(0, inspectors).count(inspector => all_agree(study.readings_at(part, inspector)))
+}
+
+fn is_flat(cell: [Reading]) -> Bool {
+  claim result == all_agree(cell)
+
+  cell.all(reading => reading.value == cell[0].value)
+}
 
 fn count_flat_cells(study: Study) -> Int {
   claim if never_varies(study) { result == study.parts.size * study.inspectors.size }
+  claim result == flat_cells_in(study, study.parts.size)
 
   var count = 0
   for part in 0..study.parts.size {
+    invariant count == flat_cells_in(study, part)
+
     for inspector in 0..study.inspectors.size {
       invariant if never_varies(study) { count == part * study.inspectors.size + inspector }
+      invariant count == flat_cells_in(study, part) + flat_cells_on(study, part, inspector)
 
       if is_flat(study.cell(part, inspector)) { count += 1 }
     }

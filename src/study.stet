@@ -67,7 +67,7 @@ pub fn Study.readings_of(self, part: Text, inspector: Text) -> [Reading] {
 }
 
 pub fn Study.cell(self, part: Size, inspector: Size) -> [Reading] {
-  claim result.size == @size_of(part, inspector)
+  claim result == @readings_at(part, inspector)
 
   @readings_of(@parts[part], @inspectors[inspector])
 }
@@ -101,8 +101,12 @@ pub spec fn Study.is_balanced(self) -> Bool {
     }
 }
 
-spec fn Study.size_of(self, part: Int, inspector: Int) -> Int {
-  if @cells.get((@parts[part], @inspectors[inspector])) is some(cell) { cell.size } else { 0 }
+spec fn Study.size_of(self, part: Int, inspector: Int) -> Int { @readings_at(part, inspector).size }
+
+// This is `cell` for claims, which need a result for any position.
+pub spec fn Study.readings_at(self, part: Int, inspector: Int) -> [Reading] {
+  if not (0 <= part < @parts.size and 0 <= inspector < @inspectors.size) { return [] }
+  @cells.get((@parts[part], @inspectors[inspector])) else []
 }
 
 // Empty cells aren't kept, so they aren't counted.
@@ -128,6 +132,11 @@ pub fn Study.repeats(self) -> Size {
 
   var cells_by_size = Map<Size, Int>()
   for _, cell in @cells { cells_by_size.increment(cell.size) }
+
+  // Every cell lies under one of the parts and one of the inspectors.
+  prove if @is_balanced() {
+    every _, cell in @cells { cell.size == @size_of(0, 0) }
+  }
 
   prove every size: Size { (cells_by_size.get(size) else 0) == @cells_of_size(size) }
   commonest = cells_by_size.entry_list().max_by(entry => (entry.value, entry.key))
