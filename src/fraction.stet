@@ -2,11 +2,19 @@
 // that are identical into a tiny variance, which would pass for an excellent gauge.
 import big { Integer }
 import decimal
+import ./exact { Ratio }
 
 // Always in lowest terms, with a positive denominator, so that `==` compares values.
 pub type Fraction { numerator: Integer, denominator: Integer }
+  claim @denominator.value() > 0
 
 pub Fraction is Equal
+
+pub spec fn Fraction.exact(self) -> Ratio {
+  claim result.denominator > 0
+
+  Ratio { numerator: @numerator.value(), denominator: @denominator.value() }
+}
 
 pub const zero = whole(0)
 
@@ -15,10 +23,16 @@ pub const zero = whole(0)
 const max_exponent = 324
 
 pub fn whole(number: Int) -> Fraction {
+  claim result.exact() == Ratio { numerator: number, denominator: 1 }
+
   Fraction { numerator: Integer.from_int(number), denominator: Integer.from_int(1) }
 }
 
-pub fn ratio(numerator: Int, denominator: Int) -> Fraction { whole(numerator).over(denominator) }
+pub fn ratio(numerator: Int, denominator: Int) -> Fraction {
+  claim if denominator > 0 { result.exact().equals(Ratio { numerator, denominator }) }
+
+  whole(numerator).over(denominator)
+}
 
 pub fn power_of_ten(exponent: Int) -> Fraction {
   power = Integer.from_int(10).pow(exponent.abs())
@@ -40,30 +54,50 @@ fn floor_quotient(dividend: Integer, divisor: Integer) -> Integer {
   division.quotient
 }
 
+// The library's gcd isn't proved, so this checks that it divides.
+fn exact_quotient(dividend: Integer, divisor: Integer) -> Integer {
+  claim result.value() * divisor.value() == dividend.value()
+
+  division = dividend.div_rem_floor(divisor) else panic("division by zero")
+  if not division.remainder.is_zero() { panic("a common divisor leaves no remainder") }
+  division.quotient
+}
+
 fn reduced(numerator: Integer, denominator: Integer) -> Fraction {
+  claim result.numerator.value() * denominator.value()
+    == numerator.value() * result.denominator.value()
+
   if denominator.is_zero() { panic("division by zero") }
   common = numerator.magnitude.gcd(denominator.magnitude)
   divisor = Integer.from_sign_and_magnitude(denominator.negative, common)
   Fraction {
-    numerator: floor_quotient(numerator, divisor),
-    denominator: floor_quotient(denominator, divisor),
+    numerator: exact_quotient(numerator, divisor),
+    denominator: exact_quotient(denominator, divisor),
   }
 }
 
 pub fn Fraction.add(self, other: Fraction) -> Fraction {
+  claim result.exact().equals(@exact().plus(other.exact()))
+
   numerator = @numerator.mul(other.denominator).add(other.numerator.mul(@denominator))
   reduced(numerator, @denominator.mul(other.denominator))
 }
 
 pub fn Fraction.sub(self, other: Fraction) -> Fraction {
+  claim result.exact().plus(other.exact()).equals(@exact())
+
   @add(Fraction { ..other, numerator: other.numerator.neg() })
 }
 
 pub fn Fraction.mul(self, other: Fraction) -> Fraction {
+  claim result.exact().equals(@exact().times(other.exact()))
+
   reduced(@numerator.mul(other.numerator), @denominator.mul(other.denominator))
 }
 
 pub fn Fraction.div(self, other: Fraction) -> Fraction {
+  claim result.exact().times(other.exact()).equals(@exact())
+
   reduced(@numerator.mul(other.denominator), @denominator.mul(other.numerator))
 }
 
@@ -94,6 +128,8 @@ pub fn Fraction.sqrt(self) -> Fraction {
 }
 
 pub fn Fraction.exceeds(self, other: Fraction) -> Bool {
+  claim result == @exact().exceeds(other.exact())
+
   @numerator.mul(other.denominator).compare(other.numerator.mul(@denominator)) > 0
 }
 
