@@ -1,5 +1,6 @@
 // What a study says about its gauge.
 import ./anova { Variances }
+import ./exact { Ratio }
 import ./fraction
 import ./shares { Percent }
 import ./sheet { Reading }
@@ -45,6 +46,12 @@ pub fn analyze(study: Study) -> Analysis? {
         == (2 * analysis.flat_cells > study.parts.size * study.inspectors.size)
   }
 
+  // Any other gauge is acceptable up to exactly 1% of the variance, and unacceptable beyond 9%.
+  claim if result is some(analysis) and analysis.verdict != :too_coarse {
+    (analysis.verdict == :acceptable) == is_within(analysis.variances, 1)
+      and (analysis.verdict == :unacceptable) == not is_within(analysis.variances, 9)
+  }
+
   if not study.is_complete() { return none }
   variances = anova.divide(study)
   flat_cells = count_flat_cells(study)
@@ -56,6 +63,11 @@ pub fn analyze(study: Study) -> Analysis? {
     verdict,
     struggles: struggles.find(study),
   }
+}
+
+spec fn is_within(variances: Variances, percent: Int) -> Bool {
+  limit = variances.exact_total().times(Ratio { numerator: percent, denominator: 100 })
+  not variances.exact_measuring().exceeds(limit)
 }
 
 spec fn never_varies(study: Study) -> Bool {
@@ -108,6 +120,12 @@ fn count_flat_cells(study: Study) -> Int {
 }
 
 fn judge(variances: Variances, flat_cells: Int, cells: Int) -> Verdict {
+  claim (result == :too_coarse) == (2 * flat_cells > cells)
+  claim if result != :too_coarse and variances.has_no_negative() {
+    (result == :acceptable) == is_within(variances, 1)
+      and (result == :unacceptable) == not is_within(variances, 9)
+  }
+
   // A coarse gauge still flickers on a part that lies between two of its steps, so a few cells
   // that vary don't show that its noise has been seen.
   if flat_cells * 2 > cells { return :too_coarse }
@@ -116,5 +134,20 @@ fn judge(variances: Variances, flat_cells: Int, cells: Int) -> Verdict {
 }
 
 pub fn measuring_exceeds(variances: Variances, percent: Int) -> Bool {
-  variances.measuring().exceeds(variances.total().mul(fraction.ratio(percent, 100)))
+  claim result == not is_within(variances, percent)
+
+  (measuring, total, share) =
+    (variances.measuring(), variances.total(), fraction.ratio(percent, 100))
+  limit = total.mul(share)
+  spec exact_share = Ratio { numerator: percent, denominator: 100 }
+  spec exact_limit = variances.exact_total().times(exact_share)
+  proof exact.products_are_equal(total.exact(), share.exact(), variances.exact_total(), exact_share)
+  proof exact.equals_chains(limit.exact(), total.exact().times(share.exact()), exact_limit)
+  proof exact.order_is_kept(
+    measuring.exact(),
+    limit.exact(),
+    variances.exact_measuring(),
+    exact_limit,
+  )
+  measuring.exceeds(limit)
 }

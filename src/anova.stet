@@ -1,5 +1,6 @@
 // Divides a complete study's variance among its sources, by a two-way analysis of variance in which
 // parts and inspectors are both random effects.
+import ./exact { Ratio }
 import ./fraction { Fraction, zero }
 import ./statistics { mean, sum, variance }
 import ./study { Study }
@@ -27,13 +28,52 @@ pub fn Variances.of(self, source: Source) -> Fraction {
   }
 }
 
-// All that comes from measuring and not from the parts, which is also called gauge R&R.
-pub fn Variances.measuring(self) -> Fraction { @inspectors.add(@interaction).add(@repetition) }
+pub spec fn Variances.has_no_negative(self) -> Bool {
+  not (@parts.is_negative()
+    or @inspectors.is_negative()
+    or @interaction.is_negative()
+    or @repetition.is_negative())
+}
 
-pub fn Variances.total(self) -> Fraction { @parts.add(@measuring()) }
+pub spec fn Variances.exact_measuring(self) -> Ratio {
+  @inspectors.exact().plus(@interaction.exact()).plus(@repetition.exact())
+}
+
+pub spec fn Variances.exact_total(self) -> Ratio { @parts.exact().plus(@exact_measuring()) }
+
+// All that comes from measuring and not from the parts, which is also called gauge R&R.
+pub fn Variances.measuring(self) -> Fraction {
+  claim result.exact().equals(@exact_measuring())
+
+  people = @inspectors.add(@interaction)
+  measuring = people.add(@repetition)
+  proof exact.sums_are_equal(
+    people.exact(),
+    @repetition.exact(),
+    @inspectors.exact().plus(@interaction.exact()),
+    @repetition.exact(),
+  )
+  proof exact.equals_chains(
+    measuring.exact(),
+    people.exact().plus(@repetition.exact()),
+    @exact_measuring(),
+  )
+  measuring
+}
+
+pub fn Variances.total(self) -> Fraction {
+  claim result.exact().equals(@exact_total())
+
+  measuring = @measuring()
+  total = @parts.add(measuring)
+  proof exact.sums_are_equal(@parts.exact(), measuring.exact(), @parts.exact(), @exact_measuring())
+  proof exact.equals_chains(total.exact(), @parts.exact().plus(measuring.exact()), @exact_total())
+  total
+}
 
 pub fn divide(study: Study) -> Variances {
   require study.is_complete()
+  claim result.has_no_negative()
 
   (parts, inspectors, repeats) = (study.parts.size, study.inspectors.size, study.repeats())
   cell_means = study.map_cells(values => mean(values))
@@ -50,7 +90,9 @@ pub fn divide(study: Study) -> Variances {
   between_parts = variance(part_means).times(inspectors * repeats)
   between_inspectors = variance(inspector_means).times(parts * repeats)
   interaction = sum(distance_variances).times(repeats).over(inspectors - 1)
-  within_cells = mean(study.map_cells(values => variance(values)).map(row => mean(row)))
+  cell_variances = study.map_cells(values => variance(values))
+  prove every row in cell_variances { statistics.has_no_negative(row) }
+  within_cells = mean(cell_variances.map(row => mean(row)))
 
   // A mean square includes the sources below it. Taking those out can leave less than nothing, by
   // chance, and the convention is to report that as zero.

@@ -16,6 +16,8 @@ pub spec fn Fraction.exact(self) -> Ratio {
   Ratio { numerator: @numerator.value(), denominator: @denominator.value() }
 }
 
+pub spec fn Fraction.is_negative(self) -> Bool { @exact().numerator < 0 }
+
 pub const zero = whole(0)
 
 // This covers any float that another program can export. Without a limit, a few bytes such as
@@ -103,9 +105,17 @@ pub fn Fraction.div(self, other: Fraction) -> Fraction {
 
 pub fn Fraction.times(self, factor: Int) -> Fraction { @mul(whole(factor)) }
 
-pub fn Fraction.over(self, divisor: Int) -> Fraction { @div(whole(divisor)) }
+pub fn Fraction.over(self, divisor: Int) -> Fraction {
+  claim if divisor > 0 { result.is_negative() == @is_negative() }
 
-pub fn Fraction.squared(self) -> Fraction { @mul(self) }
+  @div(whole(divisor))
+}
+
+pub fn Fraction.squared(self) -> Fraction {
+  claim not result.is_negative()
+
+  @mul(self)
+}
 
 pub fn Fraction.abs(self) -> Fraction { Fraction { ..self, numerator: @numerator.abs() } }
 

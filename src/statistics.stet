@@ -1,17 +1,28 @@
 // Exact summaries of a list of numbers. Apart from `sum`, they need at least one.
 import ./fraction { Fraction }
 
+pub spec fn has_no_negative(values: [Fraction]) -> Bool {
+  every value in values { not value.is_negative() }
+}
+
 pub fn sum(values: [Fraction]) -> Fraction {
+  claim if has_no_negative(values) { not result.is_negative() }
+
   var total = fraction.zero
   for value in values { total = total.add(value) }
   total
 }
 
-pub fn mean(values: [Fraction]) -> Fraction { sum(values).over(values.size) }
+pub fn mean(values: [Fraction]) -> Fraction {
+  claim if has_no_negative(values) { not result.is_negative() }
+
+  sum(values).over(values.size)
+}
 
 // The sample variance, which divides by one less than the count.
 pub fn variance(values: [Fraction]) -> Fraction {
   require values.size >= 2
+  claim not result.is_negative()
 
   center = mean(values)
   sum(values.map(value => value.sub(center).squared())).over(values.size - 1)
