@@ -38,6 +38,30 @@ pub fn Drawing.flags(self, class: Str) -> List<Text> {
   }))
 }
 
+// A bar is read with the label to its left, the track behind it and the share to its right.
+pub data Bar { label: Text, percent_of_track: F64, share: Text }
+
+pub fn Drawing.bars(self) -> List<Bar> {
+  @elements("bar ").map(bar => {
+    level = bar.number("y") + bar.number("height") / 2.0
+    group = Drawing {
+      source: @source.cut_text("share of the variance").1?.cut_text("</g>").0 else "",
+    }
+
+    beside = group.elements("prose strong").filter(text => text.number("y") == level)
+    [label, share] =
+      beside.sorted_by(text => text.number("x")) else panic("a bar has a label and a share")
+    track = group.elements("track").first_where(
+      rect => rect.number("y") == bar.number("y") and rect.number("x") == bar.number("x")
+    ) else panic("a bar has a track")
+    Bar {
+      label: label.label(),
+      percent_of_track: 100.0 * bar.number("width") / track.number("width"),
+      share: share.label(),
+    }
+  })
+}
+
 pub fn Drawing.value_at(self, y: F64) -> F64 {
   ticks = @elements("tick")
     .map(tick => (tick.number("y"), tick.label().to_float() else panic("not a number")))

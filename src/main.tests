@@ -1,8 +1,9 @@
 // These tests run the real main on a simulated machine.
+import random
 import tasks
 import server/scenarios { CommandResult, read_file, run_command, start_command, write_file }
 import ./drawing { Drawing }
-import ./fixtures { csv_of, shuffled }
+import ./fixtures { Count, Grid, csv_of, rows_of, shuffled }
 
 const complete = csv_of(["10 11 | 10 11", "90.5 91 | 91 9e1"])
 
@@ -186,5 +187,90 @@ test "the report and the chart show every gap once, and only a study with none i
 
       "{gap.names} {gap.found} of {wanted} {problem}"
     })
+  })
+}
+
+type Spread = Int where 0 <= it <= 6
+
+// A complete study in which each source has its own spread. Repeats that spread by 0 are identical,
+// and those that spread by 1 often are.
+data Mix {
+  parts: Count,
+  inspectors: Count,
+  repeats: Count,
+  bias: Spread,
+  interaction: Spread,
+  noise: Spread,
+  seed: u64,
+}
+
+fn Mix.grid(self, part_spread: Int) -> Grid {
+  var rng = random.new(@seed)
+  biases = List.filled_by(@inspectors, _ => rng.between(0, @bias))
+  List.filled_by(@parts, _ => {
+    size = rng.between(-part_spread, part_spread)
+    biases.map(bias => {
+      level = size + bias + rng.between(0, @interaction)
+      List.filled_by(@repeats, _ => level + rng.between(0, @noise))
+    })
+  })
+}
+
+// The hand method in whole numbers. Returns the four variances, all times the same factor.
+fn scaled_variances(grid: Grid) -> List<Int> {
+  (p, o, r) = (grid.size, grid[0].size, grid[0][0].size)
+  cells = grid.flat_map(row => row)
+  correction = cells.sum(cell => cell.sum()).pow(2)
+  inspector_totals = List.filled_by(o, at => grid.sum(row => row[at].sum()))
+
+  parts = p * grid.sum(row => row.sum(cell => cell.sum()).pow(2)) - correction
+  inspectors = o * inspector_totals.sum(total => total * total) - correction
+  between = p * o * cells.sum(cell => cell.sum().pow(2)) - correction
+  overall = p * o * r * cells.sum(cell => cell.sum(value => value * value)) - correction
+
+  factor = (p - 1) * (o - 1) * p * o * (r - 1)
+  interaction = (between - parts - inspectors) * factor / ((p - 1) * (o - 1))
+  noise = (overall - between) * factor / (p * o * (r - 1))
+  [
+    max(parts * factor / (p - 1) - interaction, 0) * p,
+    max(inspectors * factor / (o - 1) - interaction, 0) * o,
+    max(interaction - noise, 0) * p * o,
+    noise * p * o * r,
+  ]
+}
+
+fn csv_of_grid(grid: Grid) -> Text { csv_of(rows_of(grid, value => "{value}")) }
+
+fn tenths_in(share: Str) -> Int {
+  share.trim_suffix("%").replace(".", "").to_int() else panic("not a share")
+}
+
+test "the report and the picture give each source the same, right share" (mix: Mix) with scenarios {
+  grid = mix.grid(each(0, 5, 100))
+  variances = scaled_variances(grid)
+  total = variances.sum()
+
+  with_tool(() => {
+    output = output_for(shuffled(csv_of_grid(grid), mix.seed))
+    bars = output.picture.bars()
+    if total == 0 {
+      expect bars.is_empty() and not output.report.contains("%")
+      return
+    }
+
+    expect bars.map(bar => bar.label) == ["Parts", "Inspectors", "Interaction", "Repetition"]
+    rows = output.section(2)
+    for at, bar in bars {
+      tenths = tenths_in(bar.share)
+      expect tenths >= 0 and (tenths * total - 1000 * variances[at]).abs() < total
+      expect (bar.percent_of_track - F64(tenths) / 10.0).abs() < 0.01
+      expect rows[at + 1].starts_with("{bar.label} {bar.share} ")
+    }
+
+    expect bars.sum(bar => tenths_in(bar.share)) == 1000
+    expect rows.size == 6 and rows[5].starts_with("Total 100.0% ")
+    if output.report.cut_text("Measuring accounts for ").1 is some(rest) {
+      expect tenths_in(rest.cut(' ').0) == bars[1..].sum(bar => tenths_in(bar.share))
+    }
   })
 }
