@@ -12,6 +12,14 @@ pub fn Drawing.elements(self, class: Str) -> List<Element> {
   lines.map(line => Element { source: line })
 }
 
+// Returns all of the text that's shown.
+pub fn Drawing.words(self) -> Text {
+  @elements("")
+    .filter(element => element.source.contains("<text"))
+    .map(text => text.label())
+    .join(" ")
+}
+
 // Each row of the chart has its own origin and its own axes.
 pub fn Drawing.chart_rows(self) -> List<Drawing> {
   groups = @source.split_text("<g transform='translate(").map(group => Drawing { source: group })

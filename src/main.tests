@@ -274,3 +274,70 @@ test "the report and the picture give each source the same, right share" (mix: M
     }
   })
 }
+
+test "the report and the picture give the verdict that the readings call for" (mix: Mix)
+    with scenarios {
+  grid = mix.grid(each(5, 20, 100))
+  variances = scaled_variances(grid)
+  (measuring, total) = (variances[1..].sum(), variances.sum())
+  cells = grid.flat_map(row => row)
+  flat = cells.count(cell => cell.min() == cell.max())
+
+  with_tool(() => {
+    output = output_for(csv_of_grid(grid))
+    is_coarse = flat > cells.size - flat
+    expect output.exit_code == 0
+    if is_coarse {
+      expect output.headline("too_coarse") == "Too coarse: the gauge's repeatability is unknown."
+      expect total == 0 or output.section(1)[1].contains("identical in {flat} of {cells.size} ")
+    } else if 100 * measuring > 9 * total {
+      expect output.headline("unacceptable")
+        == "Unacceptable: fix the measuring before rejecting any parts."
+    } else if 100 * measuring > total {
+      expect output.headline("marginal") == "Marginal: don't rely on the measuring for close calls."
+    } else {
+      expect output.headline("acceptable")
+        == "Acceptable: the measuring can tell these parts apart."
+    }
+
+    for text in [output.report, output.picture.words()] {
+      expect text.contains("hidden by the coarse gauge") == (is_coarse and total > 0)
+      expect text.contains("noise in the gauge") == not is_coarse
+      expect text.contains("already") == (is_coarse and 100 * measuring > 9 * total)
+      expect not is_coarse
+        or not text.lower_ascii().replace("unacceptable", "").contains("acceptable")
+    }
+  })
+}
+
+test "the verdict is judged before the shares are rounded" with scenarios {
+  (second_part, tone, share) = each(
+    ("10 11", "acceptable", "1.0%"),
+    ("9.9 10.9", "marginal", "1.0%"),
+    ("3.18 4.18", "marginal", "9.0%"),
+    ("3.179 4.179", "unacceptable", "9.0%"),
+  )
+
+  with_tool(() => {
+    output = output_for(csv_of(["0 1 | 0 1", "{second_part} | {second_part}"]))
+    expect output.headline(tone).lower_ascii().starts_with(tone)
+    expect output.report.contains("Measuring accounts for {share} of")
+  })
+}
+
+test "the unit, the zero point and the order of the rows change no verdict or share" (
+  mix: Mix,
+  factor: i8,
+  zero_point: i32,
+  exponent: i8,
+) with scenarios {
+  if factor == 0 { return }
+  grid = mix.grid(20)
+  moved = csv_of(rows_of(grid, value => "{value * factor + zero_point}e{exponent}"))
+
+  with_tool(() => {
+    (before, after) = (output_for(csv_of_grid(grid)), output_for(shuffled(moved, mix.seed)))
+    expect after.section(1) == before.section(1)
+    expect after.picture.bars() == before.picture.bars()
+  })
+}
