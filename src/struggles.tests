@@ -1,13 +1,17 @@
 import random
-import ./fixtures { Grid, rows_of, study_of }
+import ./fixtures { Count, Grid, csv_of, rows_of, shuffled, study_of }
+import ./sheet
 
 // Nobody struggles here. The noise has a standard deviation of 10, and the biases are far larger.
-fn fair_grid(seed: Int, inspectors: Size = 3, parts: Size = 6) -> Grid {
+fn fair_grid(seed: Int, inspectors: Size = 3, parts: Size = 6, repeats: Size = 3) -> Grid {
   var rng = random.new(u64(seed))
-  List.filled_by(parts, part => List.filled_by(inspectors, inspector => List.filled_by(3, _ => {
-    noise = (rng.normal() * 10.0).round().to_int() else panic("the noise is small")
-    part * 1000 + inspector * 150 + noise
-  })))
+  List.filled_by(
+    parts,
+    part => List.filled_by(inspectors, inspector => List.filled_by(repeats, _ => {
+      noise = (rng.normal() * 10.0).round().to_int() else panic("the noise is small")
+      part * 1000 + inspector * 150 + noise
+    })),
+  )
 }
 
 fn found_in(grid: Grid) -> Text {
@@ -72,4 +76,114 @@ test "noise and steady bias seldom raise an alarm" {
 test "the textbook's one range that's out of control is found" {
   expect find(study_of(fixtures.textbook))
     == [Struggle { part: 3, inspector: 1, kind: :scatters, amount: fraction.ratio(102, 100) }]
+}
+
+type PartCount = Int where 2 <= it <= 10
+
+data Shape { parts: PartCount, inspectors: Count, repeats: Count, seed: u64 }
+
+// The repeats are about 10 apart in every cell, so not even chance can make anyone struggle.
+fn Shape.calm_grid(self) -> Grid {
+  var rng = random.new(@seed)
+  biases = List.filled_by(@inspectors, _ => rng.between(-500, 500))
+  List.filled_by(@parts, _ => {
+    size = rng.between(-5000, 5000)
+    biases.map(bias => {
+      var cell = List.filled_by(@repeats, at => size + bias + 10 * at + rng.between(-1, 1))
+      rng.shuffle(edit cell)
+      cell
+    })
+  })
+}
+
+data Fault { part: u8, inspector: u8, size: i8 }
+
+fn Fault.cell(self, shape: Shape) -> (Size, Size) {
+  (Int(@part) % shape.parts, Int(@inspector) % shape.inspectors)
+}
+
+// It's large enough to show in the smallest study.
+fn Fault.amount(self) -> Int { 10_000 * Int(@size) + 5000 }
+
+test "nobody is named in a calm study of any shape" (shape: Shape) {
+  expect found_in(shape.calm_grid()) == ""
+}
+
+test "a stray is found in a study of any shape, and colleagues who agree aren't named" (
+  shape: Shape,
+  fault: Fault,
+) {
+  var grid = shape.calm_grid()
+  (part, inspector) = fault.cell(shape)
+  for edit value in grid[part][inspector] { value += fault.amount() }
+
+  // With two parts, nothing shows which of them has the usual bias.
+  parts: List<Size> = if shape.parts == 2 { [0, 1] } else { [part] }
+  expected = parts.map(at => if shape.inspectors == 2 {
+    "{at}/0 disagrees, {at}/1 disagrees"
+  } else {
+    "{at}/{inspector} strays"
+  })
+
+  expect found_in(grid) == expected.join(", ")
+}
+
+test "a stray's amount is how far it is off" (shape: Shape, fault: Fault) {
+  if shape.parts == 2 { return }
+  var grid = shape.calm_grid()
+  (part, inspector) = fault.cell(shape)
+  for edit value in grid[part][inspector] { value += fault.amount() }
+
+  for struggle in find(study_of(rows_of(grid, value => "{value}"))) {
+    planted = if struggle.inspector == inspector { fault.amount() } else { -fault.amount() }
+    expect fraction.whole(10).exceeds(struggle.amount.sub(fraction.whole(planted)).abs())
+  }
+}
+
+test "an inspector who scatters on every part is named for each, and nobody else is" (
+  shape: Shape,
+  fault: Fault,
+) {
+  var grid = shape.calm_grid()
+  inspector = fault.cell(shape).1
+  for at, edit row in grid { row[inspector][0] += fault.amount() * (at % 3 * 2 - 1) }
+  expect found_in(grid)
+    == List.filled_by(shape.parts, part => "{part}/{inspector} scatters").join(", ")
+}
+
+// Gives each struggle under its names, with its amount in the unit of the original readings.
+fn named_struggles(csv: Str, unit: Fraction) -> Map<(Text, Text), (Kind, Fraction)> {
+  study = Study.of(sheet.parse(csv))
+  Map.of(find(study), struggle => {
+    amount = struggle.amount.div(if struggle.kind == :scatters { unit.abs() } else { unit })
+    ((study.parts[struggle.part], study.inspectors[struggle.inspector]), (struggle.kind, amount))
+  })
+}
+
+type Faults = List<(Fault, Bool)> where it.size <= 6
+
+// These faults are mild, so that many of them are close calls.
+test "the unit, the zero point and the order of the rows change no struggle" (
+  shape: Shape,
+  faults: Faults,
+  factor: i8,
+  zero_point: i32,
+  exponent: i8,
+) {
+  if factor == 0 { return }
+  var grid = fair_grid(Int(shape.seed >> 1), shape.inspectors, shape.parts, shape.repeats)
+  for (fault, is_stray) in faults {
+    (part, inspector) = fault.cell(shape)
+    for at, edit value in grid[part][inspector] {
+      if is_stray or at == 0 { value += 3 * Int(fault.size) }
+    }
+  }
+
+  // The coarse gauge's steps hide most of the noise.
+  step = each(1, 40)
+  plain = csv_of(rows_of(grid, value => "{value.floor_div(step)}"))
+  moved = csv_of(rows_of(grid, value => "{value.floor_div(step) * factor + zero_point}e{exponent}"))
+  unit = fraction.power_of_ten(exponent).times(factor)
+  expect named_struggles(shuffled(moved, shape.seed), unit)
+    == named_struggles(plain, fraction.whole(1))
 }
