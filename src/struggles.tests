@@ -65,12 +65,34 @@ test "a single step of a coarse gauge is nobody's fault" {
   expect found_in(grid) == "1/1 strays"
 }
 
-test "noise and steady bias seldom raise an alarm" {
-  (inspectors, parts) = (each(2, 3), each(3, 10))
-  alarms = List
-    .filled_by(200, seed => found_in(fair_grid(seed, inspectors, parts)))
-    .count(found => found != "")
-  expect alarms <= 10
+// A rate of 1% gives 20 alarms on average, and is outside 8 to 35 about once in 700 tries. Strays
+// have no lower limit, since they're judged cautiously where there are several colleagues.
+test "noise and steady bias raise each kind of alarm in about 1% of studies" {
+  set_time_limit(120s)
+  (inspectors, parts, repeats) =
+    each((2, 3, 3), (2, 10, 3), (3, 3, 3), (3, 10, 3), (2, 5, 2), (4, 5, 2), (3, 2, 5))
+  found = List.filled_by(2000, seed => found_in(fair_grid(seed, inspectors, parts, repeats)))
+  expect 8 <= found.count(text => text.contains("scatters")) <= 35
+  expect found.count(text => text.contains("strays") or text.contains("disagrees")) <= 35
+}
+
+test "a moderate struggle is nearly always found through the noise" {
+  (inspectors, parts, repeats) = each((2, 10, 3), (3, 10, 2), (3, 5, 3), (5, 4, 4))
+  var strays = 0, scatters = 0
+  for seed in 0..100 {
+    (part, inspector) = (seed % parts, seed % inspectors)
+    var strayed = fair_grid(seed, inspectors, parts, repeats), scattered = copy strayed
+    for edit value in strayed[part][inspector] { value += 70 }
+    scattered[part][inspector][0] += 110
+    if found_in(strayed)
+        .contains("{part}/{inspector} {if inspectors == 2 { "disagrees" } else { "strays" }}") {
+      strays += 1
+    }
+
+    if found_in(scattered).contains("{part}/{inspector} scatters") { scatters += 1 }
+  }
+
+  expect strays >= 95 and scatters >= 95
 }
 
 test "the textbook's one range that's out of control is found" {
