@@ -32,6 +32,9 @@
 - "Far" is more than one step of the gauge, and beyond chance at about 1% per study for each of the
   two kinds. The step is the largest number that divides all differences between readings.
 - When only two inspectors can be compared on a part and they disagree, both are named.
+- A combination whose repeats scatter isn't compared with the others, and doesn't count towards a
+  usual bias. With three inspectors or more, one who scatters isn't compared on any part unless
+  they and the steadiest inspector are both steady on at least three parts.
 - An inspector's usual bias is their median one. So for someone who strays the same way on half of
   the parts or more, the other parts may be the ones named.
 - `--svg` replaces an existing file, but never the readings.

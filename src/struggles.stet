@@ -18,6 +18,9 @@ pub data Struggle { part: Size, inspector: Size, kind: Kind, amount: Fraction }
 // The variance of repeats, pooled over some cells.
 data Pool { total: Fraction = fraction.zero, cells: Int = 0 }
 
+// For each part, every inspector's average, and the inspectors who can be compared on it.
+data Averages { rows: List<List<Fraction>>, comparable: List<List<Size>> }
+
 // What a difference has to exceed before it counts against an inspector.
 data Yardstick { step: Fraction, repeats: Int, cells: Int }
 
@@ -72,8 +75,9 @@ fn find_scattered(study: Study, steady: [List<Fraction?>], yardstick: Yardstick)
 fn find_strays(study: Study, steady: [List<Fraction?>], yardstick: Yardstick) -> List<Struggle> {
   noise = pool(steady.flat_map(row => row))
   var found = List<Struggle>()
-  for part, averages in unbiased_averages(study) {
-    compared = List.filled_by(averages.size, at => at).filter(at => steady[part][at] is not none)
+  Averages { rows, comparable } = steady_averages(study, steady)
+  for part, averages in without_biases(rows) {
+    compared = comparable[part]
     if compared.size < 2 { continue }
     consensus = median(compared.map(inspector => averages[inspector]))
     kind: Kind = if compared.size == 2 { :disagrees } else { :strays }
@@ -92,11 +96,65 @@ fn find_strays(study: Study, steady: [List<Fraction?>], yardstick: Yardstick) ->
   found
 }
 
-// Returns each cell's average, less the amount by which its inspector usually reads high.
-fn unbiased_averages(study: Study) -> List<List<Fraction>> {
-  var averages = study.map_cells(values => mean(values))
+// A wild average would pass for part of someone's usual bias, and make cells that agree seem to
+// differ. So a cell that can't be compared gets the average that the other cells predict for it.
+fn steady_averages(study: Study, steady: [List<Fraction?>]) -> Averages {
+  var rows = study.map_cells(values => mean(values))
+  everyone = positions(study.inspectors.size)
+  if steady.all(row => not row.has(none)) {
+    return Averages { rows, comparable: List.filled(rows.size, everyone) }
+  }
+
+  offsets = offsets_from(steadiest_inspector(study, steady), rows, steady)
+  var comparable = List<List<Size>>()
+  for part, edit row in rows {
+    is_comparable = everyone.map(at => steady[part][at] is not none and offsets[at] is not none)
+    compared = everyone.filter(at => is_comparable[at])
+    if compared.size < everyone.size {
+      sizes = compared.filter_map(at => row[at].sub(try offsets[at]))
+      size = if sizes.is_empty() { fraction.zero } else { median(sizes) }
+      for at, edit average in row {
+        if not is_comparable[at] { average = size.add(offsets[at] else fraction.zero) }
+      }
+    }
+
+    comparable.push(compared)
+  }
+
+  Averages { rows, comparable }
+}
+
+// A tie goes by name, so that the order of the rows doesn't matter.
+fn steadiest_inspector(study: Study, steady: [List<Fraction?>]) -> Size {
+  positions(study.inspectors.size)
+      .min_by(at => (steady.count(row => row[at] is none), study.inspectors[at][..]))
+    else panic("a study has an inspector")
+}
+
+// Returns how much higher each inspector reads than this one, on the parts where both are steady,
+// or none if those are too few.
+fn offsets_from(
+  reference: Size,
+  averages: [List<Fraction>],
+  steady: [List<Fraction?>],
+) -> List<Fraction?> {
+  (parts, inspectors) = (steady.size, steady[0].size)
+
+  // A median of fewer than three follows a stray, and its inspector would then outvote a colleague
+  // who is right. Two inspectors can't outvote each other.
+  fewest = if inspectors == 2 { 1 } else { min(parts, 3) }
+  List.filled_by(inspectors, inspector => {
+    shared = positions(parts)
+      .filter(part => [reference, inspector].all(at => steady[part][at] is not none))
+    differences = shared.map(part => averages[part][inspector].sub(averages[part][reference]))
+    if differences.size < fewest { none } else { some(median(differences)) }
+  })
+}
+
+// Takes from each average the amount by which its inspector usually reads high.
+fn without_biases(take averages: List<List<Fraction>>) -> List<List<Fraction>> {
   centers = averages.map(row => median(row))
-  for inspector in 0..study.inspectors.size {
+  for inspector in 0..averages[0].size {
     bias =
       median(List.filled_by(centers.size, part => averages[part][inspector].sub(centers[part])))
     for edit row in averages { row[inspector] = row[inspector].sub(bias) }
@@ -112,6 +170,8 @@ fn gauge_step(study: Study) -> Fraction {
   for value in values { step = step.gcd(value.sub(values[0])) }
   step
 }
+
+fn positions(count: Size) -> List<Size> { List.filled_by(count, at => at) }
 
 fn pool(variances: [Fraction?]) -> Pool {
   kept = variances.filter_map(cell_variance => cell_variance)

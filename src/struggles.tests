@@ -48,6 +48,10 @@ test "a wild reading doesn't hide a milder one, or count against a colleague" {
   expect found_in(grid) == "0/0 scatters, 3/1 scatters"
 }
 
+test "a wild reading doesn't pass for a usual bias" {
+  expect found_in([[[10, 11, 500], [10, 11, 10]], [[90, 91, 90], [90, 91, 90]]]) == "0/0 scatters"
+}
+
 test "the only steady inspector on a part isn't outvoted" {
   var grid = fair_grid(1)
   grid[2][0][0] += 9000
@@ -171,6 +175,60 @@ test "an inspector who scatters on every part is named for each, and nobody else
   for at, edit row in grid { row[inspector][0] += fault.amount() * (at % 3 * 2 - 1) }
   expect found_in(grid)
     == List.filled_by(shape.parts, part => "{part}/{inspector} scatters").join(", ")
+}
+
+test "wild readings on any of an inspector's parts get nobody else named" (
+  shape: Shape,
+  fault: Fault,
+  is_wild: [Bool; 10],
+) {
+  var grid = shape.calm_grid(), expected = List<Text>()
+  inspector = fault.cell(shape).1
+  for part in 0..shape.parts {
+    if not is_wild[part] { continue }
+    grid[part][inspector][0] += fault.amount()
+    expected.push("{part}/{inspector} scatters")
+  }
+
+  expect found_in(grid) == expected.join(", ")
+}
+
+test "a colleague's wild readings don't hide a stray, or pin it on someone else" {
+  (inspectors, wild_parts, strayer) = (each(2, 3, 4), each(1..=4), each(0, 1))
+  if strayer == inspectors - 1 { return }
+  var grid = fair_grid(1, inspectors)
+  for part in 0..wild_parts { grid[part][inspectors - 1][0] += 9000 }
+  for edit value in grid[5][strayer] { value += 200 }
+
+  // Two steady parts are too few to show which of them has the colleague's usual bias.
+  expected = match (inspectors, wild_parts) {
+    (2, 4) => "4/0 disagrees, 4/1 disagrees, 5/0 disagrees, 5/1 disagrees"
+    (2, _) | (3, 4) => "5/0 disagrees, 5/1 disagrees"
+    else => "5/{strayer} strays"
+  }
+
+  scatters = List.filled_by(wild_parts, part => "{part}/{inspectors - 1} scatters, ").join("")
+  expect found_in(grid) == scatters + expected
+}
+
+test "whatever else is wild, a stray is named, and nobody else is singled out" (
+  shape: Shape,
+  stray: Fault,
+  wild: Fault,
+  is_wild: [Bool; 10],
+) {
+  (part, strayer) = stray.cell(shape)
+  scatterer = wild.cell(shape).1
+  if shape.parts == 2 or shape.inspectors == 2 or scatterer == strayer { return }
+  var grid = shape.calm_grid()
+  for edit value in grid[part][strayer] { value += stray.amount() }
+  for at, edit row in grid {
+    if is_wild[at] { row[scatterer][0] += wild.amount() }
+  }
+
+  found = find(study_of(rows_of(grid, value => "{value}"))).filter(it => it.kind != :scatters)
+  expect found.any(it => it.inspector == strayer) and found.all(it => it.part == part)
+  expect found.all(it => it.inspector == strayer or it.kind == :disagrees)
 }
 
 // Gives each struggle under its names, with its amount in the unit of the original readings.
