@@ -7,6 +7,11 @@ import ./study { Study }
 // Roughly how often each of the two searches finds something in a study where nobody struggles.
 const false_alarm_rate = 0.01
 
+// The largest group of wild cells that's looked for at once. Each size that's tried adds a little
+// to the false alarms, and a larger group is more the gauge's trouble than that of particular
+// parts.
+const largest_wild_group = 10
+
 pub type Kind =
   | scatters   // The repeats are far more spread out than the colleagues' repeats.
   | strays     // The average is far from the colleagues', allowing for everyone's usual bias.
@@ -52,10 +57,13 @@ pub fn find(study: Study) -> List<Struggle> {
 }
 
 fn find_scattered(study: Study, steady: [List<Fraction?>], yardstick: Yardstick) -> List<Struggle> {
-  everyone = pool(steady.flat_map(row => row))
+  cells = steady.flat_map(row => row)
+  all = pool(cells)
+  limit = yardstick.narrowest_of_wild_group(cells, all)
+  everyone = if limit is none { all } else { pool(cells, limit) }
   var found = List<Struggle>()
   for inspector in 0..study.inspectors.size {
-    own = pool(steady.map(row => row[inspector]))
+    own = pool(steady.map(row => row[inspector]), limit)
     colleagues = Pool { total: everyone.total.sub(own.total), cells: everyone.cells - own.cells }
     for part, row in steady {
       cell_variance = row[inspector] else continue
@@ -68,6 +76,38 @@ fn find_scattered(study: Study, steady: [List<Fraction?>], yardstick: Yardstick)
   }
 
   found
+}
+
+// If several inspectors each have a wild cell, each one's colleagues seem noisy, and no cell stands
+// out by itself. So this looks for a group of the widest cells that's beyond chance as a whole, and
+// returns the least variance in it.
+fn Yardstick.narrowest_of_wild_group(self, variances: [Fraction?], all: Pool) -> Fraction? {
+  var rest = all, ways_to_choose = 1.0, narrowest: Fraction? = none
+  for at, cell_variance in widest(variances, min(largest_wild_group, all.cells / 2)) {
+    size = at + 1
+    ways_to_choose *= F64(rest.cells) / F64(size)
+    rest = Pool { total: rest.total.sub(cell_variance), cells: rest.cells - 1 }
+
+    // Any group of this size might have been the widest, so they all share the false alarm rate.
+    chance = @chance_of(cell_variance, size * (@repeats - 1), rest) * ways_to_choose
+    if size >= 2 and chance < false_alarm_rate / F64(largest_wild_group) {
+      narrowest = cell_variance
+    }
+  }
+
+  narrowest
+}
+
+// Returns the largest variances, largest first, without the cost of sorting them all.
+fn widest(variances: [Fraction?], count: Size) -> List<Fraction> {
+  var kept = List<Fraction>()
+  for cell in variances {
+    cell_variance = cell else continue
+    kept.insert(kept.partition_point(other => other.exceeds(cell_variance)), cell_variance)
+    kept.truncate(count)
+  }
+
+  kept
 }
 
 // This uses medians, since a mean would follow the inspector who strays, and so make the others
@@ -173,19 +213,29 @@ fn gauge_step(study: Study) -> Fraction {
 
 fn positions(count: Size) -> List<Size> { List.filled_by(count, at => at) }
 
-fn pool(variances: [Fraction?]) -> Pool {
-  kept = variances.filter_map(cell_variance => cell_variance)
+// Leaves out any variance that reaches the limit.
+fn pool(variances: [Fraction?], limit: Fraction? = none) -> Pool {
+  var kept = variances.filter_map(cell_variance => cell_variance)
+  if limit is some(too_wide) {
+    kept.retain(cell_variance => too_wide.exceeds(cell_variance))
+  }
+
   Pool { total: statistics.sum(kept), cells: kept.size }
 }
 
-// An F test of an estimated variance against the noise. Every cell gets a try, so they share the
-// false alarm rate.
+// Every cell gets a try, so they share the false alarm rate.
 fn Yardstick.is_beyond_chance(self, estimate: Fraction, freedom: Int, noise: Pool) -> Bool {
-  if noise.cells == 0 { return false }
+  noise.cells > 0 and @chance_of(estimate, freedom, noise) < false_alarm_rate / F64(@cells)
+}
+
+// An F test of an estimated variance against the noise.
+fn Yardstick.chance_of(self, estimate: Fraction, freedom: Int, noise: Pool) -> F64 {
+  // Nothing varies at all, so there's no noise to divide by.
+  if @step == fraction.zero { return 1.0 }
 
   // Rounding to a step adds this much variance, even where repeats that agree don't show it.
   rounding = @step.squared().over(12)
   ratio =
     estimate.div(noise.total.over(noise.cells).at_least(rounding)).to_float() else F64.infinity()
-  f_distribution.tail(ratio, freedom, noise.cells * (@repeats - 1)) < false_alarm_rate / F64(@cells)
+  f_distribution.tail(ratio, freedom, noise.cells * (@repeats - 1))
 }

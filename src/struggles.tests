@@ -193,6 +193,31 @@ test "wild readings on any of an inspector's parts get nobody else named" (
   expect found_in(grid) == expected.join(", ")
 }
 
+test "two wild readings don't hide each other" {
+  var grid = fair_grid(1, inspectors: 2, parts: 10)
+  grid[2][0][1] += 9000
+  grid[7][1][0] += 9000
+  expect found_in(grid) == "2/0 scatters, 7/1 scatters"
+}
+
+type WildReadings = List<Fault> where it.size <= 10
+
+test "wild readings are all found, whoever took them, in up to half of the cells" (
+  shape: Shape,
+  faults: WildReadings,
+) {
+  var grid = shape.calm_grid(), wild = Set<(Size, Size)>()
+  for fault in faults.first_items(shape.parts * shape.inspectors / 2) {
+    (part, inspector) = fault.cell(shape)
+
+    // The colleagues may have just one steady pair of repeats, and it takes more to stand out then.
+    if wild.add((part, inspector)) { grid[part][inspector][0] += 10 * fault.amount() }
+  }
+
+  expect found_in(grid)
+    == wild.keys().sorted().map(((part, inspector)) => "{part}/{inspector} scatters").join(", ")
+}
+
 test "a colleague's wild readings don't hide a stray, or pin it on someone else" {
   (inspectors, wild_parts, strayer) = (each(2, 3, 4), each(1..=4), each(0, 1))
   if strayer == inspectors - 1 { return }
