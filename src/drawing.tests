@@ -20,11 +20,15 @@ pub fn Drawing.words(self) -> Text {
     .join(" ")
 }
 
-// Each row of the chart has its own origin and its own axes.
-pub fn Drawing.chart_rows(self) -> List<Drawing> {
-  groups = @source.split_text("<g transform='translate(").map(group => Drawing { source: group })
-  groups.filter(group => group.source.contains("class='part-tier"))
+// Each group has its own origin.
+fn Drawing.groups(self) -> List<Drawing> {
+  @source.split_text("<g transform='translate(").map(group => Drawing { source: group })
 }
+
+fn Drawing.is_chart_row(self) -> Bool { @source.contains("class='part-tier") }
+
+// Each row of the chart has its own axes.
+pub fn Drawing.chart_rows(self) -> List<Drawing> { @groups().filter(group => group.is_chart_row()) }
 
 pub fn Drawing.name_under(self, tier: Str, x: F64) -> Text? {
   boxes = @elements("{tier}-tier")
@@ -50,24 +54,27 @@ pub fn Drawing.flags(self, class: Str) -> List<Text> {
 pub data Bar { label: Text, percent_of_track: F64, share: Text }
 
 pub fn Drawing.bars(self) -> List<Bar> {
-  @elements("bar ").map(bar => {
-    level = bar.number("y") + bar.number("height") / 2.0
-    group = Drawing {
-      source: @source.cut_text("share of the variance").1?.cut_text("</g>").0 else "",
-    }
+  @groups().flat_map(group => group.elements("bar ").map(bar => group.read_bar(bar)))
+}
 
-    beside = group.elements("prose strong").filter(text => text.number("y") == level)
-    [label, share] =
-      beside.sorted_by(text => text.number("x")) else panic("a bar has a label and a share")
-    track = group.elements("track").first_where(
-      rect => rect.number("y") == bar.number("y") and rect.number("x") == bar.number("x")
-    ) else panic("a bar has a track")
-    Bar {
-      label: label.label(),
-      percent_of_track: 100.0 * bar.number("width") / track.number("width"),
-      share: share.label(),
-    }
-  })
+fn Drawing.read_bar(self, bar: Element) -> Bar {
+  (left, top) = (bar.number("x"), bar.number("y"))
+  beside =
+    @elements("prose strong").filter(text => top < text.number("y") < top + bar.number("height"))
+  [label, share] =
+    beside.sorted_by(text => text.number("x")) else panic("a bar has a label and a share")
+  track = @elements("track")
+      .first_where(rect => rect.number("x") == left and rect.number("y") == top)
+    else panic("a bar has a track")
+  percent_of_track = 100.0 * bar.number("width") / track.number("width")
+  Bar { label: label.label(), percent_of_track, share: share.label() }
+}
+
+// Returns the first line of each sentence below the chart, by the number beside it.
+pub fn Drawing.numbered_notes(self) -> Map<Text, Text> {
+  notes =
+    @groups().filter(group => not group.is_chart_row() and not group.elements("flag").is_empty())
+  Map.of(notes, note => (note.elements("flag")[0].label(), note.elements("prose")[0].label()))
 }
 
 pub fn Drawing.value_at(self, y: F64) -> F64 {
@@ -87,7 +94,8 @@ pub fn Element.number(self, name: Str) -> F64 {
 }
 
 pub fn Element.label(self) -> Text {
-  @between("<text", "<").cut('>').1 else panic("not a text element")
+  content = @between("<text", "<").cut('>').1 else panic("not a text element")
+  content.replace("&#39;", "'")
 }
 
 fn Element.spans(self, x: F64) -> Bool { @number("x") < x < @number("x") + @number("width") }

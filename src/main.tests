@@ -105,7 +105,7 @@ fn Output.section(self, at: Size) -> List<Text> {
 // Returns the headline, which the picture has to have too, in the color for this tone.
 fn Output.headline(self, tone: Str) -> Text {
   headline = @section(1)[0]
-  drawn = @picture.elements("heading {tone}'").map(text => text.label().replace("&#39;", "'"))
+  drawn = @picture.elements("heading {tone}'").map(text => text.label())
   expect drawn == [headline]
   headline
 }
@@ -339,5 +339,39 @@ test "the unit, the zero point and the order of the rows change no verdict or sh
     (before, after) = (output_for(csv_of_grid(grid)), output_for(shuffled(moved, mix.seed)))
     expect after.section(1) == before.section(1)
     expect after.picture.bars() == before.picture.bars()
+  })
+}
+
+test "the report and the picture point out the same struggles, under the right names" (seed: u64)
+    with scenarios {
+  // There are enough parts to wrap the chart.
+  var grid: Grid = List.filled_by(20, part => List.filled(3, [100 * part, 100 * part + 1]))
+  var rng = random.new(seed)
+  parts = rng.sample(List.filled_by(grid.size, part => part), 3)
+  var expected = Map<Text, Text>()
+  for at, part in parts {
+    inspector = rng.below(3)
+    (who, which) = (["Ana", "Ben", "Cy"][inspector], "part P{part + 1}")
+    (first, second, sentence) = [
+      (50, 50, "{who} reads {which} higher than the others, by 50 beyond any usual bias."),
+      (-70, -70, "{who} reads {which} lower than the others, by 70 beyond any usual bias."),
+      (0, 89, "{who}'s repeats on {which} scatter widely, over a range of 90."),
+    ][at]
+    grid[part][inspector][0] += first
+    grid[part][inspector][1] += second
+    expected["P{part + 1} {who}"] = sentence
+  }
+
+  with_tool(() => {
+    output = output_for(shuffled(csv_of_grid(grid), seed))
+    (printed, flags, notes) =
+      (output.section(3), output.picture.flags("struggle"), output.picture.numbered_notes())
+    expect printed.sorted() == expected.values().sorted() and flags.size == 3 and notes.size == 3
+    for at, flag in flags {
+      (names, number) = flag.cut_last(' ')
+      expect number == "{at + 1}"
+        and expected.get(names) == printed[at]
+        and notes.get("{at + 1}") == printed[at]
+    }
   })
 }
