@@ -5,6 +5,9 @@
   one hundred. The program prints no shares, and says that the gauge is too coarse.
 - Should an incomplete study get estimated shares? It doesn't: the formulas assume equal numbers of
   readings. It gets its list of missing combinations, and its chart with the gaps marked.
+- Should the report warn when averages stray on half of the parts or more? Usual biases are medians,
+  so they can then be wrong, and rule 6 can fail: the wrong parts may be named, or a colleague. That
+  is so even if different inspectors stray, as with three strays in a study of five parts.
 
 ## Rules that must always hold
 1. Every reading appears once, under its own part and inspector.

@@ -131,6 +131,14 @@ fn Fault.cell(self, shape: Shape) -> (Size, Size) {
 // It's large enough to show in the smallest study.
 fn Fault.amount(self) -> Int { 10_000 * Int(@size) + 5000 }
 
+fn Shape.report_of_stray(self, part: Size, inspector: Size) -> Text {
+  if @inspectors == 2 {
+    "{part}/0 disagrees, {part}/1 disagrees"
+  } else {
+    "{part}/{inspector} strays"
+  }
+}
+
 test "nobody is named in a calm study of any shape" (shape: Shape) {
   expect found_in(shape.calm_grid()) == ""
 }
@@ -145,12 +153,23 @@ test "a stray is found in a study of any shape, and colleagues who agree aren't 
 
   // With two parts, nothing shows which of them has the usual bias.
   parts: List<Size> = if shape.parts == 2 { [0, 1] } else { [part] }
-  expected = parts.map(at => if shape.inspectors == 2 {
-    "{at}/0 disagrees, {at}/1 disagrees"
-  } else {
-    "{at}/{inspector} strays"
-  })
+  expected = parts.map(at => shape.report_of_stray(at, inspector))
+  expect found_in(grid) == expected.join(", ")
+}
 
+test "strays on fewer than half of the parts are all found, whoever made them" (
+  shape: Shape,
+  faults: [Fault; 4],
+) {
+  var grid = shape.calm_grid(), strayers = Map<Size, Size>()
+  for fault in faults.first_items((shape.parts - 1) / 2) {
+    (part, inspector) = fault.cell(shape)
+    if strayers.has(part) { continue }
+    strayers[part] = inspector
+    for edit value in grid[part][inspector] { value += fault.amount() }
+  }
+
+  expected = strayers.keys().sorted().map(part => shape.report_of_stray(part, strayers[part]))
   expect found_in(grid) == expected.join(", ")
 }
 
