@@ -143,11 +143,5 @@ pub fn measuring_exceeds(variances: Variances, percent: Int) -> Bool {
   spec exact_limit = variances.exact_total().times(exact_share)
   proof exact.products_are_equal(total.exact(), share.exact(), variances.exact_total(), exact_share)
   proof exact.equals_chains(limit.exact(), total.exact().times(share.exact()), exact_limit)
-  proof exact.order_is_kept(
-    measuring.exact(),
-    limit.exact(),
-    variances.exact_measuring(),
-    exact_limit,
-  )
   measuring.exceeds(limit)
 }

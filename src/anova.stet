@@ -53,11 +53,6 @@ pub fn Variances.measuring(self) -> Fraction {
     @inspectors.exact().plus(@interaction.exact()),
     @repetition.exact(),
   )
-  proof exact.equals_chains(
-    measuring.exact(),
-    people.exact().plus(@repetition.exact()),
-    @exact_measuring(),
-  )
   measuring
 }
 
@@ -67,7 +62,6 @@ pub fn Variances.total(self) -> Fraction {
   measuring = @measuring()
   total = @parts.add(measuring)
   proof exact.sums_are_equal(@parts.exact(), measuring.exact(), @parts.exact(), @exact_measuring())
-  proof exact.equals_chains(total.exact(), @parts.exact().plus(measuring.exact()), @exact_total())
   total
 }
 

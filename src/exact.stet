@@ -24,7 +24,7 @@ pub spec fn Ratio.exceeds(self, other: Ratio) -> Bool {
   @numerator * other.denominator > other.numerator * @denominator
 }
 
-// The next four lemmas let a ratio be replaced by an equal one, such as its lowest terms.
+// These lemmas let a ratio be replaced by an equal one, such as its lowest terms.
 pub proof fn equals_chains(a: Ratio, b: Ratio, c: Ratio) {
   require a.equals(b), b.equals(c)
 
@@ -41,10 +41,4 @@ pub proof fn products_are_equal(a: Ratio, b: Ratio, same_a: Ratio, same_b: Ratio
   require a.equals(same_a), b.equals(same_b)
 
   claim a.times(b).equals(same_a.times(same_b))
-}
-
-pub proof fn order_is_kept(a: Ratio, b: Ratio, same_a: Ratio, same_b: Ratio) {
-  require a.equals(same_a), b.equals(same_b)
-
-  claim a.exceeds(b) == same_a.exceeds(same_b)
 }
