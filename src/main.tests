@@ -245,6 +245,8 @@ fn tenths_in(share: Str) -> Int {
   share.trim_suffix("%").replace(".", "").to_int() else panic("not a share")
 }
 
+fn deviation_in(row: Str) -> F64 { row.words().get(2)?.to_float() else panic("not a number") }
+
 test "the report and the picture give each source the same, right share" (mix: Mix) with scenarios {
   grid = mix.grid(each(0, 5, 100))
   variances = scaled_variances(grid)
@@ -265,6 +267,8 @@ test "the report and the picture give each source the same, right share" (mix: M
       expect tenths >= 0 and (tenths * total - 1000 * variances[at]).abs() < total
       expect (bar.percent_of_track - F64(tenths) / 10.0).abs() < 0.01
       expect rows[at + 1].starts_with("{bar.label} {bar.share} ")
+      of_deviation = deviation_in(rows[at + 1]) / deviation_in(rows[5])
+      expect (of_deviation - (F64(variances[at]) / F64(total)).sqrt()).abs() < 0.0011
     }
 
     expect bars.sum(bar => tenths_in(bar.share)) == 1000

@@ -69,6 +69,21 @@ test "a single step of a coarse gauge is nobody's fault" {
   expect found_in(grid) == "1/1 strays"
 }
 
+test "repeats that flicker by a single step never scatter, however many there are" {
+  var grid = List.filled_by(2, part => List.filled(2, List.filled(30, Int(part))))
+  for at in 0..15 { grid[0][0][at] += 1 }
+  expect found_in(grid) == ""
+}
+
+test "identical repeats count as the noise that rounding adds, and not as none" {
+  expect found_in([[[0, 2], [1, 1]], [[5, 5], [5, 5]]]) == ""
+
+  // With more cells to compare with, the same two steps are beyond chance.
+  var grid = List.filled_by(8, part => List.filled(3, List.filled(3, Int(part))))
+  grid[0][0][0] += 2
+  expect found_in(grid) == "0/0 scatters"
+}
+
 // A rate of 1% gives 20 alarms on average, and is outside 8 to 35 about once in 700 tries. Strays
 // have no lower limit, since they're judged cautiously where there are several colleagues.
 test "noise and steady bias raise each kind of alarm in about 1% of studies" {
@@ -219,6 +234,12 @@ test "two wild readings don't hide each other" {
   expect found_in(grid) == "2/0 scatters, 7/1 scatters"
 }
 
+test "ten wild readings don't hide each other" {
+  var grid = fair_grid(1, inspectors: 2, parts: 10)
+  for part, edit row in grid { row[part % 2][0] += 9000 }
+  expect found_in(grid) == List.filled_by(10, part => "{part}/{part % 2} scatters").join(", ")
+}
+
 type WildReadings = List<Fault> where it.size <= 10
 
 test "wild readings are all found, whoever took them, in up to half of the cells" (
@@ -273,6 +294,14 @@ test "whatever else is wild, a stray is named, and nobody else is singled out" (
   found = find(study_of(rows_of(grid, value => "{value}"))).filter(it => it.kind != :scatters)
   expect found.any(it => it.inspector == strayer) and found.all(it => it.part == part)
   expect found.all(it => it.inspector == strayer or it.kind == :disagrees)
+}
+
+test "of equally steady inspectors, the same one is the reference in any order of the rows" (
+  seed: u64,
+) {
+  study = Study.of(sheet.parse(shuffled(csv_of(["1 2 | 1 2 | 1 2", "1 2 | 1 2 | 1 2"]), seed)))
+  steady: List<List<Fraction?>> = study.map_cells(values => some(variance(values)))
+  expect study.inspectors[steadiest_inspector(study, steady)] == "Ana"
 }
 
 // Gives each struggle under its names, with its amount in the unit of the original readings.
