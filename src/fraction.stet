@@ -106,6 +106,7 @@ pub fn Fraction.div(self, other: Fraction) -> Fraction {
 pub fn Fraction.times(self, factor: Int) -> Fraction { @mul(whole(factor)) }
 
 pub fn Fraction.over(self, divisor: Int) -> Fraction {
+  claim result.exact().times(Ratio { numerator: divisor, denominator: 1 }).equals(@exact())
   claim if divisor > 0 { result.is_negative() == @is_negative() }
 
   @div(whole(divisor))
