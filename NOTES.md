@@ -32,10 +32,10 @@
 - Names are trimmed, their case matters, and they're shown in order of first appearance.
 - An inspector struggles with a part if their repeats on it scatter far more than their colleagues'
   repeats do, or their average is far from the colleagues' once usual biases are taken out.
-- Up to ten wild combinations, in no more than half of the study, don't count as the colleagues'
-  scatter if they're beyond chance as a group. More than that can hide one another.
 - "Far" is more than one step of the gauge, and beyond chance at about 1% per study for each of the
   two kinds. The step is the largest number that divides all differences between readings.
+- The widest combinations don't count towards the colleagues' scatter if they're beyond chance as a
+  group, of at most ten and at most half of the study. More than that can hide one another.
 - When only two inspectors can be compared on a part and they disagree, both are named.
 - A combination whose repeats scatter isn't compared with the others, and doesn't count towards a
   usual bias. With three inspectors or more, one who scatters isn't compared on any part unless

@@ -44,22 +44,25 @@ The exit code is 0 for any verdict, 1 for an incomplete study, 2 for bad input o
 the output couldn't be written.
 
 ## What's proved, and what's tested
-Proved, for calls that return:
-- Grouping puts each reading once under its own part and inspector.
-- There are four shares, none is negative, and they total exactly 100, unless the total variance is
-  zero, when there are none. That no variance is negative is checked on every call.
-- The list of gaps has every combination that has the wrong number of readings, and no others.
-- A study only gets a verdict if all combinations have the same number of readings, at least two.
-- If no inspector's repeats on any part differ, the only possible verdict is "too coarse".
+The proofs cover calls that return. They start at the readings that the CSV reader gives, and stop
+before anything is printed or drawn. The numbers are those of the rules in NOTES.md.
 
-Only tested:
-- Reading the CSV, the exact arithmetic (such as that 1.0 equals 1.00), and choosing how many
-  readings a combination should have.
-- The variances, against the hand method on generated studies and against a textbook example.
-- The other limits on the verdict, and finding who struggles, by planted faults and simulated fair
-  studies.
-- The report and the SVG. Tests read them back, to add up the printed shares and to locate each dot
-  by the axes.
+| Rule | Proved | Only tested |
+|-|-|-|
+| 1 | The lists of parts and inspectors hold every reading's names, each once. Walking them meets each reading once, under its own names. | That each row of the CSV becomes the right reading, and that each reading gets one dot, at its value and above its names. |
+| 2 | There are four shares, none is negative, and they total exactly 100. There are none only if the total variance is zero. | That each is within a tenth of its source's exact share, and is the same in the report and beside a bar of that length. |
+| 3 | A study gets a verdict just when it has at least two parts and two inspectors, and the same number of readings, at least two, everywhere. The expected number is the commonest one, as NOTES.md defines it. The list of gaps has each combination with another number once, and no others. | The printed list, the chart's marks and the exit code. |
+| 4 | The verdict is "too coarse" just when the repeats are identical in over half of the combinations. Otherwise it follows the 1% and 9% limits exactly, given the four variances. | That equal numbers count as identical however they're written (1.0 and 1.00), and the words and color of each verdict. |
+| 5 | No variance is negative. Fractions are added, subtracted, multiplied, divided and compared exactly. | The formulas for the variances, against the hand method and a textbook example. That the unit, the zero point and the order of the rows change no share or verdict. |
+| 6 | Nothing. | Finding who struggles, by faults planted in studies of 2 to 10 parts and 2 to 5 inspectors and repeats. That the unit, the zero point and the order of the rows change no finding. That the report and the picture name the same ones. |
+
+Reducing a fraction uses a library's greatest common divisor, which isn't proved. That it divides
+exactly is checked on every call, and that it's the greatest is only tested.
+
+Most of those tests use generated studies, and read the report and the SVG back as a person would.
+False alarms are counted in 2,000 simulated fair studies of each of seven shapes, with normal noise,
+and neither kind may occur in more than 1.75% of them. Rule 6 is known to fail in some studies that
+have strays on half of the parts or more (see the open questions in NOTES.md).
 
 A million readings take about 5 seconds and 1 GB with `--svg`. Memory also grows with parts times
 inspectors, since every combination is drawn or listed even if it's empty.
