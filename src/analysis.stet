@@ -52,6 +52,11 @@ pub fn analyze(study: Study) -> Analysis? {
       and (analysis.verdict == :unacceptable) == not is_within(analysis.variances, 9)
   }
 
+  // The shares and the verdict come from the same variances, which are those of this study.
+  claim if result is some(analysis) {
+    analysis.variances == anova.divide(study) and analysis.shares == shares.of(analysis.variances)
+  }
+
   if not study.is_complete() { return none }
   variances = anova.divide(study)
   flat_cells = count_flat_cells(study)
