@@ -60,6 +60,13 @@ test "the picture never replaces the readings" with scenarios {
   })
 }
 
+test "the picture doesn't replace readings that come through a pipe" with scenarios {
+  with_tool(() => {
+    expect run_command("--svg in.csv", input: complete).exit_code == 2
+    expect read_file("in.csv") == complete
+  })
+}
+
 test "a picture that can't be saved exits with 3" with scenarios {
   with_tool(() => {
     expect run_command("in.csv --svg nowhere/out.svg").exit_code == 3
