@@ -67,6 +67,39 @@ test "the picture doesn't replace readings that come through a pipe" with scenar
   })
 }
 
+// A pipe may have converted the readings on their way, so the file could hold them in any form.
+test "whatever is being read, a file that isn't a picture is left as it was" (
+  first: u8,
+  rest: List<u8>,
+) with scenarios {
+  contents = each(
+    concat([complete]),
+    concat(["<part>,<svg>\n", complete]),
+    concat(["<?xml version='1.0'?>\n<Workbook>", complete, "</Workbook>\n"]),
+    concat([[first], rest]),
+  )
+
+  with_tool(() => {
+    write_file("kept", contents)
+    ran = run_command("{each("", "-", "in.csv")} --svg kept", input: complete)
+    expect ran.exit_code == 2 and ran.stdout == ""
+    expect scenarios.read_file_bytes("kept") == contents
+  })
+}
+
+test "an earlier picture or an empty file is replaced" with scenarios {
+  with_tool(() => {
+    _ = run_command("--svg earlier.svg", input: csv_of(fixtures.textbook))
+    earlier = read_file("earlier.svg") else panic("there's no picture")
+    write_file(
+      "out.svg",
+      each("", earlier, "<?xml version='1.0'?>\r\n{earlier}\r\n", "<svg></svg>"),
+    )
+    expect run_command("in.csv --svg out.svg").exit_code == 0
+    expect read_file("out.svg") is some(image) and image.count("<circle") == 8
+  })
+}
+
 test "a picture that can't be saved exits with 3" with scenarios {
   with_tool(() => {
     expect run_command("in.csv --svg nowhere/out.svg").exit_code == 3
