@@ -42,4 +42,4 @@
   they and the steadiest inspector are both steady on at least three parts.
 - An inspector's usual bias is their median one. So for someone who strays the same way on half of
   the parts or more, the other parts may be the ones named.
-- `--svg` replaces an existing file, but never the readings.
+- `--svg` never replaces the readings, or any other file but an SVG or an empty one.

@@ -8,6 +8,9 @@ import ./report
 import ./sheet
 import ./study { Study }
 
+// Enough for an SVG's closing tag, and any blank lines after it.
+const picture_ending_bytes = 256
+
 // Divides the variation in a gauge study among parts, inspectors, their interaction and repetition.
 data Options {
   file: cli.FileOrDash?,  // a CSV file with the columns part, inspector and reading
@@ -43,11 +46,27 @@ fn is_input(out: Path, input: Path?) -> Bool {
     and existing.is_same_file(file.stat())
 }
 
+// Readings that come through a pipe may be from any file, in any form. So only an earlier picture
+// is safe to replace.
+fn is_safe_to_replace(out: Path) -> Bool {
+  existing = io.stat(out) else return true
+  if existing.kind != :file or existing.size == 0 { return true }
+  length = min(existing.size, picture_ending_bytes)
+  io.open(out).read_exact(existing.size - length, length) is some(ending)
+    and ending.trim_end().ends_with("</svg>")
+}
+
+fn check_output(out: Path, input: Path?) {
+  if is_input(out, input) { fail bad_input("--svg would overwrite the readings") }
+  if not is_safe_to_replace(out) {
+    fail bad_input("--svg would overwrite a file that isn't an SVG")
+  }
+}
+
 fn run(options: Options) -> Outcome {
   input = options.file?.path()
   if options.svg is some(out) {
-    would_overwrite = is_input(out.path(), input) catch e { fail bad_input("{e}") }
-    if would_overwrite { fail bad_input("--svg would overwrite the readings") }
+    check_output(out.path(), input) catch io.Error(e) { fail bad_input("{e}") }
   }
 
   study = read_study(input)
