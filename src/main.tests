@@ -419,3 +419,12 @@ test "the report and the picture point out the same struggles, under the right n
     }
   })
 }
+
+test "a point that marks thousands doesn't get a poor gauge praised" with scenarios {
+  // Read as 1001 to 1005, the second part is too close to the first for this gauge.
+  csv = csv_of(["996 999 | 995 998", "1.001 1.004 | 1.002 1.005"]).replace(",", ";")
+  with_tool(() => {
+    ran = run_command("", input: csv)
+    expect ran.exit_code == 2 and ran.stdout == "" and ran.stderr.contains("line 6: ")
+  })
+}
