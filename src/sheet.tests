@@ -12,6 +12,54 @@ test "a decimal comma is read only between semicolons" {
   expect parse("part\tinspector\treading\n1\tAna\t2,500\n") fails :not_a_number(2, "2,500")
 }
 
+fn semicolon_sheet(written: [Text]) -> Text {
+  "part;inspector;reading\n" + written.map(value => "1;Ana;{value}\n").join("")
+}
+
+// Writes a number of thousandths as a spreadsheet might, with or without its trailing zeros.
+fn spelled(thousandths: Int, thousands_mark: Str, decimal_mark: Str, is_fixed: Bool) -> Text {
+  whole = (thousandths.abs() / 1000).with_commas().replace(",", thousands_mark)
+  decimals = ".{(thousandths.abs() % 1000).zero_pad(3)}"
+  shown = if is_fixed { decimals } else { "0{decimals}".without_trailing_zeros()[1..] }
+  "{if thousandths < 0 { "-" } else { "" }}{whole}{shown.replace(".", decimal_mark)}"
+}
+
+test "readings on both sides of 1000 get their true values, or are refused" (
+  below: u16,
+  above: u16,
+  more: List<i8>,
+) {
+  (sign, unit) = (each(1, -1), each(1000, 100, 1))
+  (thousands_mark, decimal_mark) = each((".", ","), (",", "."), ("'", "."))
+  offsets = [-1 - Int(below) % 500, Int(above)] + more.map(offset => Int(offset))
+  values = offsets.map(offset => sign * (1_000_000 + offset * unit))
+  written = values.map(value => spelled(value, thousands_mark, decimal_mark, false))
+
+  // With no point in sight, nothing tells this from a sheet with decimal commas.
+  if not written.any(value => value.contains(".")) and thousands_mark == "," { return }
+  sheet = parse(semicolon_sheet(written)) catch _ { return }
+  expect sheet.readings.map(reading => reading.value)
+    == values.map(value => fraction.ratio(value, 1000))
+}
+
+test "decimals are read between semicolons, however much they look like thousands" (
+  offsets: List<i16>,
+) {
+  (mark, is_fixed) = (each(",", "."), each(true, false))
+
+  // Where points drop their trailing zeros, it takes one such as 25.01 to show what they are.
+  first: List<Int> = if mark == "." and not is_fixed {
+    [25_012, 25_000, 25_010]
+  } else {
+    [25_012, 25_000]
+  }
+
+  values = first + offsets.map(offset => 25_000 + Int(offset))
+  sheet = parse(semicolon_sheet(values.map(value => spelled(value, "", mark, is_fixed))))
+  expect sheet.readings.map(reading => reading.value)
+    == values.map(value => fraction.ratio(value, 1000))
+}
+
 test "a blank reading wasn't taken, but its part and inspector belong to the study" {
   sheet = parse("{header}9,Zoe,1\n2,Ben,\n")
   expect sheet.parts == ["9", "2"]
