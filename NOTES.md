@@ -26,6 +26,8 @@
 - Readings count exactly as written, so 0.30000000000000004 differs from 0.3. An exponent beyond
   ±324 is refused.
 - A blank reading wasn't taken. Any other reading that isn't a number stops the run.
+- With semicolons, a sheet is refused if only some readings have a point, and either all of its points
+  or all of its commas could mark thousands, as in 998 and 1.002. Otherwise both are decimal marks.
 - Each combination should have the commonest number of readings among those that have any (the
   larger in a tie, and at least two). One with too many also makes the study incomplete, since no
   reading is ever dropped.

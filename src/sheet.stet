@@ -34,6 +34,7 @@ pub type Problem =
   | two_columns(Column)
   | no_name(line: Size, column: Column)
   | not_a_number(line: Size, written: Text)
+  | unclear_mark(line: Size, written: Text)
   | no_readings
 
 pub fn Problem.message(self) -> Text {
@@ -43,19 +44,22 @@ pub fn Problem.message(self) -> Text {
     :two_columns(column) => "more than one column is named {column.headings.join(" or ")}"
     :no_name(line, column) => "line {line}: the {column.name} is blank"
     :not_a_number(line, written) => "line {line}: can't use \"{written}\" as a reading"
+    :unclear_mark(line, written) => "line {line}: \"{written}\" may have a thousands mark. Write "
+      + "the readings without those, and with a comma before any decimals"
     :no_readings => "there are no readings"
   }
 }
 
 pub fn parse(text: Str) -> Sheet {
   if text.is_blank() { fail Problem.no_readings }
-  sheet = read_rows(text) catch csv.ParseError(reason) { fail Problem.not_csv(reason) }
+  separator = csv.guess_separator(text)
+  sheet = read_rows(text, separator) catch csv.ParseError(reason) { fail Problem.not_csv(reason) }
   if sheet.readings.is_empty() { fail Problem.no_readings }
+  if separator == ';' { check_marks(sheet.readings) }
   sheet
 }
 
-fn read_rows(text: Str) -> Sheet {
-  separator = csv.guess_separator(text)
+fn read_rows(text: Str, separator: csv.Separator) -> Sheet {
   var reader = csv.named_reader(text, separator)
   part_at = find_column(reader.names, :part)
   inspector_at = find_column(reader.names, :inspector)
@@ -98,4 +102,27 @@ fn parse_name(cell: Str) -> Text? {
 // comma might mark thousands, so it's refused.
 fn parse_value(written: Str, separator: csv.Separator) -> Fraction? {
   if separator == ';' { fraction.parse(written.replace(",", ".")) } else { fraction.parse(written) }
+}
+
+// Between semicolons, either mark is read as a decimal one, so 1.002 would be far from 998. If
+// every reading has the mark, mistaking it only changes the unit. A comma is doubted only beside a
+// point.
+fn check_marks(readings: [Reading]) {
+  points = readings.count(reading => reading.written.has('.'))
+  if points == 0 or points == readings.size { return }
+  for mark in [".", ","] {
+    first = readings.first_where(reading => reading.written.contains(mark)) else continue
+    if readings.all(it => not it.written.contains(mark) or may_mark_thousands(it.written, mark)) {
+      fail Problem.unclear_mark(first.line, first.written)
+    }
+  }
+}
+
+fn may_mark_thousands(written: Str, mark: Str) -> Bool {
+  (thousands, some(units)) =
+    written.trim_prefix("-").trim_prefix("+").cut_text(mark) else return false
+  1 <= thousands.size <= 3
+    and not thousands.starts_with("0")
+    and units.size == 3
+    and units.bytes.all(byte => byte.is_digit())
 }

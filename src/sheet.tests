@@ -16,6 +16,12 @@ fn semicolon_sheet(written: [Text]) -> Text {
   "part;inspector;reading\n" + written.map(value => "1;Ana;{value}\n").join("")
 }
 
+test "a point is a decimal one if any reading shows that it can't mark thousands" {
+  other = each("0.998", "-0.998", ".998", "1.01", "1.0021", "1002.001", "1.2e3")
+  expect parse(semicolon_sheet(["1.002", "1", other])).readings[0].value
+    == fraction.ratio(1002, 1000)
+}
+
 // Writes a number of thousandths as a spreadsheet might, with or without its trailing zeros.
 fn spelled(thousandths: Int, thousands_mark: Str, decimal_mark: Str, is_fixed: Bool) -> Text {
   whole = (thousandths.abs() / 1000).with_commas().replace(",", thousands_mark)
@@ -30,7 +36,7 @@ test "readings on both sides of 1000 get their true values, or are refused" (
   more: List<i8>,
 ) {
   (sign, unit) = (each(1, -1), each(1000, 100, 1))
-  (thousands_mark, decimal_mark) = each((".", ","), (",", "."), ("'", "."))
+  (thousands_mark, decimal_mark) = each((".", ","), (",", "."), ("'", "."), ("", ","), ("", "."))
   offsets = [-1 - Int(below) % 500, Int(above)] + more.map(offset => Int(offset))
   values = offsets.map(offset => sign * (1_000_000 + offset * unit))
   written = values.map(value => spelled(value, thousands_mark, decimal_mark, false))
