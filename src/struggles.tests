@@ -35,6 +35,15 @@ test "an inspector can stray on several parts" {
   expect found_in(grid) == "1/2 strays, 4/2 strays"
 }
 
+test "three inspectors who each stray once are named for those parts alone" {
+  var grid = fair_grid(1, parts: 5)
+  for at, shift in [400, 400, -400] {
+    for edit value in grid[at][at] { value += shift }
+  }
+
+  expect found_in(grid) == "0/0 strays, 1/1 strays, 2/2 strays"
+}
+
 test "of two inspectors who disagree, neither is singled out" {
   var grid = fair_grid(1, inspectors: 2)
   for edit value in grid[4][1] { value += 100 }
