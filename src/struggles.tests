@@ -197,6 +197,26 @@ test "strays on fewer than half of the parts are all found, whoever made them" (
   expect found_in(grid) == expected.join(", ")
 }
 
+test "strays on any number of parts are found, if each pair of inspectors agrees on most parts" (
+  shape: Shape,
+  faults: [Fault; 10],
+) {
+  var grid = shape.calm_grid(), counts = List.filled(shape.inspectors, 0), expected = List<Text>()
+  for part in 0..shape.parts {
+    inspector = faults[part].cell(shape).1
+    counts[inspector] += 1
+    if 2 * counts.sorted().last_items(2).sum() >= shape.parts {
+      counts[inspector] -= 1
+      continue
+    }
+
+    for edit value in grid[part][inspector] { value += faults[part].amount() }
+    expected.push(shape.report_of_stray(part, inspector))
+  }
+
+  expect found_in(grid) == expected.join(", ")
+}
+
 test "a stray's amount is how far it is off" (shape: Shape, fault: Fault) {
   if shape.parts == 2 { return }
   var grid = shape.calm_grid()
@@ -325,6 +345,35 @@ fn named_struggles(csv: Str, unit: Fraction) -> Map<(Text, Text), (Kind, Fractio
 type Faults = List<(Fault, Bool)> where it.size <= 6
 
 // These faults are mild, so that many of them are close calls.
+fn Shape.troubled_grid(self, faults: Faults) -> Grid {
+  var grid = fair_grid(Int(@seed >> 1), @inspectors, @parts, @repeats)
+  for (fault, is_stray) in faults {
+    (part, inspector) = fault.cell(self)
+    for at, edit value in grid[part][inspector] {
+      if is_stray or at == 0 { value += 3 * Int(fault.size) }
+    }
+  }
+
+  grid
+}
+
+test "the inspectors' usual biases change no struggle" (
+  shape: Shape,
+  faults: Faults,
+  biases: [i16; 5],
+) {
+  grid = shape.troubled_grid(faults)
+  biased = grid.map(row => {
+    List.filled_by(row.size, at => row[at].map(value => value + Int(biases[at])))
+  })
+
+  before = study_of(rows_of(grid, value => "{value}"))
+  after = study_of(rows_of(biased, value => "{value}"))
+
+  // A bias that isn't a whole number of steps is a sign of a finer gauge.
+  if gauge_step(before) == gauge_step(after) { expect find(after) == find(before) }
+}
+
 test "the unit, the zero point and the order of the rows change no struggle" (
   shape: Shape,
   faults: Faults,
@@ -333,13 +382,7 @@ test "the unit, the zero point and the order of the rows change no struggle" (
   exponent: i8,
 ) {
   if factor == 0 { return }
-  var grid = fair_grid(Int(shape.seed >> 1), shape.inspectors, shape.parts, shape.repeats)
-  for (fault, is_stray) in faults {
-    (part, inspector) = fault.cell(shape)
-    for at, edit value in grid[part][inspector] {
-      if is_stray or at == 0 { value += 3 * Int(fault.size) }
-    }
-  }
+  grid = shape.troubled_grid(faults)
 
   // The coarse gauge's steps hide most of the noise.
   step = each(1, 40)
