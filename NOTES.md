@@ -5,9 +5,9 @@
   one hundred. The program prints no shares, and says that the gauge is too coarse.
 - Should an incomplete study get estimated shares? It doesn't: the formulas assume equal numbers of
   readings. It gets its list of missing combinations, and its chart with the gaps marked.
-- Should the report warn when averages stray on half of the parts or more? Usual biases are medians,
-  so they can then be wrong, and rule 6 can fail: the wrong parts may be named, or a colleague. That
-  is so even if different inspectors stray, as with three strays in a study of five parts.
+- Should the report warn when two inspectors disagree on half of the parts or more? Their usual
+  biases are medians, so they can then be wrong, and rule 6 can fail: the wrong parts may be named,
+  or a colleague. The alternative is to name nobody then.
 
 ## Rules that must always hold
 1. Every reading appears once, under its own part and inspector.
@@ -42,6 +42,6 @@
 - A combination whose repeats scatter isn't compared with the others, and doesn't count towards a
   usual bias. With three inspectors or more, one who scatters isn't compared on any part unless
   they and the steadiest inspector are both steady on at least three parts.
-- An inspector's usual bias is their median one. So for someone who strays the same way on half of
-  the parts or more, the other parts may be the ones named.
+- An inspector's usual bias is their median difference from one colleague: whichever of the first
+  three by name leaves the least disagreement. Adding a steady bias changes nobody's struggles.
 - `--svg` never replaces the readings, or any other file but an SVG or an empty one.

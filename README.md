@@ -54,15 +54,15 @@ before anything is printed or drawn. The numbers are those of the rules in NOTES
 | 3 | A study gets a verdict just when it has at least two parts and two inspectors, and the same number of readings, at least two, everywhere. The expected number is the commonest one, as NOTES.md defines it. The list of gaps has each combination with another number once, and no others. | The printed list, the chart's marks and the exit code. |
 | 4 | The verdict is "too coarse" just when the repeats are identical in over half of the combinations. Otherwise it follows the 1% and 9% limits exactly, given the four variances. | That equal numbers count as identical however they're written (1.0 and 1.00), and the words and color of each verdict. |
 | 5 | No variance is negative. Fractions are added, subtracted, multiplied, divided and compared exactly. | The formulas for the variances, against the hand method and a textbook example. That the unit, the zero point and the order of the rows change no share or verdict. |
-| 6 | Nothing. | Finding who struggles, by faults planted in studies of 2 to 10 parts and 2 to 5 inspectors and repeats. That the unit, the zero point and the order of the rows change no finding. That the report and the picture name the same ones. |
+| 6 | Nothing. | Finding who struggles, by faults planted in studies of 2 to 10 parts and 2 to 5 inspectors and repeats. That the unit, the zero point, the order of the rows and a steady bias change no finding. That the report and the picture name the same ones. |
 
 Reducing a fraction uses a library's greatest common divisor, which isn't proved. That it divides
 exactly is checked on every call, and that it's the greatest is only tested.
 
 Most of those tests use generated studies, and read the report and the SVG back as a person would.
 False alarms are counted in 2,000 simulated fair studies of each of seven shapes, with normal noise,
-and neither kind may occur in more than 1.75% of them. Rule 6 is known to fail in some studies that
-have strays on half of the parts or more (see the open questions in NOTES.md).
+and neither kind may occur in more than 1.75% of them. Rule 6 is known to fail in some studies where
+two inspectors disagree on half of the parts or more (see the open questions in NOTES.md).
 
 A million readings take about 5 seconds and 1 GB with `--svg`. Memory also grows with parts times
 inspectors, since every combination is drawn or listed even if it's empty.

@@ -148,6 +148,10 @@ pub fn Fraction.at_least(self, lowest: Fraction) -> Fraction {
   if lowest.exceeds(self) { lowest } else { self }
 }
 
+pub fn Fraction.at_most(self, highest: Fraction) -> Fraction {
+  if @exceeds(highest) { highest } else { self }
+}
+
 // Rounds down, and returns none if that doesn't fit an Int.
 pub fn Fraction.to_int(self) -> Int? { @floor().numerator.to_int() }
 

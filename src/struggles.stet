@@ -12,6 +12,10 @@ const false_alarm_rate = 0.01
 // parts.
 const largest_wild_group = 10
 
+// How many inspectors are tried as the one to measure usual biases against. Each try goes through
+// the whole study.
+const most_references = 3
+
 pub type Kind =
   | scatters   // The repeats are far more spread out than the colleagues' repeats.
   | strays     // The average is far from the colleagues', allowing for everyone's usual bias.
@@ -116,7 +120,7 @@ fn find_strays(study: Study, steady: [List<Fraction?>], yardstick: Yardstick) ->
   noise = pool(steady.flat_map(row => row))
   var found = List<Struggle>()
   Averages { rows, comparable } = steady_averages(study, steady)
-  for part, averages in without_biases(rows) {
+  for part, averages in without_biases(study, rows, yardstick.clear_stray(noise)) {
     compared = comparable[part]
     if compared.size < 2 { continue }
     consensus = median(compared.map(inspector => averages[inspector]))
@@ -191,16 +195,42 @@ fn offsets_from(
   })
 }
 
-// Takes from each average the amount by which its inspector usually reads high.
-fn without_biases(take averages: List<List<Fraction>>) -> List<List<Fraction>> {
-  centers = averages.map(row => median(row))
-  for inspector in 0..averages[0].size {
-    bias =
-      median(List.filled_by(centers.size, part => averages[part][inspector].sub(centers[part])))
-    for edit row in averages { row[inspector] = row[inspector].sub(bias) }
+// Takes from each average the amount by which its inspector usually reads high. That's measured
+// against one colleague, since the middle inspector of a part changes whenever anyone strays past
+// them. The colleague may stray too, so the one who leaves the least disagreement is chosen.
+fn without_biases(
+  study: Study,
+  averages: [List<Fraction>],
+  clear_stray: Fraction,
+) -> List<List<Fraction>> {
+  // A tie goes by name, so that the order of the rows doesn't matter.
+  by_name = positions(study.inspectors.size).sorted_by(at => study.inspectors[at][..])
+  var best: (Fraction, List<List<Fraction>>)? = none
+  for reference in by_name.first_items(most_references) {
+    aligned = aligned_with(reference, averages)
+    left = disagreement(aligned, clear_stray)
+    if best is some((least, _)) and not least.exceeds(left) { continue }
+    best = (left, aligned)
   }
 
-  averages
+  best?.1 else panic("a study has an inspector")
+}
+
+fn aligned_with(reference: Size, averages: [List<Fraction>]) -> List<List<Fraction>> {
+  biases = List.filled_by(averages[0].size, inspector => {
+    median(averages.map(row => row[inspector].sub(row[reference])))
+  })
+
+  averages.map(row => List.filled_by(row.size, inspector => row[inspector].sub(biases[inspector])))
+}
+
+// Adds up the squared distance of each average from the middle one for its part. All clear strays
+// count alike, or the choice would go to whichever colleague makes them seem smallest.
+fn disagreement(averages: [List<Fraction>], clear_stray: Fraction) -> Fraction {
+  statistics.sum(averages.map(row => {
+    center = median(row)
+    statistics.sum(row.map(average => average.sub(center).squared().at_most(clear_stray)))
+  }))
 }
 
 // Returns the coarsest step that a gauge could have, and still give these readings.
@@ -233,9 +263,16 @@ fn Yardstick.chance_of(self, estimate: Fraction, freedom: Int, noise: Pool) -> F
   // Nothing varies at all, so there's no noise to divide by.
   if @step == fraction.zero { return 1.0 }
 
-  // Rounding to a step adds this much variance, even where repeats that agree don't show it.
-  rounding = @step.squared().over(12)
-  ratio =
-    estimate.div(noise.total.over(noise.cells).at_least(rounding)).to_float() else F64.infinity()
+  ratio = estimate.div(@variance_of(noise)).to_float() else F64.infinity()
   f_distribution.tail(ratio, freedom, noise.cells * (@repeats - 1))
+}
+
+// Rounding to a step adds a twelfth of its square, even where repeats that agree don't show it.
+fn Yardstick.variance_of(self, noise: Pool) -> Fraction {
+  noise.total.over(noise.cells).at_least(@step.squared().over(12))
+}
+
+// Returns the square of four standard deviations of the difference between two averages.
+fn Yardstick.clear_stray(self, noise: Pool) -> Fraction {
+  @variance_of(noise).times(4 * 4 * 2).over(@repeats)
 }

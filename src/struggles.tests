@@ -105,9 +105,10 @@ test "noise and steady bias raise each kind of alarm in about 1% of studies" {
 }
 
 test "a moderate struggle is nearly always found through the noise" {
+  set_time_limit(120s)
   (inspectors, parts, repeats) = each((2, 10, 3), (3, 10, 2), (3, 5, 3), (5, 4, 4))
   var strays = 0, scatters = 0
-  for seed in 0..100 {
+  for seed in 0..500 {
     (part, inspector) = (seed % parts, seed % inspectors)
     var strayed = fair_grid(seed, inspectors, parts, repeats), scattered = copy strayed
     for edit value in strayed[part][inspector] { value += 70 }
@@ -120,7 +121,7 @@ test "a moderate struggle is nearly always found through the noise" {
     if found_in(scattered).contains("{part}/{inspector} scatters") { scatters += 1 }
   }
 
-  expect strays >= 95 and scatters >= 95
+  expect strays >= 485 and scatters >= 485
 }
 
 test "the textbook's one range that's out of control is found" {
