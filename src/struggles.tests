@@ -50,6 +50,17 @@ test "of two inspectors who disagree, neither is singled out" {
   expect found_in(grid) == "4/0 disagrees, 4/1 disagrees"
 }
 
+test "two of four inspectors who stray on one part don't get the other two blamed" {
+  (second_shift, expected) = each(
+    (600, "4/2 strays, 4/3 strays"),
+    (200, "4/0 disagrees, 4/1 disagrees, 4/2 disagrees, 4/3 disagrees"),
+  )
+  var grid = fair_grid(1, inspectors: 4)
+  for edit value in grid[4][2] { value += 200 }
+  for edit value in grid[4][3] { value += second_shift }
+  expect found_in(grid) == expected
+}
+
 test "a wild reading doesn't hide a milder one, or count against a colleague" {
   var grid = fair_grid(1, each(2, 3))
   grid[0][0][1] += 100_000
