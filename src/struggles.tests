@@ -229,6 +229,33 @@ test "strays on any number of parts are found, if each pair of inspectors agrees
   expect found_in(grid) == expected.join(", ")
 }
 
+type Shift = Int where -2 <= it <= 2
+
+test "if at least half of the inspectors agree on a part, none of them is singled out" (
+  shape: Shape,
+  shifts: [Shift; 2],
+  first: u8,
+) {
+  if shape.parts == 2 { return }
+  var grid = shape.calm_grid(), off = List.filled(shape.inspectors, 0)
+  for at in 0..shape.inspectors / 2 { off[(Int(first) + at) % off.size] = 10_000 * shifts[at] }
+  for inspector, edit cell in grid[0] {
+    for edit value in cell { value += off[inspector] }
+  }
+
+  is_even_split = off.all(own => 2 * off.count(other => other == own) == off.size)
+  found = find(study_of(rows_of(grid, value => "{value}")))
+  expect found.all(struggle => struggle.part == 0)
+  expect found.map(struggle => struggle.inspector)
+    == positions(off.size).filter(at => is_even_split or off[at] != 0)
+  for struggle in found {
+    own = off[struggle.inspector]
+    expect struggle.kind == if is_even_split { Kind.disagrees } else { Kind.strays }
+    planted = own - if is_even_split { off.first_where(other => other != own) else 0 } else { 0 }
+    expect fraction.whole(10).exceeds(struggle.amount.sub(fraction.whole(planted)).abs())
+  }
+}
+
 test "a stray's amount is how far it is off" (shape: Shape, fault: Fault) {
   if shape.parts == 2 { return }
   var grid = shape.calm_grid()
