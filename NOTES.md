@@ -38,7 +38,8 @@
   two kinds. The step is the largest number that divides all differences between readings.
 - The widest combinations don't count towards the colleagues' scatter if they're beyond chance as a
   group, of at most ten and at most half of the study. More than that can hide one another.
-- When only two inspectors can be compared on a part and they disagree, both are named.
+- When the inspectors on a part split evenly, as two who disagree do, all are named, and either side
+  may be right. If most of them stray the same way, it's the rest who are named.
 - A combination whose repeats scatter isn't compared with the others, and doesn't count towards a
   usual bias. With three inspectors or more, one who scatters isn't compared on any part unless
   they and the steadiest inspector are both steady on at least three parts.

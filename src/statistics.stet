@@ -29,9 +29,15 @@ pub fn variance(values: [Fraction]) -> Fraction {
 }
 
 pub fn median(values: [Fraction]) -> Fraction {
+  (low, high) = middles(values)
+  mean([low, high])
+}
+
+// Returns the two middle values, which are one and the same if the count is odd.
+pub fn middles(values: [Fraction]) -> (Fraction, Fraction) {
   var sorted = copy values
   sorted.sort_with((earlier, later) => later.exceeds(earlier))
-  mean([sorted[(sorted.size - 1) / 2], sorted[sorted.size / 2]])
+  (sorted[(sorted.size - 1) / 2], sorted[sorted.size / 2])
 }
 
 // Returns the lowest value and the highest.

@@ -19,7 +19,7 @@ const most_references = 3
 pub type Kind =
   | scatters   // The repeats are far more spread out than the colleagues' repeats.
   | strays     // The average is far from the colleagues', allowing for everyone's usual bias.
-  | disagrees  // The same, but with just one colleague to compare with, so either may be right.
+  | disagrees  // The same, but the inspectors are evenly split, so either side may be right.
 
 // The amount is the range of the repeats that scatter, or else how far the average is too high.
 pub data Struggle { part: Size, inspector: Size, kind: Kind, amount: Fraction }
@@ -29,6 +29,9 @@ data Pool { total: Fraction = fraction.zero, cells: Int = 0 }
 
 // For each part, every inspector's average, and the inspectors who can be compared on it.
 data Averages { rows: List<List<Fraction>>, comparable: List<List<Size>> }
+
+// What the inspectors make of a part. A split holds the nearest average from each side.
+type Consensus = agreed(Fraction) | split(low: Fraction, high: Fraction)
 
 // What a difference has to exceed before it counts against an inspector.
 data Yardstick { step: Fraction, repeats: Int, cells: Int }
@@ -123,21 +126,37 @@ fn find_strays(study: Study, steady: [List<Fraction?>], yardstick: Yardstick) ->
   for part, averages in without_biases(study, rows, yardstick.clear_stray(noise)) {
     compared = comparable[part]
     if compared.size < 2 { continue }
-    consensus = median(compared.map(inspector => averages[inspector]))
-    kind: Kind = if compared.size == 2 { :disagrees } else { :strays }
+    consensus = yardstick.consensus(compared.map(inspector => averages[inspector]), noise)
     for inspector in compared {
-      // The median of two lies halfway between them.
-      amount = averages[inspector].sub(consensus).times(if kind == :disagrees { 2 } else { 1 })
-
-      // The variance of repeats that would make this a typical difference between two averages.
-      implied = amount.squared().times(yardstick.repeats).over(2)
-      if amount.abs().exceeds(yardstick.step) and yardstick.is_beyond_chance(implied, 1, noise) {
-        found.push(Struggle { part, inspector, kind, amount })
+      average = averages[inspector]
+      (kind, amount) = match consensus {
+        :agreed(value) => (Kind.strays, average.sub(value))
+        :split(low, high) =>
+          (Kind.disagrees, average.sub(if average.exceeds(low) { low } else { high }))
       }
+
+      if yardstick.is_far(amount, noise) { found.push(Struggle { part, inspector, kind, amount }) }
     }
   }
 
   found
+}
+
+// The median of an even number of averages may lie far from all of them. Then the middle one that
+// more inspectors agree with stands in for it.
+fn Yardstick.consensus(self, averages: [Fraction], noise: Pool) -> Consensus {
+  (low, high) = statistics.middles(averages)
+  if not @is_far(high.sub(low), noise) { return :agreed(mean([low, high])) }
+  for_low = averages.count(average => not @is_far(average.sub(low), noise))
+  for_high = averages.count(average => not @is_far(average.sub(high), noise))
+  if for_low == for_high { return :split(low, high) }
+  :agreed(if for_low > for_high { low } else { high })
+}
+
+fn Yardstick.is_far(self, difference: Fraction, noise: Pool) -> Bool {
+  // The variance of repeats that would make this a typical difference between two averages.
+  implied = difference.squared().times(@repeats).over(2)
+  difference.abs().exceeds(@step) and @is_beyond_chance(implied, 1, noise)
 }
 
 // A wild average would pass for part of someone's usual bias, and make cells that agree seem to
