@@ -7,6 +7,10 @@ test "columns are found by name, in any order, and others are ignored" {
     == [Reading { line: 2, part: "Pin, long", inspector: "Ana", value, written: "2.50" }]
 }
 
+test "other columns are ignored even if they share a name" {
+  expect parse("part,note,inspector,note,reading\n1,worn,Ana,new,2\n").readings.size == 1
+}
+
 test "a decimal comma is read only between semicolons" {
   expect parse("part;inspector;reading\n1;Ana;2,5\n").readings[0].value == fraction.ratio(5, 2)
   expect parse("part\tinspector\treading\n1\tAna\t2,500\n") fails :not_a_number(2, "2,500")
