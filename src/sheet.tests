@@ -91,6 +91,7 @@ expect parse("{header}1,Ana,2\n ,Ana,2\n") fails :no_name(3, :part)
 expect parse("{header}1,,2\n") fails :no_name(2, :inspector)
 expect parse("{header}1,Ana,NaN\n") fails :not_a_number(2, "NaN")
 expect parse("{header}1,Ana,2,5\n") fails :not_csv(_)
+expect parse("{header}1,Ana\n") fails :not_csv(_)
 
 // Names that a careless reader would split, skip or take for one another.
 table Name  | text: Str {
@@ -106,6 +107,22 @@ table Name  | text: Str {
 data Row { part: Name, inspector: Name, tenths: i8? }
 
 fn quote(name: Name) -> Text { "\"{name.text.replace("\"", "\"\"")}\"" }
+
+data OtherColumn { position: u8, heading: Name?, cell: Name? }
+
+test "no other columns change what's read" (others: List<OtherColumn>) {
+  var headings: List<Text> = ["part", "inspector", "reading"], cells: List<Text> = ["1", "Ana", "2"]
+  for other in others {
+    if other.heading is some(:heading | :two_lines) { continue }
+    at = Int(other.position) % (headings.size + 1)
+    headings.insert(at, other.heading.map(name => quote(name)) else "")
+    cells.insert(at, other.cell.map(name => quote(name)) else "")
+  }
+
+  separator = each(",", ";", "\t", "|")
+  expect parse("{headings.join(separator)}\n{cells.join(separator)}\n")
+    == parse("{header}1,Ana,2\n")
+}
 
 test "each row with a value becomes one reading, and each name is listed once" (rows: List<Row>) {
   (separator, line_end) = (each(",", ";", "\t", "|"), each("\n", "\r\n"))
