@@ -60,10 +60,13 @@ pub fn parse(text: Str) -> Sheet {
 }
 
 fn read_rows(text: Str, separator: csv.Separator) -> Sheet {
-  var reader = csv.named_reader(text, separator)
-  part_at = find_column(reader.names, :part)
-  inspector_at = find_column(reader.names, :inspector)
-  reading_at = find_column(reader.names, :reading)
+  // A named reader would refuse a heading that's repeated, even among the columns that are ignored.
+  var reader = csv.reader(text, separator)
+  if not reader.next() { fail Problem.no_readings }
+  headings = copy reader.row
+  part_at = find_column(headings, :part)
+  inspector_at = find_column(headings, :inspector)
+  reading_at = find_column(headings, :reading)
 
   var parts = Set<Text>(), inspectors = Set<Text>(), readings = List<Reading>()
   while reader.next() {
@@ -73,6 +76,7 @@ fn read_rows(text: Str, separator: csv.Separator) -> Sheet {
 
     if reader.row.all(cell => cell.is_blank()) { continue }
     line = reader.line
+    if reader.row.size != headings.size { fail csv.ParseError { line, kind: :wrong_cell_count } }
     part = parse_name(reader.row[part_at]) else fail Problem.no_name(line, :part)
     inspector = parse_name(reader.row[inspector_at]) else fail Problem.no_name(line, :inspector)
     parts.add(part)
