@@ -11,6 +11,12 @@ test "other columns are ignored even if they share a name" {
   expect parse("part,note,inspector,note,reading\n1,worn,Ana,new,2\n").readings.size == 1
 }
 
+test "separators in a quoted note don't change how the sheet is split" {
+  (note, two_lines) = (quote(:separated), quote(:two_lines))
+  text = "part,{note},,,,inspector,reading\n1,,{note},{two_lines},{note},Ana,2\n"
+  expect parse(text).readings.size == 1
+}
+
 test "a decimal comma is read only between semicolons" {
   expect parse("part;inspector;reading\n1;Ana;2,5\n").readings[0].value == fraction.ratio(5, 2)
   expect parse("part\tinspector\treading\n1\tAna\t2,500\n") fails :not_a_number(2, "2,500")
