@@ -3,6 +3,8 @@ import csv
 import unicode
 import ./fraction { Fraction }
 
+const separators: [csv.Separator] = [',', ';', '\t', '|']
+
 pub data Reading {
   line: Size,
   part: Text,
@@ -26,6 +28,10 @@ pub table Column | headings: [Str] {
   part           | ["part"]
   inspector      | ["inspector", "operator", "appraiser"]
   reading        | ["reading", "value", "measurement"]
+}
+
+fn Column.is_named(self, heading: Str) -> Bool {
+  @headings.any(name => name == unicode.name_key(heading))
 }
 
 pub type Problem =
@@ -52,11 +58,25 @@ pub fn Problem.message(self) -> Text {
 
 pub fn parse(text: Str) -> Sheet {
   if text.is_blank() { fail Problem.no_readings }
-  separator = csv.guess_separator(text)
+  separator = find_separator(text)
   sheet = read_rows(text, separator) catch csv.ParseError(reason) { fail Problem.not_csv(reason) }
   if sheet.readings.is_empty() { fail Problem.no_readings }
   if separator == ';' { check_marks(sheet.readings) }
   sheet
+}
+
+// The headings show which separator is right. If none gives them, a guess picks the error to
+// report.
+fn find_separator(text: Str) -> csv.Separator {
+  for separator in separators {
+    var reader = csv.reader(text, separator)
+    _ = reader.next() catch _ { continue }
+    if Column.all.all(column => reader.row.any(heading => column.is_named(heading))) {
+      return separator
+    }
+  }
+
+  csv.guess_separator(text)
 }
 
 fn read_rows(text: Str, separator: csv.Separator) -> Sheet {
@@ -92,7 +112,7 @@ fn read_rows(text: Str, separator: csv.Separator) -> Sheet {
 }
 
 fn find_column(headings: [Text], column: Column) -> Size {
-  matches = headings.map(heading => column.headings.any(name => name == unicode.name_key(heading)))
+  matches = headings.map(heading => column.is_named(heading))
   if matches.count(is_match => is_match) > 1 { fail Problem.two_columns(column) }
   matches.find(true) else fail Problem.no_column(column)
 }
