@@ -87,6 +87,14 @@ test "whatever is being read, a file that isn't a picture is left as it was" (
   })
 }
 
+test "readings with a picture after them aren't taken for a picture" with scenarios {
+  with_tool(() => {
+    contents = each("{complete}<svg></svg>\n", "\u{0}</svg>")
+    write_file("kept", contents)
+    expect run_command("in.csv --svg kept").exit_code == 2 and read_file("kept") == contents
+  })
+}
+
 test "an earlier picture or an empty file is replaced" with scenarios {
   with_tool(() => {
     _ = run_command("--svg earlier.svg", input: csv_of(fixtures.textbook))
