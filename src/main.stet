@@ -51,8 +51,10 @@ fn is_input(out: Path, input: Path?) -> Bool {
 fn is_safe_to_replace(out: Path) -> Bool {
   existing = io.stat(out) else return true
   if existing.kind != :file or existing.size == 0 { return true }
+  file = io.open(out)
   length = min(existing.size, picture_ending_bytes)
-  io.open(out).read_exact(existing.size - length, length) is some(ending)
+  file.read_exact(0, 1) is some(['<'])
+    and file.read_exact(existing.size - length, length) is some(ending)
     and ending.trim_end().ends_with("</svg>")
 }
 

@@ -72,6 +72,7 @@ test "whatever is being read, a file that isn't a picture is left as it was" (
   first: u8,
   rest: List<u8>,
 ) with scenarios {
+  if first == '<' and rest.contains("</svg>") { return }  // This may really be a picture.
   contents = each(
     concat([complete]),
     concat(["<part>,<svg>\n", complete]),
