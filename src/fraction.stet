@@ -103,7 +103,11 @@ pub fn Fraction.div(self, other: Fraction) -> Fraction {
   reduced(@numerator.mul(other.denominator), @denominator.mul(other.numerator))
 }
 
-pub fn Fraction.times(self, factor: Int) -> Fraction { @mul(whole(factor)) }
+pub fn Fraction.times(self, factor: Int) -> Fraction {
+  claim result.exact().equals(@exact().times(Ratio { numerator: factor, denominator: 1 }))
+
+  @mul(whole(factor))
+}
 
 pub fn Fraction.over(self, divisor: Int) -> Fraction {
   claim result.exact().times(Ratio { numerator: divisor, denominator: 1 }).equals(@exact())
