@@ -1,6 +1,10 @@
 # Notes
 
 ## Open questions
+- Should readings that a script calculated be rounded, or refused? They count exactly as written, so
+  float error, as in 10.299999999999999 from gross minus tare, passes for real variation. A coarse
+  gauge can then be called acceptable, against rule 4, and a flicker of one step gets people named.
+  Rounding or refusing them would also catch real readings of 15 digits, as from a frequency counter.
 - If every reading is the same, there is no variation to divide, and no shares could honestly total
   one hundred. The program prints no shares, and says that the gauge is too coarse.
 - Should an incomplete study get estimated shares? It doesn't: the formulas assume equal numbers of
@@ -8,6 +12,14 @@
 - Should the report warn when two inspectors disagree on half of the parts or more? Their usual
   biases are medians, so they can then be wrong, and rule 6 can fail: the wrong parts may be named,
   or a colleague. The alternative is to name nobody then.
+- Should the report say when repeats scatter in too many places to name anyone? With 12 equally wild
+  combinations of 30, the variance counts them all, but it says that no inspector stands out.
+- Should an inspector whose repeats are always identical be pointed out? They may be copying or
+  rounding. With two inspectors, the gauge can be called acceptable, and the other one is named for
+  scatter.
+- Should the user say which decimal mark a sheet has? Beside 998, the reading 1.002 counts as about
+  one unless the separator is a semicolon, and if it is, 1,002 does.
+- Should `--svg /dev/stdout` leave out the report? It follows the picture, which spoils the SVG.
 
 ## Rules that must always hold
 1. Every reading appears once, under its own part and inspector.
@@ -16,6 +28,7 @@
 4. A gauge too coarse to show any variation is never praised.
 5. Variation is put down to the source that it came from, whatever the unit or the zero point.
 6. An inspector who struggles with a part is pointed out, and colleagues who agree aren't blamed.
+7. The picture never replaces the readings.
 
 ## Other rules
 - Shares are of the variance, by two-way random-effects ANOVA. A negative estimate counts as zero.
@@ -45,4 +58,3 @@
   they and the steadiest inspector are both steady on at least three parts.
 - An inspector's usual bias is their median difference from one colleague: whichever of the first
   three by name leaves the least disagreement. Adding a steady bias changes nobody's struggles.
-- `--svg` never replaces the readings, or any other file but an SVG or an empty one.

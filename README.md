@@ -34,11 +34,16 @@ samples/incomplete.csv.
 A UTF-8 CSV file, or standard input, with a row for each reading, in any order. The first row names
 the columns `part`, `inspector` (or `operator` or `appraiser`) and `reading` (or `value` or
 `measurement`). Other columns are ignored. Commas, tabs, bars and semicolons all work as separators,
-and with semicolons so does a decimal comma.
+and with semicolons so does a decimal comma. Leave out thousands marks.
+
+Round calculated readings to the gauge's digits first. Every digit counts, so the float error in
+10.299999999999999 passes for variation, and can get a coarse gauge called acceptable.
 
 A complete study has at least two parts and two inspectors, and the same number of readings, at
 least two, for each combination. Choose parts that span normal production, since the gauge is judged
 against their spread. NOTES.md has the rules for the verdict and for who struggles.
+
+`--svg` replaces an earlier picture, and refuses to replace any other file that has something in it.
 
 The exit code is 0 for any verdict, 1 for an incomplete study, 2 for bad input or options, and 3 if
 the output couldn't be written.
@@ -52,9 +57,10 @@ before anything is printed or drawn. The numbers are those of the rules in NOTES
 | 1 | The lists of parts and inspectors hold every reading's names, each once. Walking them meets each reading once, under its own names. | That each row of the CSV becomes the right reading, and that each reading gets one dot, at its value and above its names. |
 | 2 | There are four shares, none is negative, and they total exactly 100. There are none only if the total variance is zero. | That each is within a tenth of its source's exact share, and is the same in the report and beside a bar of that length. |
 | 3 | A study gets a verdict just when it has at least two parts and two inspectors, and the same number of readings, at least two, everywhere. The expected number is the commonest one, as NOTES.md defines it. The list of gaps has each combination with another number once, and no others. | The printed list, the chart's marks and the exit code. |
-| 4 | The verdict is "too coarse" just when the repeats are identical in over half of the combinations. Otherwise it follows the 1% and 9% limits exactly, given the four variances. | That equal numbers count as identical however they're written (1.0 and 1.00), and the words and color of each verdict. |
+| 4 | The verdict is "too coarse" just when the repeats are identical, to the last digit, in over half of the combinations. Otherwise it follows the 1% and 9% limits exactly, given the four variances. | That equal numbers count as identical however they're written (1.0 and 1.00), and the words and color of each verdict. |
 | 5 | No variance is negative. Fractions are added, subtracted, multiplied, divided and compared exactly. | The formulas for the variances, against the hand method and a textbook example. That the unit, the zero point and the order of the rows change no share or verdict. |
 | 6 | Nothing. | Finding who struggles, by faults planted in studies of 2 to 10 parts and 2 to 5 inspectors and repeats. That the unit, the zero point, the order of the rows and a steady bias change no finding. That the report and the picture name the same ones. |
+| 7 | Nothing. | That the readings are kept, whether they're named, redirected or piped. |
 
 Reducing a fraction uses a library's greatest common divisor, which isn't proved. That it divides
 exactly is checked on every call, and that it's the greatest is only tested.
@@ -64,5 +70,5 @@ False alarms are counted in 2,000 simulated fair studies of each of seven shapes
 and neither kind may occur in more than 1.75% of them. Rule 6 is known to fail in some studies where
 two inspectors disagree on half of the parts or more (see the open questions in NOTES.md).
 
-A million readings take about 5 seconds and 1 GB with `--svg`. Memory also grows with parts times
+A million readings take 5 to 10 seconds and about 1 GB with `--svg`. Memory also grows with parts times
 inspectors, since every combination is drawn or listed even if it's empty.
