@@ -57,4 +57,5 @@
   usual bias. With three inspectors or more, one who scatters isn't compared on any part unless
   they and the steadiest inspector are both steady on at least three parts.
 - An inspector's usual bias is their median difference from one colleague: whichever of the first
-  three by name leaves the least disagreement. Adding a steady bias changes nobody's struggles.
+  three by name leaves the least disagreement.
+- A steady bias changes no finding, as long as the gauge's step comes out the same.
