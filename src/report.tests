@@ -88,3 +88,63 @@ test "a name can't forge a line of the report" {
   printed = write(study, analyze(study))
   expect printed.contains("\u{fffd}\u{fffd}Forged") and not printed.contains("\nForged")
 }
+
+test "float error doesn't get a gauge that never varies praised" {
+  calculated = report_on([
+    "10.3 10.299999999999999  | 10.300000000000011 10.3",
+    "12.1 12.099999999999994  | 12.1 12.100000000000001",
+    "0 1.4210854715202004e-14 | 0 0",
+  ])
+  expect calculated == """
+    Where the variation comes from: 3 parts, 2 inspectors, 12 readings
+
+    Too coarse: the gauge's repeatability is unknown.
+    The repeats are identical in 6 of 6 combinations of part and inspector, so the
+    gauge's steps hide its noise. Use a finer gauge, or record more digits.
+
+    Source        Share  Std dev
+    Parts        100.0%    6.529  real differences between parts
+    Inspectors     0.0%    0.000  some read higher than others
+    Interaction    0.0%    0.000  disagreement on particular parts
+    Repetition     0.0%    0.000  hidden by the coarse gauge
+    Total        100.0%    6.529
+
+    No inspector stands out on any particular part.
+
+    """
+}
+
+test "float error gets nobody named, for itself or for a flicker of one step" {
+  calculated = report_on([
+    "10.3 10.299999999999999 10.3 | 10.3 10.4 10.300000000000011 | 10.3 10.3 10.3",
+    "12.1 12.099999999999994 12.1 | 12.1 12.1 12.1               | 12.1 12.100000000000001 12.1",
+    "14.5 14.5 14.5               | 14.499999999999998 14.5 14.5 | 14.5 14.5 14.5",
+  ])
+  expect calculated.contains("identical in 8 of 9")
+  expect calculated.ends_with("2.102\n\nNo inspector stands out on any particular part.\n")
+}
+
+test "readings that really are long keep their digits" {
+  long = report_on([
+    "10000000.0000123 10000000.0000125 | 10000000.0000124 10000000.0000121",
+    "10000000.0000461 10000000.0000464 | 10000000.0000465 10000000.0000463",
+    "10000000.0000902 10000000.0000899 | 10000000.0000900 10000000.0000902",
+  ])
+  expect long == """
+    Where the variation comes from: 3 parts, 2 inspectors, 12 readings
+
+    Acceptable: the measuring can tell these parts apart.
+    Measuring accounts for 0.0% of the variance (gauge R&R is 0.5% of the standard
+    deviation). Up to 1% of the variance is acceptable, and up to 9% is marginal.
+
+    Source        Share     Std dev
+    Parts        100.0%  0.00003898  real differences between parts
+    Inspectors     0.0%  0.00000000  some read higher than others
+    Interaction    0.0%  0.00000000  disagreement on particular parts
+    Repetition     0.0%  0.00000018  noise in the gauge
+    Total        100.0%  0.00003898
+
+    No inspector stands out on any particular part.
+
+    """
+}
