@@ -20,6 +20,11 @@ pub fn Drawing.words(self) -> Text {
     .join(" ")
 }
 
+// Returns all that's seen without pointing at anything.
+pub fn Drawing.without_tooltips(self) -> List<Text> {
+  @source.lines().map(line => line.cut_text("<title>").0)
+}
+
 // Each group has its own origin.
 fn Drawing.groups(self) -> List<Drawing> {
   @source.split_text("<g transform='translate(").map(group => Drawing { source: group })

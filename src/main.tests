@@ -437,3 +437,34 @@ test "a point that marks thousands doesn't get a poor gauge praised" with scenar
     expect ran.exit_code == 2 and ran.stdout == "" and ran.stderr.contains("line 6: ")
   })
 }
+
+// Weighs each reading, in tenths, in a container of its own, and takes the tare off as a script
+// would.
+fn net_weights(grid: Grid, seed: u64) -> Text {
+  var rng = random.new(seed)
+  csv_of(rows_of(grid, tenths => {
+    tare = rng.below(1000)
+    "{F64(tenths + tare) / 10.0 - F64(tare) / 10.0}"
+  }))
+}
+
+test "calculated readings get the report and the picture that tidy ones get" (mix: Mix)
+    with scenarios {
+  // The coarse gauge's steps hide most of the noise.
+  step = each(1, 5)
+  var grid = mix.grid(100).map(row => row.map(cell => cell.map(value => value.floor_div(step))))
+  grid[0] = grid[0].map(cell => cell.map(value => value + 300))  // So the range isn't just error.
+  gap = each("", "P1,Zoe,\n")
+  tidy = csv_of(rows_of(grid, tenths => "{tenths}e-1")) + gap
+  calculated = net_weights(grid, mix.seed) + gap
+
+  with_tool(() => {
+    (expected, output) = (output_for(tidy), output_for(calculated))
+    expect output.report == expected.report
+    expect output.picture.without_tooltips() == expected.picture.without_tooltips()
+    for dot in output.picture.elements("reading") {
+      line = dot.between("(line ", ")").to_int() else panic("not a line number")
+      expect calculated.lines()[line - 1].ends_with(",{dot.between(": ", " ")}")
+    }
+  })
+}
