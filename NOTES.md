@@ -1,10 +1,9 @@
 # Notes
 
 ## Open questions
-- Should readings that a script calculated be rounded, or refused? They count exactly as written, so
-  float error, as in 10.299999999999999 from gross minus tare, passes for real variation. A coarse
-  gauge can then be called acceptable, against rule 4, and a flicker of one step gets people named.
-  Rounding or refusing them would also catch real readings of 15 digits, as from a frequency counter.
+- Should float error be rounded away when it's written with 12 digits or fewer? It isn't, as the
+  ticket said, but a spreadsheet may export a calculated zero as 1.42109E-14. That counts as real
+  variation, so it can still get a coarse gauge praised, or someone named for a flicker of one step.
 - If every reading is the same, there is no variation to divide, and no shares could honestly total
   one hundred. The program prints no shares, and says that the gauge is too coarse.
 - Should an incomplete study get estimated shares? It doesn't: the formulas assume equal numbers of
@@ -26,9 +25,12 @@
 2. The printed shares total one hundred, and none is negative.
 3. An incomplete study is reported with all of its missing combinations, and never gets a verdict.
 4. A gauge too coarse to show any variation is never praised.
-5. Variation is put down to the source that it came from, whatever the unit or the zero point.
+5. Variation is put down to the source that it came from. The unit and the zero point change an
+   answer only through the rounding of long readings.
 6. An inspector who struggles with a part is pointed out, and colleagues who agree aren't blamed.
 7. The picture never replaces the readings.
+8. Float error in calculated readings, when far below the study's range, never gets a coarse gauge
+   praised or anyone named.
 
 ## Other rules
 - Shares are of the variance, by two-way random-effects ANOVA. A negative estimate counts as zero.
@@ -36,8 +38,7 @@
 - Shares are rounded to tenths, and the largest remainders get the tenths that are left over.
 - Measuring is acceptable up to 1% of the variance and marginal up to 9%, judged before rounding.
 - A gauge is too coarse if the repeats are identical in more than half of the combinations.
-- Readings count exactly as written, so 0.30000000000000004 differs from 0.3. An exponent beyond
-  ±324 is refused.
+- A reading's exponent beyond ±324 is refused.
 - A blank reading wasn't taken. Any other reading that isn't a number stops the run.
 - With semicolons, a sheet is refused if only some readings have a point, and either all of its points
   or all of its commas could mark thousands, as in 998 and 1.002. Otherwise both are decimal marks.

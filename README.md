@@ -36,8 +36,12 @@ the columns `part`, `inspector` (or `operator` or `appraiser`) and `reading` (or
 `measurement`). Other columns are ignored. Commas, tabs, bars and semicolons all work as separators,
 and with semicolons so does a decimal comma. Leave out thousands marks.
 
-Round calculated readings to the gauge's digits first. Every digit counts, so the float error in
-10.299999999999999 passes for variation, and can get a coarse gauge called acceptable.
+Calculated readings can go in as they are: 10.299999999999999, from gross minus tare, counts as 10.3.
+A reading with more than 12 significant digits, not counting trailing zeros, is rounded half away
+from zero, at the place of the tenth significant digit of the study's range (its largest reading
+minus its smallest, as written). So a range of 4.2 means nine decimals, and a frequency counter's
+10000000.0000123 keeps its digits. Shorter readings count exactly as written, and so do all if the
+range is zero. The rounded values count everywhere, but pointing at a dot shows what was written.
 
 A complete study has at least two parts and two inspectors, and the same number of readings, at
 least two, for each combination. Choose parts that span normal production, since the gauge is judged

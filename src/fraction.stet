@@ -128,6 +128,12 @@ pub fn Fraction.floor(self) -> Fraction {
   Fraction { numerator: floor_quotient(@numerator, @denominator), denominator: Integer.from_int(1) }
 }
 
+// Returns the nearest whole number, and takes a half away from zero.
+pub fn Fraction.round(self) -> Fraction {
+  size = @abs().add(ratio(1, 2)).floor()
+  if @numerator.negative { Fraction { ..size, numerator: size.numerator.neg() } } else { size }
+}
+
 // Returns the largest number that both are whole multiples of, or zero if both are zero.
 pub fn Fraction.gcd(self, other: Fraction) -> Fraction {
   common =
@@ -174,7 +180,7 @@ pub fn Fraction.places_for(self, digits: Int) -> Size { max(digits - 1 - @order_
 
 // Rounds halves away from zero.
 pub fn Fraction.to_fixed(self, places: Size) -> Text {
-  units = @abs().mul(power_of_ten(places)).add(ratio(1, 2)).floor().numerator
+  units = @abs().mul(power_of_ten(places)).round().numerator
   sign = if @numerator.negative and not units.is_zero() { "-" } else { "" }
   digits = units.decimal().pad_start(places + 1, '0')
   point = digits.size - places

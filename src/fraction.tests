@@ -22,6 +22,9 @@ test "arithmetic agrees with cross-multiplying" (a: i16, b: i16, c: i16, d: i16)
   if c != 0 { expect left.div(right).mul(right) == left }
 }
 
+expect [-7, -6, -5, -1, 0, 1, 2, 5, 6].map(quarters => ratio(quarters, 4).round())
+  == [-2, -2, -1, 0, 0, 0, 1, 1, 2].map(number => whole(number))
+
 expect whole(2).sqrt().to_fixed(15) == "1.414213562373095"
 expect ratio(-1, 8).to_fixed(2) == "-0.13"
 expect ratio(-1, 800).to_fixed(2) == "0.00"

@@ -1,16 +1,24 @@
 // Reads the CSV sheet that the readings were written down in.
 import csv
+import decimal
 import unicode
 import ./fraction { Fraction }
+import ./statistics
 
 const separators: [csv.Separator] = [',', ';', '\t', '|']
+
+// A reading with more significant digits than this may end in float error.
+const most_trusted_digits = 12
+
+// Such a reading is rounded at the place of this significant digit of the study's range.
+const last_digit_of_range = 10
 
 pub data Reading {
   line: Size,
   part: Text,
   inspector: Text,
   value: Fraction,
-  written: Text,  // The value as the sheet has it, with any trailing zeros.
+  written: Text,  // The value as the sheet has it, with any trailing zeros or float error.
 }
 
 // The names are in order of first appearance, and include those on rows whose reading is blank.
@@ -108,6 +116,7 @@ fn read_rows(text: Str, separator: csv.Separator) -> Sheet {
     readings.push(Reading { line, part, inspector, value, written })
   }
 
+  round_off_float_error(edit readings)
   Sheet { parts: parts.keys(), inspectors: inspectors.keys(), readings }
 }
 
@@ -126,6 +135,26 @@ fn parse_name(cell: Str) -> Text? {
 // comma might mark thousands, so it's refused.
 fn parse_value(written: Str, separator: csv.Separator) -> Fraction? {
   if separator == ';' { fraction.parse(written.replace(",", ".")) } else { fraction.parse(written) }
+}
+
+// Gross minus tare can give 10.299999999999999, which would pass for a different reading from 10.3.
+// The range sets the place, since a reading's own size says nothing about which digits are real:
+// 1.4210854715202004e-14 may be all error, and 10000000.0000123 may have none.
+fn round_off_float_error(edit readings: [Reading]) {
+  if not readings.any(reading => reading.is_long()) { return }
+  range = statistics.range(readings.map(reading => reading.value))
+  if range == fraction.zero { return }
+  place = fraction.power_of_ten(range.order_of_magnitude() - (last_digit_of_range - 1))
+  for edit reading in readings {
+    if reading.is_long() { reading.value = reading.value.div(place).round().mul(place) }
+  }
+}
+
+fn Reading.is_long(self) -> Bool {
+  if @written.size <= most_trusted_digits { return false }
+  with_point = @written.replace(",", ".")
+  number = decimal.split(with_point) else panic("a reading is a number")
+  number.significant().0.size > most_trusted_digits
 }
 
 // Between semicolons, either mark is read as a decimal one, so 1.002 would be far from 998. If

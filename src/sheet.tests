@@ -76,6 +76,37 @@ test "decimals are read between semicolons, however much they look like thousand
     == values.map(value => fraction.ratio(value, 1000))
 }
 
+// The other reading sets the range.
+test "a long reading is rounded at the tenth digit of the range, with halves away from zero" {
+  (written, other, counted) = each(
+    ("1.234567891234", "5.4", "1.234567891"),
+    ("1.234567891234", "11.3", "1.23456789"),
+    ("1.234567891234", "2.2", "1.2345678912"),
+    ("1.234567891234", "11.234567891234", "1.23456789"),
+    ("1.234567891234", "11.234567891233", "1.234567891"),
+    ("100.0000000025", "104", "100.000000003"),
+    ("-100.0000000025", "-104", "-100.000000003"),
+    ("100.00000000249", "104", "100.000000002"),
+    ("1234567890150", "0", "1234567890150"),
+    ("1234567890501", "0", "1234567891000"),
+    ("-1.4210854715202004e-14", "4", "0"),
+    ("1234567891234e-12", "5.4", "1.234567891"),
+
+    // These have 12 significant digits or fewer.
+    ("1.23456789123", "5.4", "1.23456789123"),
+    ("+001.234567891230000", "5.4", "1.23456789123"),
+    ("0.000123456789123", "5.4", "0.000123456789123"),
+    ("1.42109E-14", "5.4", "1.42109e-14"),
+
+    // The range is zero.
+    ("1.234567891234", "1.2345678912340", "1.234567891234"),
+  )
+  mark = each(".", ",")
+  sheet = parse(semicolon_sheet([written, other].map(value => "{value}".replace(".", mark))))
+  expect sheet.readings[0].value == fraction.parse(counted)
+  expect sheet.readings[0].written == written.replace(".", mark)
+}
+
 test "a blank reading wasn't taken, but its part and inspector belong to the study" {
   sheet = parse("{header}9,Zoe,1\n2,Ben,\n")
   expect sheet.parts == ["9", "2"]
