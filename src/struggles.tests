@@ -115,6 +115,33 @@ test "noise and steady bias raise each kind of alarm in about 1% of studies" {
   expect found.count(text => text.contains("strays") or text.contains("disagrees")) <= 35
 }
 
+// The first few inspectors write down their first reading for every repeat.
+fn with_copiers(take grid: Grid, copiers: Size) -> Grid {
+  for edit row in grid {
+    for edit cell in row[..copiers] { cell = List.filled(cell.size, cell[0]) }
+  }
+
+  grid
+}
+
+// The limit is the one above. A copied reading is further off than an average, and that mustn't
+// count against the colleagues either.
+test "colleagues who copy raise no more alarms against the inspectors who measure" {
+  set_time_limit(120s)
+  (copiers, inspectors, parts, repeats) =
+    each((1, 2, 3, 3), (1, 2, 10, 3), (1, 2, 5, 2), (1, 2, 5, 6), (1, 3, 5, 3), (2, 4, 5, 3))
+  var scatters = 0, strays = 0
+  for seed in 0..2000 {
+    grid = with_copiers(fair_grid(seed, inspectors, parts, repeats), copiers)
+    found = find(study_of(rows_of(grid, value => "{value}"))).filter(it => it.inspector >= copiers)
+    if found.any(it => it.kind == :scatters) { scatters += 1 }
+    if found.any(it => it.kind != :scatters) { strays += 1 }
+  }
+
+  expect scatters <= 35
+  expect strays <= 35
+}
+
 test "a moderate struggle is nearly always found through the noise" {
   set_time_limit(120s)
   (inspectors, parts, repeats) = each((2, 10, 3), (3, 10, 2), (3, 5, 3), (5, 4, 4))
@@ -293,6 +320,38 @@ test "wild readings on any of an inspector's parts get nobody else named" (
   }
 
   expect found_in(grid) == expected.join(", ")
+}
+
+// More copiers than this would be most of the colleagues, and a sign of a coarse gauge.
+fn Shape.copiers(self, drawn: u8) -> Size { 1 + Int(drawn) % (@inspectors / 2) }
+
+test "beside colleagues who copy, just the wild readings are named for scatter" (
+  shape: Shape,
+  drawn: u8,
+  faults: WildReadings,
+) {
+  copiers = shape.copiers(drawn)
+  measurers = shape.inspectors - copiers
+  var grid = with_copiers(shape.calm_grid(), copiers), wild = Set<(Size, Size)>()
+  for fault in faults.first_items(shape.parts * measurers / 2) {
+    (part, inspector) = (fault.cell(shape).0, copiers + Int(fault.inspector) % measurers)
+    if wild.add((part, inspector)) { grid[part][inspector][0] += 10 * fault.amount() }
+  }
+
+  expect found_in(grid)
+    == wild.keys().sorted().map(((part, inspector)) => "{part}/{inspector} scatters").join(", ")
+}
+
+test "beside colleagues who copy, a stray is found, whoever made it" (
+  shape: Shape,
+  drawn: u8,
+  fault: Fault,
+) {
+  if shape.parts == 2 { return }
+  var grid = with_copiers(shape.calm_grid(), shape.copiers(drawn))
+  (part, inspector) = fault.cell(shape)
+  for edit value in grid[part][inspector] { value += fault.amount() }
+  expect found_in(grid) == shape.report_of_stray(part, inspector)
 }
 
 test "two wild readings don't hide each other" {
