@@ -13,9 +13,6 @@
   or a colleague. The alternative is to name nobody then.
 - Should the report say when repeats scatter in too many places to name anyone? With 12 equally wild
   combinations of 30, the variance counts them all, but it says that no inspector stands out.
-- Should an inspector whose repeats are always identical be pointed out? They may be copying or
-  rounding. With two inspectors, the gauge can be called acceptable, and the other one is named for
-  scatter.
 - Should the user say which decimal mark a sheet has? Beside 998, the reading 1.002 counts as about
   one unless the separator is a semicolon, and if it is, 1,002 does.
 - Should `--svg /dev/stdout` leave out the report? It follows the picture, which spoils the SVG.
@@ -31,6 +28,7 @@
 7. The picture never replaces the readings.
 8. Float error in calculated readings, when far below the study's range, never gets a coarse gauge
    praised or anyone named.
+9. Nobody is blamed for ordinary scatter just because a colleague is unvarying.
 
 ## Other rules
 - Shares are of the variance, by two-way random-effects ANOVA. A negative estimate counts as zero.
@@ -51,7 +49,12 @@
 - "Far" is more than one step of the gauge, and beyond chance at about 1% per study for each of the
   two kinds. The step is the largest number that divides all differences between readings.
 - The widest combinations don't count towards the colleagues' scatter if they're beyond chance as a
-  group, of at most ten and at most half of the study. More than that can hide one another.
+  group, of at most ten and at most half of those that count as noise. More than that can hide one
+  another.
+- An inspector is judged against their own other parts also when some colleagues are unvarying and
+  all of the rest scatter on every part.
+- Where at least half of the inspectors compared on a part are unvarying, an average has to be
+  further off to be far, since a copied reading is less sure than an average of several.
 - When the inspectors on a part split evenly, as two who disagree do, all are named, and either side
   may be right. If most of them stray the same way, it's the rest who are named.
 - A combination whose repeats scatter isn't compared with the others, and doesn't count towards a

@@ -30,6 +30,16 @@ part's averages linked. It flags struggles and missing readings, and has a bar f
 browser, point at a dot to see its line in the file. Also try samples/coarse.csv and
 samples/incomplete.csv.
 
+## Unvarying inspectors
+An inspector is unvarying if their repeats are identical on every part, while the repeats vary in
+more than half of the other inspectors' combinations. The report and the picture say so first:
+
+    Ann's repeats are identical on every part, so repetition may be understated.
+
+Their repeats don't count as noise when anyone's scatter or averages are judged. If that leaves an
+inspector no colleague, their scatter on a part is judged against their own other parts. The shares
+and the verdict still use every reading.
+
 ## Input
 A UTF-8 CSV file, or standard input, with a row for each reading, in any order. The first row names
 the columns `part`, `inspector` (or `operator` or `appraiser`) and `reading` (or `value` or

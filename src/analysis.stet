@@ -3,9 +3,9 @@ import ./anova { Variances }
 import ./exact { Ratio }
 import ./fraction
 import ./shares { Percent }
-import ./sheet { Reading }
 import ./struggles { Struggle }
-import ./study { Study }
+import ./study { Study, all_agree, is_flat }
+import ./unvarying
 
 // The AIAG's limits on measuring's share of the variance, in percent. They're often quoted as 10%
 // and 30% of the standard deviation.
@@ -19,6 +19,7 @@ pub data Analysis {
   shares: List<Percent>?,
   flat_cells: Int,  // How many cells have repeats that are all the same.
   verdict: Verdict,
+  unvarying: List<Size>,  // The positions of the inspectors whose repeats alone never vary.
   struggles: List<Struggle>,
 }
 
@@ -66,6 +67,7 @@ pub fn analyze(study: Study) -> Analysis? {
     shares: shares.of(variances),
     flat_cells,
     verdict,
+    unvarying: unvarying.find(study),
     struggles: struggles.find(study),
   }
 }
@@ -85,24 +87,12 @@ spec fn never_varies(study: Study) -> Bool {
   }
 }
 
-spec fn all_agree(cell: [Reading]) -> Bool {
-  every one in cell {
-    every other in cell { one.value == other.value }
-  }
-}
-
 spec fn flat_cells_in(study: Study, parts: Int) -> Int {
   range_list(0, parts).sum(part => flat_cells_on(study, part, study.inspectors.size))
 }
 
 spec fn flat_cells_on(study: Study, part: Int, inspectors: Int) -> Int {
   range_list(0, inspectors).count(inspector => all_agree(study.readings_at(part, inspector)))
-}
-
-fn is_flat(cell: [Reading]) -> Bool {
-  claim result == all_agree(cell)
-
-  cell.all(reading => reading.value == cell[0].value)
 }
 
 fn count_flat_cells(study: Study) -> Int {

@@ -116,6 +116,10 @@ fn struggle_list(study: Study, analysis: Analysis) -> Block {
   y = line_height / 2.0
   title = svg.text("heading", 0.0, y, "Who struggles with which parts")
   var blocks: List<Block> = [Block { width, height: line_height, shapes: [title] }]
+  for inspector in analysis.unvarying {
+    blocks.push(paragraph(wording.unvarying_sentence(study, inspector), 0.0, y))
+  }
+
   if analysis.struggles.is_empty() { blocks.push(paragraph(wording.no_struggles, 0.0, y)) }
 
   badge = Rect { left: 0.0, top: 2.0, width: 28.0, height: 16.0 }

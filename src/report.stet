@@ -41,8 +41,10 @@ fn share_table(analysis: Analysis, percents: [Percent]) -> Text {
 }
 
 fn struggle_list(study: Study, analysis: Analysis) -> Text {
-  if analysis.struggles.is_empty() { return paragraph(wording.no_struggles) }
-  analysis.struggles.map(struggle => paragraph(wording.struggle_sentence(study, struggle))).join("")
+  var sentences = analysis.unvarying.map(inspector => wording.unvarying_sentence(study, inspector))
+  if analysis.struggles.is_empty() { sentences.push(wording.no_struggles) }
+  sentences.append(analysis.struggles.map(struggle => wording.struggle_sentence(study, struggle)))
+  sentences.map(sentence => paragraph(sentence)).join("")
 }
 
 fn gap_table(study: Study) -> Text? {

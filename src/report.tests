@@ -201,3 +201,8 @@ test "with no colleague who varies, scatter is judged against one's own other pa
 
     """
 }
+
+test "an unvarying inspector's name can't forge a line of the report" {
+  study = Study.of(sheet.parse(fixtures.csv_of(copied).replace("Ana", "\"A\nForged\"")))
+  expect write(study, analyze(study)).contains("\nA\u{fffd}Forged's repeats are identical")
+}

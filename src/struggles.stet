@@ -3,6 +3,7 @@ import ./f_distribution
 import ./fraction { Fraction }
 import ./statistics { mean, median, range, variance }
 import ./study { Study }
+import ./unvarying
 
 // Roughly how often each of the two searches finds something in a study where nobody struggles.
 const false_alarm_rate = 0.01
@@ -46,6 +47,8 @@ pub fn find(study: Study) -> List<Struggle> {
     cells: study.cell_count(),
   }
 
+  copiers = Set.of(unvarying.find(study))
+
   // A cell's variance becomes none once it's found to scatter, and it's left out of later
   // comparisons.
   var steady: List<List<Fraction?>> = study.map_cells(values => some(variance(values)))
@@ -53,30 +56,52 @@ pub fn find(study: Study) -> List<Struggle> {
 
   // One wild cell can hide a milder one, so look again until there are no more.
   loop {
-    scattered = find_scattered(study, steady, yardstick)
+    scattered = find_scattered(study, steady, copiers, yardstick)
     if scattered.is_empty() { break }
     for struggle in scattered { steady[struggle.part][struggle.inspector] = none }
     found.append(scattered)
   }
 
-  found.append(find_strays(study, steady, yardstick))
+  found.append(find_strays(study, steady, copiers, yardstick))
   found.sorted_by(struggle => (struggle.part, struggle.inspector))
 }
 
-fn find_scattered(study: Study, steady: [List<Fraction?>], yardstick: Yardstick) -> List<Struggle> {
-  cells = steady.flat_map(row => row)
+// Lists the variances that show the gauge's noise. An unvarying inspector's would understate it.
+fn noise_cells(steady: [List<Fraction?>], copiers: Set<Size>) -> List<Fraction?> {
+  var cells = List<Fraction?>()
+  for row in steady {
+    for inspector, cell in row {
+      if not copiers.has(inspector) { cells.push(cell) }
+    }
+  }
+
+  cells
+}
+
+fn find_scattered(
+  study: Study,
+  steady: [List<Fraction?>],
+  copiers: Set<Size>,
+  yardstick: Yardstick,
+) -> List<Struggle> {
+  cells = noise_cells(steady, copiers)
   all = pool(cells)
   limit = yardstick.narrowest_of_wild_group(cells, all)
   everyone = if limit is none { all } else { pool(cells, limit) }
   var found = List<Struggle>()
   for inspector in 0..study.inspectors.size {
+    if copiers.has(inspector) { continue }
     own = pool(steady.map(row => row[inspector]), limit)
-    colleagues = Pool { total: everyone.total.sub(own.total), cells: everyone.cells - own.cells }
+    colleagues = everyone.without(own)
+
+    // If leaving out the unvarying leaves no colleague, the inspector's other parts stand in.
+    is_alone = colleagues.cells == 0 and not copiers.is_empty()
     for part, row in steady {
       cell_variance = row[inspector] else continue
       amount = range(study.values(part, inspector))
+      noise = if is_alone { own.without(pool([cell_variance], limit)) } else { copy colleagues }
       if amount.exceeds(yardstick.step)
-          and yardstick.is_beyond_chance(cell_variance, yardstick.repeats - 1, colleagues) {
+          and yardstick.is_beyond_chance(cell_variance, yardstick.repeats - 1, noise) {
         found.push(Struggle { part, inspector, kind: :scatters, amount })
       }
     }
@@ -119,13 +144,19 @@ fn widest(variances: [Fraction?], count: Size) -> List<Fraction> {
 
 // This uses medians, since a mean would follow the inspector who strays, and so make the others
 // seem to stray the opposite way.
-fn find_strays(study: Study, steady: [List<Fraction?>], yardstick: Yardstick) -> List<Struggle> {
-  noise = pool(steady.flat_map(row => row))
+fn find_strays(
+  study: Study,
+  steady: [List<Fraction?>],
+  copiers: Set<Size>,
+  yardstick: Yardstick,
+) -> List<Struggle> {
+  usual_noise = pool(noise_cells(steady, copiers))
   var found = List<Struggle>()
   Averages { rows, comparable } = steady_averages(study, steady)
-  for part, averages in without_biases(study, rows, yardstick.clear_stray(noise)) {
+  for part, averages in without_biases(study, rows, yardstick.clear_stray(usual_noise)) {
     compared = comparable[part]
     if compared.size < 2 { continue }
+    noise = yardstick.noise_among(compared, copiers, usual_noise)
     consensus = yardstick.consensus(compared.map(inspector => averages[inspector]), noise)
     for inspector in compared {
       average = averages[inspector]
@@ -157,6 +188,13 @@ fn Yardstick.is_far(self, difference: Fraction, noise: Pool) -> Bool {
   // The variance of repeats that would make this a typical difference between two averages.
   implied = difference.squared().times(@repeats).over(2)
   difference.abs().exceeds(@step) and @is_beyond_chance(implied, 1, noise)
+}
+
+// If half of the inspectors copy, the middle average may really be one reading. An average of n
+// differs from that with a variance of 1/n + 1 times the noise, and not the usual 2/n times.
+fn Yardstick.noise_among(self, compared: [Size], copiers: Set<Size>, noise: Pool) -> Pool {
+  if 2 * compared.count(inspector => copiers.has(inspector)) < compared.size { return noise }
+  Pool { ..noise, total: noise.total.times(@repeats + 1).over(2) }
 }
 
 // A wild average would pass for part of someone's usual bias, and make cells that agree seem to
@@ -270,6 +308,10 @@ fn pool(variances: [Fraction?], limit: Fraction? = none) -> Pool {
   }
 
   Pool { total: statistics.sum(kept), cells: kept.size }
+}
+
+fn Pool.without(self, some_cells: Pool) -> Pool {
+  Pool { total: @total.sub(some_cells.total), cells: @cells - some_cells.cells }
 }
 
 // Every cell gets a try, so they share the false alarm rate.

@@ -162,6 +162,24 @@ test "a moderate struggle is nearly always found through the noise" {
   expect strays >= 485 and scatters >= 485
 }
 
+test "a moderate struggle is nearly always found beside a colleague who copies" {
+  set_time_limit(120s)
+  inspectors = each(2, 3)
+  var strays = 0, scatters = 0
+  for seed in 0..500 {
+    var strayed = with_copiers(fair_grid(seed, inspectors, parts: 10), 1), scattered = copy strayed
+    for edit value in strayed[4][1] { value += 90 }
+    scattered[4][1][0] += 110
+    if found_in(strayed).contains(if inspectors == 2 { "4/1 disagrees" } else { "4/1 strays" }) {
+      strays += 1
+    }
+
+    if found_in(scattered).contains("4/1 scatters") { scatters += 1 }
+  }
+
+  expect strays >= 485 and scatters >= 485
+}
+
 test "the textbook's one range that's out of control is found" {
   expect find(study_of(fixtures.textbook))
     == [Struggle { part: 3, inspector: 1, kind: :scatters, amount: fraction.ratio(102, 100) }]
@@ -340,6 +358,14 @@ test "beside colleagues who copy, just the wild readings are named for scatter" 
 
   expect found_in(grid)
     == wild.keys().sorted().map(((part, inspector)) => "{part}/{inspector} scatters").join(", ")
+}
+
+test "a wild reading is found when one colleague copies, and the other scatters everywhere" {
+  var grid = with_copiers(fair_grid(1), 1)
+  for edit row in grid { row[1][0] += 9000 }
+  grid[2][2][0] += 200
+  expect found_in(grid).count("/1 scatters") == 6 and found_in(grid).count("/2 scatters") == 1
+  expect found_in(grid).contains("2/2 scatters")
 }
 
 test "beside colleagues who copy, a stray is found, whoever made it" (

@@ -84,6 +84,18 @@ pub fn Study.all_values(self) -> List<Fraction> {
   values
 }
 
+pub spec fn all_agree(cell: [Reading]) -> Bool {
+  every one in cell {
+    every other in cell { one.value == other.value }
+  }
+}
+
+pub fn is_flat(cell: [Reading]) -> Bool {
+  claim result == all_agree(cell)
+
+  cell.all(reading => reading.value == cell[0].value)
+}
+
 // Summarizes each cell's values, in a row for each part.
 pub fn Study.map_cells<T: Owned>(self, summarize: fn([Fraction]) -> T) -> List<List<T>> {
   List.filled_by(@parts.size, part => {

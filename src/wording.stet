@@ -47,10 +47,17 @@ pub fn meaning(source: Source, analysis: Analysis) -> Str {
 
 pub const no_struggles = "No inspector stands out on any particular part."
 
+// A name with a line break or an escape in it could forge a line of the report.
+fn shown(name: Str) -> Text { printf.replace_control_chars(name) }
+
+pub fn unvarying_sentence(study: Study, inspector: Size) -> Text {
+  "{shown(study.inspectors[inspector])}'s repeats are identical on every part, so repetition may "
+    + "be understated."
+}
+
 pub fn struggle_sentence(study: Study, struggle: Struggle) -> Text {
-  // A name with a line break or an escape in it could forge a line of the report.
-  inspector = printf.replace_control_chars(study.inspectors[struggle.inspector])
-  part = printf.replace_control_chars(study.parts[struggle.part])
+  inspector = shown(study.inspectors[struggle.inspector])
+  part = shown(study.parts[struggle.part])
   amount = struggle.amount.abs().to_fixed(struggle.amount.places_for(3)).without_trailing_zeros()
   direction = if struggle.amount.exceeds(fraction.zero) { "higher" } else { "lower" }
   reads = "{inspector} reads part {part} {direction} than"
