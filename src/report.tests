@@ -206,3 +206,45 @@ test "an unvarying inspector's name can't forge a line of the report" {
   study = Study.of(sheet.parse(fixtures.csv_of(copied).replace("Ana", "\"A\nForged\"")))
   expect write(study, analyze(study)).contains("\nA\u{fffd}Forged's repeats are identical")
 }
+
+// Returns the sentences about particular parts.
+fn findings_on(rows: [Text]) -> List<Text> {
+  report_on(rows).split_text("\n\n").last()?.lines().map(line => "{line}") else []
+}
+
+test "an inspector who is off on most parts isn't said to differ on the rest" {
+  expect findings_on([
+    "100 101 | 120 121 | 100 101",
+    "150 151 | 170 171 | 150 151",
+    "200 201 | 220 221 | 200 201",
+    "250 251 | 250 251 | 250 251",
+    "300 301 | 300 301 | 300 301",
+  ])
+    == [
+      "Ben usually reads higher than the others, but is closer on part P4.",
+      "Ben usually reads higher than the others, but is closer on part P5.",
+    ]
+}
+
+test "two inspectors aren't said to differ on the one part where they agree" {
+  expect findings_on(["100 101 | 120 121", "150 151 | 170 171", "200 201 | 200 201"]) == [
+    "Ana usually reads lower than a colleague, but is closer on part P3.",
+    "Ben usually reads higher than a colleague, but is closer on part P3.",
+  ]
+}
+
+test "an inspector is only closer if the plain difference is less than half of the amount" {
+  (readings, sentence) = each(
+    ("260 261", "Ben reads part P4 lower than the others, by 20 beyond any usual bias."),
+    ("259.9 260.9", "Ben usually reads higher than the others, but is closer on part P4."),
+    ("220.1 221.1", "Ben usually reads higher than the others, but is closer on part P4."),
+    ("220 221", "Ben reads part P4 lower than the others, by 60 beyond any usual bias."),
+  )
+  expect findings_on([
+    "100 101 | 130 131 | 100 101",
+    "150 151 | 180 181 | 150 151",
+    "200 201 | 230 231 | 200 201",
+    "250 251 | {readings} | 250 251",
+    "300 301 | 330 331 | 300 301",
+  ]) == [sentence]
+}
