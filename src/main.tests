@@ -429,6 +429,72 @@ test "the report and the picture point out the same struggles, under the right n
   })
 }
 
+// Each inspector is some way off on each part, and often just as far off as on other parts.
+fn offset_grid(parts: Size, inspectors: Size, seed: u64) -> Grid {
+  var rng = random.new(seed)
+  biases = List.filled_by(inspectors, _ => rng.between(-3, 3))
+  List.filled_by(parts, part => biases.map(bias => {
+    level = 1000 * part + 20 * if rng.below(3) == 0 { rng.between(-3, 3) } else { bias }
+    [level - 1, level + 1]
+  }))
+}
+
+test "nobody is said to read a part higher or lower if all of its averages are equal" (
+  parts: Count,
+  inspectors: Count,
+  is_wild: [Bool; 5],
+  seed: u64,
+) with scenarios {
+  var grid = offset_grid(parts, inspectors, seed)
+  grid.push(List.filled_by(inspectors, at => if is_wild[at] { [-900, 900] } else { [-1, 1] }))
+
+  with_tool(() => {
+    output = output_for(csv_of_grid(grid))
+    for text in [output.section(3).join(" "), output.picture.words()] {
+      expect not text.contains("reads part P{grid.size} ")
+    }
+  })
+}
+
+test "each sentence about an average fits the plain difference from the colleagues" (
+  parts: Count,
+  inspectors: Count,
+  seed: u64,
+) with scenarios {
+  var grid = offset_grid(parts + 2, inspectors, seed)
+  grid[0][0][0] += each(0, 9000)  // An inspector who scatters isn't compared on that part.
+  study = Study.of(sheet.parse(csv_of_grid(grid)))
+  found = analyze(study)?.struggles else panic("the study is complete")
+
+  with_tool(() => {
+    output = output_for(csv_of_grid(grid))
+    (printed, notes) = (output.section(3).join(" "), output.picture.numbered_notes())
+    for at, struggle in found {
+      if struggle.kind == :scatters { continue }
+      var others = List<Int>()
+      for inspector, cell in grid[struggle.part] {
+        is_steady = cell[1] - cell[0] == 2
+        if inspector != struggle.inspector and is_steady { others.push(cell.sum() / 2) }
+      }
+
+      others.sort()
+      twice_median = others[(others.size - 1) / 2] + others[others.size / 2]
+      twice_difference = grid[struggle.part][struggle.inspector].sum() - twice_median
+      amount = struggle.amount.to_float() else panic("the amount is small")
+      (who, part) = (study.inspectors[struggle.inspector], study.parts[struggle.part])
+      whom = if struggle.kind == :strays { "the others" } else { "a colleague" }
+      (here, usually) = if amount > 0.0 { ("higher", "lower") } else { ("lower", "higher") }
+      expected = if F64(twice_difference.abs()) < amount.abs() {
+        "{who} usually reads {usually} than {whom}, but is closer on part {part}."
+      } else {
+        "{who} reads part {part} {here} than {whom}, by {amount.abs()} beyond any usual bias."
+      }
+
+      expect printed.contains(expected) and notes["{at + 1}"].starts_with(expected)
+    }
+  })
+}
+
 test "the report and the picture name each unvarying inspector, in order, before anything else" (
   parts: Count,
   inspectors: Count,
