@@ -8,9 +8,6 @@
   one hundred. The program prints no shares, and says that the gauge is too coarse.
 - Should an incomplete study get estimated shares? It doesn't: the formulas assume equal numbers of
   readings. It gets its list of missing combinations, and its chart with the gaps marked.
-- Should the report warn when two inspectors disagree on half of the parts or more? Their usual
-  biases are medians, so they can then be wrong, and rule 6 can fail: the wrong parts may be named,
-  or a colleague. The alternative is to name nobody then.
 - Should the report say when repeats scatter in too many places to name anyone? With 12 equally wild
   combinations of 30, the variance counts them all, but it says that no inspector stands out.
 - Should the user say which decimal mark a sheet has? Beside 998, the reading 1.002 counts as about
@@ -29,6 +26,7 @@
 8. Float error in calculated readings, when far below the study's range, never gets a coarse gauge
    praised or anyone named.
 9. Nobody is blamed for ordinary scatter just because a colleague is unvarying.
+10. Nobody is said to read a part higher or lower when all the inspectors' averages on it are equal.
 
 ## Other rules
 - Shares are of the variance, by two-way random-effects ANOVA. A negative estimate counts as zero.
@@ -62,4 +60,6 @@
   they and the steadiest inspector are both steady on at least three parts.
 - An inspector's usual bias is their median difference from one colleague: whichever of the first
   three by name leaves the least disagreement.
-- A steady bias changes no finding, as long as the gauge's step comes out the same.
+- A steady bias doesn't change who is named, where or by how much, as long as the gauge's step comes
+  out the same. It can change whether they're said to be closer than usual.
+- Whether someone is closer than usual is judged before the amount is rounded for printing.

@@ -40,6 +40,16 @@ Their repeats don't count as noise when anyone's scatter or averages are judged.
 inspector no colleague, their scatter on a part is judged against their own other parts. The shares
 and the verdict still use every reading.
 
+## Closer than usual
+An average is judged once each inspector's usual bias is taken out, and strays on most parts look
+just like a bias. So the parts that stand out may be those where people agree. Take the inspector's
+average on the part, minus the median of the averages of the colleagues compared there, with no bias
+taken out. If its size is less than half of the amount that would be reported, the sentence is
+
+    Ben usually reads higher than the others, but is closer on part 4.
+
+Then look at the other parts too. In an even split, "a colleague" replaces "the others".
+
 ## Input
 A UTF-8 CSV file, or standard input, with a row for each reading, in any order. The first row names
 the columns `part`, `inspector` (or `operator` or `appraiser`) and `reading` (or `value` or

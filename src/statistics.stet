@@ -35,9 +35,26 @@ pub fn median(values: [Fraction]) -> Fraction {
 
 // Returns the two middle values, which are one and the same if the count is odd.
 pub fn middles(values: [Fraction]) -> (Fraction, Fraction) {
+  sorted = in_order(values)
+  (sorted[(sorted.size - 1) / 2], sorted[sorted.size / 2])
+}
+
+// Returns, for each value, the median of all of the others.
+pub fn medians_of_others(values: [Fraction]) -> List<Fraction> {
+  require values.size >= 2
+
+  // Leaving a value out moves those from it on down by one place.
+  sorted = in_order(values)
+  places = [(values.size - 2) / 2, (values.size - 1) / 2]
+  values.map(
+    own => mean(places.map(at => sorted[if own.exceeds(sorted[at]) { at } else { at + 1 }]))
+  )
+}
+
+fn in_order(values: [Fraction]) -> List<Fraction> {
   var sorted = copy values
   sorted.sort_with((earlier, later) => later.exceeds(earlier))
-  (sorted[(sorted.size - 1) / 2], sorted[sorted.size / 2])
+  sorted
 }
 
 // Returns the lowest value and the highest.

@@ -23,7 +23,13 @@ pub type Kind =
   | disagrees  // The same, but the inspectors are evenly split, so either side may be right.
 
 // The amount is the range of the repeats that scatter, or else how far the average is too high.
-pub data Struggle { part: Size, inspector: Size, kind: Kind, amount: Fraction }
+pub data Struggle {
+  part: Size,
+  inspector: Size,
+  kind: Kind,
+  amount: Fraction,
+  is_closer: Bool = false,  // The average only stands out by being closer to the others than usual.
+}
 
 // The variance of repeats, pooled over some cells.
 data Pool { total: Fraction = fraction.zero, cells: Int = 0 }
@@ -158,7 +164,8 @@ fn find_strays(
     if compared.size < 2 { continue }
     noise = yardstick.noise_among(compared, copiers, usual_noise)
     consensus = yardstick.consensus(compared.map(inspector => averages[inspector]), noise)
-    for inspector in compared {
+    var colleagues = List<Fraction>()  // Most parts have no stray, and never need these.
+    for at, inspector in compared {
       average = averages[inspector]
       (kind, amount) = match consensus {
         :agreed(value) => (Kind.strays, average.sub(value))
@@ -166,11 +173,23 @@ fn find_strays(
           (Kind.disagrees, average.sub(if average.exceeds(low) { low } else { high }))
       }
 
-      if yardstick.is_far(amount, noise) { found.push(Struggle { part, inspector, kind, amount }) }
+      if not yardstick.is_far(amount, noise) { continue }
+      if colleagues.is_empty() {
+        colleagues = statistics.medians_of_others(compared.map(other => rows[part][other]))
+      }
+
+      is_closer = is_mostly_bias(amount, rows[part][inspector].sub(colleagues[at]))
+      found.push(Struggle { part, inspector, kind, amount, is_closer })
     }
   }
 
   found
+}
+
+// Strays on most parts pass for a usual bias, and then the parts where people agree stand out. So
+// this compares an amount with the plain difference from the colleagues, with no bias taken out.
+fn is_mostly_bias(amount: Fraction, plain_difference: Fraction) -> Bool {
+  amount.abs().exceeds(plain_difference.abs().times(2))
 }
 
 // The median of an even number of averages may lie far from all of them. Then the middle one that

@@ -458,11 +458,12 @@ test "of equally steady inspectors, the same one is the reference in any order o
 }
 
 // Gives each struggle under its names, with its amount in the unit of the original readings.
-fn named_struggles(csv: Str, unit: Fraction) -> Map<(Text, Text), (Kind, Fraction)> {
+fn named_struggles(csv: Str, unit: Fraction) -> Map<(Text, Text), (Kind, Fraction, Bool)> {
   study = Study.of(sheet.parse(csv))
   Map.of(find(study), struggle => {
     amount = struggle.amount.div(if struggle.kind == :scatters { unit.abs() } else { unit })
-    ((study.parts[struggle.part], study.inspectors[struggle.inspector]), (struggle.kind, amount))
+    names = (copy study.parts[struggle.part], copy study.inspectors[struggle.inspector])
+    (names, (struggle.kind, amount, struggle.is_closer))
   })
 }
 
@@ -481,6 +482,11 @@ fn Shape.troubled_grid(self, faults: Faults) -> Grid {
   grid
 }
 
+// Being closer than usual depends on the usual bias, by definition.
+fn apart_from_closeness(found: [Struggle]) -> List<Struggle> {
+  found.map(struggle => Struggle { ..struggle, is_closer: false })
+}
+
 test "the inspectors' usual biases change no struggle" (
   shape: Shape,
   faults: Faults,
@@ -495,7 +501,9 @@ test "the inspectors' usual biases change no struggle" (
   after = study_of(rows_of(biased, value => "{value}"))
 
   // A bias that isn't a whole number of steps is a sign of a finer gauge.
-  if gauge_step(before) == gauge_step(after) { expect find(after) == find(before) }
+  if gauge_step(before) == gauge_step(after) {
+    expect apart_from_closeness(find(after)) == apart_from_closeness(find(before))
+  }
 }
 
 test "the unit, the zero point and the order of the rows change no struggle" (

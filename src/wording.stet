@@ -59,12 +59,20 @@ pub fn struggle_sentence(study: Study, struggle: Struggle) -> Text {
   inspector = shown(study.inspectors[struggle.inspector])
   part = shown(study.parts[struggle.part])
   amount = struggle.amount.abs().to_fixed(struggle.amount.places_for(3)).without_trailing_zeros()
-  direction = if struggle.amount.exceeds(fraction.zero) { "higher" } else { "lower" }
-  reads = "{inspector} reads part {part} {direction} than"
+  (here, usually) = if struggle.amount.exceeds(fraction.zero) {
+    ("higher", "lower")
+  } else {
+    ("lower", "higher")
+  }
+
+  whom = if struggle.kind == :disagrees { "a colleague" } else { "the others" }
+  reads = "{inspector} reads part {part} {here} than {whom}, by {amount} beyond any usual bias."
   match struggle.kind {
     :scatters => "{inspector}'s repeats on part {part} scatter widely, over a range of {amount}."
-    :strays => "{reads} the others, by {amount} beyond any usual bias."
-    :disagrees => "{reads} a colleague, by {amount} beyond any usual bias. Either may be right."
+    :strays | :disagrees if struggle.is_closer =>
+      "{inspector} usually reads {usually} than {whom}, but is closer on part {part}."
+    :strays => reads
+    :disagrees => "{reads} Either may be right."
   }
 }
 
