@@ -73,8 +73,8 @@ The exit code is 0 for any verdict, 1 for an incomplete study, 2 for bad input o
 the output couldn't be written.
 
 ## What's proved, and what's tested
-The proofs cover calls that return. They start at the readings that the CSV reader gives, and stop
-before anything is printed or drawn. The numbers are those of the rules in NOTES.md.
+The proofs cover calls that return. They start at the readings that the CSV reader gives, with the
+long ones rounded, and stop before anything is printed or drawn. The numbers are those of the rules in NOTES.md.
 
 | Rule | Proved | Only tested |
 |-|-|-|
@@ -83,8 +83,11 @@ before anything is printed or drawn. The numbers are those of the rules in NOTES
 | 3 | A study gets a verdict just when it has at least two parts and two inspectors, and the same number of readings, at least two, everywhere. The expected number is the commonest one, as NOTES.md defines it. The list of gaps has each combination with another number once, and no others. | The printed list, the chart's marks and the exit code. |
 | 4 | The verdict is "too coarse" just when the repeats are identical, to the last digit, in over half of the combinations. Otherwise it follows the 1% and 9% limits exactly, given the four variances. | That equal numbers count as identical however they're written (1.0 and 1.00), and the words and color of each verdict. |
 | 5 | No variance is negative. Fractions are added, subtracted, multiplied, divided and compared exactly. | The formulas for the variances, against the hand method and a textbook example. That the unit, the zero point and the order of the rows change no share or verdict. |
-| 6 | Nothing. | Finding who struggles, by faults planted in studies of 2 to 10 parts and 2 to 5 inspectors and repeats. That the unit, the zero point, the order of the rows and a steady bias change no finding. That the report and the picture name the same ones. |
+| 6 | Nothing. | Finding who struggles, by faults planted in studies of 2 to 10 parts and 2 to 5 inspectors and repeats. That the unit, the zero point, the order of the rows and a steady bias don't change who is named, where or by how much. That the report and the picture name the same ones. |
 | 7 | Nothing. | That the readings are kept, whether they're named, redirected or piped. |
+| 8 | Rounding keeps every reading, with its names and what was written. A fraction is rounded to the nearest whole number, with halves away from zero. | Which readings are rounded, and at which place. That net weights worked out in floats get the report and the picture that tidy ones get. |
+| 9 | The list of unvarying inspectors has just those who meet the definition above, in order. | That the report and the picture name them, that their colleagues get no more false alarms, and that real struggles are still found. |
+| 10 | Nothing. | That each sentence about an average fits the plain difference from the colleagues, in the report and the picture. |
 
 Reducing a fraction uses a library's greatest common divisor, which isn't proved. That it divides
 exactly is checked on every call, and that it's the greatest is only tested.

@@ -58,6 +58,8 @@ pub fn analyze(study: Study) -> Analysis? {
     analysis.variances == anova.divide(study) and analysis.shares == shares.of(analysis.variances)
   }
 
+  claim if result is some(analysis) { analysis.unvarying == unvarying.find(study) }
+
   if not study.is_complete() { return none }
   variances = anova.divide(study)
   flat_cells = count_flat_cells(study)

@@ -24,6 +24,16 @@ pub spec fn Ratio.exceeds(self, other: Ratio) -> Bool {
   @numerator * other.denominator > other.numerator * @denominator
 }
 
+// True if the whole number is the nearest one, or of two that are as near, the further from zero.
+pub spec fn Ratio.rounds_to(self, whole: Int) -> Bool {
+  twice_error = 2 * (whole * @denominator - @numerator)
+  if @numerator < 0 {
+    -@denominator <= twice_error < @denominator
+  } else {
+    -@denominator < twice_error <= @denominator
+  }
+}
+
 // These lemmas let a ratio be replaced by an equal one, such as its lowest terms.
 pub proof fn equals_chains(a: Ratio, b: Ratio, c: Ratio) {
   require a.equals(b), b.equals(c)

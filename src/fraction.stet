@@ -130,8 +130,12 @@ pub fn Fraction.floor(self) -> Fraction {
 
 // Returns the nearest whole number, and takes a half away from zero.
 pub fn Fraction.round(self) -> Fraction {
-  size = @abs().add(ratio(1, 2)).floor()
-  if @numerator.negative { Fraction { ..size, numerator: size.numerator.neg() } } else { size }
+  claim result.exact().denominator == 1 and @exact().rounds_to(result.exact().numerator)
+
+  two = Integer.from_int(2)
+  size = floor_quotient(@numerator.abs().mul(two).add(@denominator), @denominator.mul(two))
+  numerator = if @numerator.negative { size.neg() } else { size }
+  Fraction { numerator, denominator: Integer.from_int(1) }
 }
 
 // Returns the largest number that both are whole multiples of, or zero if both are zero.

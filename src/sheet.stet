@@ -141,6 +141,11 @@ fn parse_value(written: Str, separator: csv.Separator) -> Fraction? {
 // The range sets the place, since a reading's own size says nothing about which digits are real:
 // 1.4210854715202004e-14 may be all error, and 10000000.0000123 may have none.
 fn round_off_float_error(edit readings: [Reading]) {
+  // Only values change, so every reading keeps its place, its names and what was written.
+  claim every at, reading in readings {
+    reading == Reading { ..(old readings)[at], value: reading.value }
+  }
+
   if not readings.any(reading => reading.is_long()) { return }
   range = statistics.range(readings.map(reading => reading.value))
   if range == fraction.zero { return }
