@@ -17,3 +17,20 @@ test "$(grep -c '<circle' large.svg)" = 200000
 test "$(grep -c -e 'reads part' -e scatter report)" = 1
 grep -q '^I3 reads part 77 higher' report
 grep -q '^Total  *100.0%' report
+
+# As many again, calculated as gross minus tare, with one inspector who copies and one who measures.
+awk 'BEGIN {
+  print "part,inspector,reading"
+  for (part = 1; part <= 25000; part++)
+    for (trial = 1; trial <= 4; trial++) {
+      tare = (part + trial) % 1000
+      noise = (part * 3 + trial * 2) % 7 + (part == 77 && trial == 1 ? 100 : 0)
+      printf "%d,Ann,%.17g\n", part, (part + 3 + tare) / 10 - tare / 10
+      printf "%d,Ben,%.17g\n", part, (part + noise + tare) / 10 - tare / 10
+    }
+}' > calculated.csv
+
+"$PROGRAM" calculated.csv > report
+test "$(grep -c -e 'reads ' -e scatter report)" = 1
+grep -q "^Ann's repeats are identical on every part" report
+grep -q "^Ben's repeats on part 77 scatter" report
