@@ -1,18 +1,9 @@
 # Notes
 
 ## Open questions
-- Should float error be rounded away when it's written with 12 digits or fewer? It isn't, as the
-  ticket said, but a spreadsheet may export a calculated zero as 1.42109E-14. That counts as real
-  variation, so it can still get a coarse gauge praised, or someone named for a flicker of one step.
-- If every reading is the same, there is no variation to divide, and no shares could honestly total
-  one hundred. The program prints no shares, and says that the gauge is too coarse.
-- Should an incomplete study get estimated shares? It doesn't: the formulas assume equal numbers of
-  readings. It gets its list of missing combinations, and its chart with the gaps marked.
-- Should the report say when repeats scatter in too many places to name anyone? With 12 equally wild
-  combinations of 30, the variance counts them all, but it says that no inspector stands out.
-- Should the user say which decimal mark a sheet has? Beside 998, the reading 1.002 counts as about
-  one unless the separator is a semicolon, and if it is, 1,002 does.
-- Should `--svg /dev/stdout` leave out the report? It follows the picture, which spoils the SVG.
+- Should readings of 12 digits or fewer be rounded too? They never are, and that breaks rule 8 in two
+  ways. A spreadsheet may export a calculated zero as 1.42109E-14, which counts as real variation.
+  And with a range of a billion, 10.299999999999999 becomes 10 while 10.3 stays as it is.
 
 ## Rules that must always hold
 1. Every reading appears once, under its own part and inspector.
@@ -52,7 +43,8 @@
 - An inspector is judged against their own other parts also when some colleagues are unvarying and
   all of the rest scatter on every part.
 - Where at least half of the inspectors compared on a part are unvarying, an average has to be
-  further off to be far, since a copied reading is less sure than an average of several.
+  further off to be far, since a copied reading is less sure than an average of several. Elsewhere
+  an unvarying inspector's average is judged like anyone's, so they're named by chance more often.
 - When the inspectors on a part split evenly, as two who disagree do, all are named, and either side
   may be right. If most of them stray the same way, it's the rest who are named.
 - A combination whose repeats scatter isn't compared with the others, and doesn't count towards a

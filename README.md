@@ -72,9 +72,42 @@ against their spread. NOTES.md has the rules for the verdict and for who struggl
 The exit code is 0 for any verdict, 1 for an incomplete study, 2 for bad input or options, and 3 if
 the output couldn't be written.
 
+## Limits
+- If every reading is the same, there are no shares, since there's no variation to divide. The gauge
+  is called too coarse.
+- An incomplete study gets no shares either, since the formulas assume equal numbers of readings. It
+  gets its list of missing combinations, and its chart with the gaps marked.
+- Scatter that's too widespread to name anyone counts only as repetition. With 12 equally wild
+  combinations of 30, the report says that no inspector stands out.
+- There's no option for the decimal mark. Beside 998, the reading 1.002 counts as about one unless
+  the separator is a semicolon, and if it is, 1,002 does.
+- The picture needs a file of its own. With `--svg /dev/stdout`, the report follows it and spoils it.
+
+Rounding can't tell all float error from real digits. In these cases a coarse gauge can still be
+praised, or someone named, so round the readings to the gauge's digits yourself:
+- The error is written with 12 digits or fewer, as in 1.42109E-14 or a 32-bit float's 10.299999.
+- The error reaches about the tenth digit of the range, as when the tare dwarfs the range, or when
+  the readings differ by nothing but error.
+- The gauge's own digits go beyond the tenth digit of the range. Long readings then lose digits that
+  short ones keep.
+
+Nor does rounding restore the gauge's step after a conversion that doesn't come out even, such as
+millimeters to inches, so a flicker of one step may be named. Use the gauge's own unit.
+
+The readings can't show why an inspector is unvarying: they may copy, round or just be that steady.
+- Their zeros lower the share of repetition, so the verdict may be too kind.
+- Someone who copies on only some parts isn't unvarying. Nor is anyone if the colleagues' repeats
+  vary in half of their combinations or fewer, as when two of three copy. Those identical repeats
+  count as noise, so whoever measures may be named for scatter.
+- An inspector with no colleague who varies isn't named for scattering equally on every part.
+
+Nor can the readings tell a usual bias from strays on most parts. If two inspectors disagree on half
+of the parts or more, the wrong parts may be named, or a colleague. "Closer" only changes the words.
+
 ## What's proved, and what's tested
 The proofs cover calls that return. They start at the readings that the CSV reader gives, with the
-long ones rounded, and stop before anything is printed or drawn. The numbers are those of the rules in NOTES.md.
+long ones rounded, and stop before anything is printed or drawn. The numbers are those of the rules
+in NOTES.md.
 
 | Rule | Proved | Only tested |
 |-|-|-|
@@ -82,7 +115,7 @@ long ones rounded, and stop before anything is printed or drawn. The numbers are
 | 2 | There are four shares, none is negative, and they total exactly 100. There are none only if the total variance is zero. | That each is within a tenth of its source's exact share, and is the same in the report and beside a bar of that length. |
 | 3 | A study gets a verdict just when it has at least two parts and two inspectors, and the same number of readings, at least two, everywhere. The expected number is the commonest one, as NOTES.md defines it. The list of gaps has each combination with another number once, and no others. | The printed list, the chart's marks and the exit code. |
 | 4 | The verdict is "too coarse" just when the repeats are identical, to the last digit, in over half of the combinations. Otherwise it follows the 1% and 9% limits exactly, given the four variances. | That equal numbers count as identical however they're written (1.0 and 1.00), and the words and color of each verdict. |
-| 5 | No variance is negative. Fractions are added, subtracted, multiplied, divided and compared exactly. | The formulas for the variances, against the hand method and a textbook example. That the unit, the zero point and the order of the rows change no share or verdict. |
+| 5 | No variance is negative. Fractions are added, subtracted, multiplied, divided and compared exactly. | The formulas for the variances, against the hand method and a textbook example. That the unit, the zero point and the order of the rows change no share or verdict, if no reading is rounded. |
 | 6 | Nothing. | Finding who struggles, by faults planted in studies of 2 to 10 parts and 2 to 5 inspectors and repeats. That the unit, the zero point, the order of the rows and a steady bias don't change who is named, where or by how much. That the report and the picture name the same ones. |
 | 7 | Nothing. | That the readings are kept, whether they're named, redirected or piped. |
 | 8 | Rounding keeps every reading, with its names and what was written. A fraction is rounded to the nearest whole number, with halves away from zero. | Which readings are rounded, and at which place. That net weights worked out in floats get the report and the picture that tidy ones get. |
@@ -94,8 +127,8 @@ exactly is checked on every call, and that it's the greatest is only tested.
 
 Most of those tests use generated studies, and read the report and the SVG back as a person would.
 False alarms are counted in 2,000 simulated fair studies of each of seven shapes, with normal noise,
-and neither kind may occur in more than 1.75% of them. Rule 6 is known to fail in some studies where
-two inspectors disagree on half of the parts or more (see the open questions in NOTES.md).
+and neither kind may occur in more than 1.75% of them. The same holds for alarms against those who
+measure, in six shapes where colleagues copy. Rules 6 and 8 can fail as "Limits" says.
 
 A million readings take 5 to 10 seconds and about 1 GB with `--svg`. Memory also grows with parts times
 inspectors, since every combination is drawn or listed even if it's empty.
