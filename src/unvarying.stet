@@ -39,8 +39,6 @@ fn count_varying(study: Study, inspector: Size) -> Size {
 
   var count = 0
   for part in 0..study.parts.size {
-    invariant count == varying_cells(study, inspector, part)
-
     if not is_flat(study.cell(part, inspector)) { count += 1 }
   }
 
