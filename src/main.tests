@@ -487,7 +487,9 @@ test "each sentence about an average fits the plain difference from the colleagu
       expected = if F64(twice_difference.abs()) < amount.abs() {
         "{who} usually reads {usually} than {whom}, but is closer on part {part}."
       } else {
-        "{who} reads part {part} {here} than {whom}, by {amount.abs()} beyond any usual bias."
+        size =
+          struggle.amount.abs().to_fixed(struggle.amount.places_for(3)).without_trailing_zeros()
+        "{who} reads part {part} {here} than {whom}, by {size} beyond any usual bias."
       }
 
       expect printed.contains(expected) and notes["{at + 1}"].starts_with(expected)
