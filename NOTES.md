@@ -42,9 +42,8 @@
   another.
 - An inspector is judged against their own other parts also when some colleagues are unvarying and
   all of the rest scatter on every part.
-- Where at least half of the inspectors compared on a part are unvarying, an average has to be
-  further off to be far, since a copied reading is less sure than an average of several. Elsewhere
-  an unvarying inspector's average is judged like anyone's, so they're named by chance more often.
+- An unvarying inspector's average counts as a single reading, so it has to be further off to be far.
+  So does everyone's on a part where at least half of those compared are unvarying.
 - When the inspectors on a part split evenly, as two who disagree do, all are named, and either side
   may be right. If most of them stray the same way, it's the rest who are named.
 - A combination whose repeats scatter isn't compared with the others, and doesn't count towards a

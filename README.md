@@ -127,8 +127,8 @@ exactly is checked on every call, and that it's the greatest is only tested.
 
 Most of those tests use generated studies, and read the report and the SVG back as a person would.
 False alarms are counted in 2,000 simulated fair studies of each of seven shapes, with normal noise,
-and neither kind may occur in more than 1.75% of them. The same holds for alarms against those who
-measure, in six shapes where colleagues copy. Rules 6 and 8 can fail as "Limits" says.
+and neither kind may occur in more than 1.75% of them. The same holds in seven shapes where some
+inspectors copy. Rules 6 and 8 can fail as "Limits" says.
 
 A million readings take 5 to 10 seconds and about 1 GB with `--svg`. Memory also grows with parts times
 inspectors, since every combination is drawn or listed even if it's empty.

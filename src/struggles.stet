@@ -156,14 +156,17 @@ fn find_strays(
   copiers: Set<Size>,
   yardstick: Yardstick,
 ) -> List<Struggle> {
-  usual_noise = pool(noise_cells(steady, copiers))
+  noise = pool(noise_cells(steady, copiers))
   var found = List<Struggle>()
   Averages { rows, comparable } = steady_averages(study, steady)
-  for part, averages in without_biases(study, rows, yardstick.clear_stray(usual_noise)) {
+  for part, averages in without_biases(study, rows, yardstick.clear_stray(noise)) {
     compared = comparable[part]
     if compared.size < 2 { continue }
-    noise = yardstick.noise_among(compared, copiers, usual_noise)
-    consensus = yardstick.consensus(compared.map(inspector => averages[inspector]), noise)
+
+    // If half of the inspectors copy, the middle average may be one of theirs.
+    is_middle_copied = 2 * compared.count(inspector => copiers.has(inspector)) >= compared.size
+    consensus =
+      yardstick.consensus(compared.map(inspector => averages[inspector]), noise, is_middle_copied)
     var colleagues = List<Fraction>()  // Most parts have no stray, and never need these.
     for at, inspector in compared {
       average = averages[inspector]
@@ -173,7 +176,8 @@ fn find_strays(
           (Kind.disagrees, average.sub(if average.exceeds(low) { low } else { high }))
       }
 
-      if not yardstick.is_far(amount, noise) { continue }
+      is_copied = is_middle_copied or copiers.has(inspector)
+      if not yardstick.is_far(amount, noise, is_copied) { continue }
       if colleagues.is_empty() {
         colleagues = statistics.medians_of_others(compared.map(other => rows[part][other]))
       }
@@ -194,26 +198,21 @@ fn is_mostly_bias(amount: Fraction, plain_difference: Fraction) -> Bool {
 
 // The median of an even number of averages may lie far from all of them. Then the middle one that
 // more inspectors agree with stands in for it.
-fn Yardstick.consensus(self, averages: [Fraction], noise: Pool) -> Consensus {
+fn Yardstick.consensus(self, averages: [Fraction], noise: Pool, is_copied: Bool) -> Consensus {
   (low, high) = statistics.middles(averages)
-  if not @is_far(high.sub(low), noise) { return :agreed(mean([low, high])) }
-  for_low = averages.count(average => not @is_far(average.sub(low), noise))
-  for_high = averages.count(average => not @is_far(average.sub(high), noise))
+  if not @is_far(high.sub(low), noise, is_copied) { return :agreed(mean([low, high])) }
+  for_low = averages.count(average => not @is_far(average.sub(low), noise, is_copied))
+  for_high = averages.count(average => not @is_far(average.sub(high), noise, is_copied))
   if for_low == for_high { return :split(low, high) }
   :agreed(if for_low > for_high { low } else { high })
 }
 
-fn Yardstick.is_far(self, difference: Fraction, noise: Pool) -> Bool {
-  // The variance of repeats that would make this a typical difference between two averages.
-  implied = difference.squared().times(@repeats).over(2)
+fn Yardstick.is_far(self, difference: Fraction, noise: Pool, is_copied: Bool) -> Bool {
+  // The variance of repeats that would make this a typical difference between two averages. Of n
+  // repeats, they differ by 2/n times that variance, or by 1/n + 1 if one is a single reading,
+  // copied.
+  implied = difference.squared().times(@repeats).over(if is_copied { @repeats + 1 } else { 2 })
   difference.abs().exceeds(@step) and @is_beyond_chance(implied, 1, noise)
-}
-
-// If half of the inspectors copy, the middle average may really be one reading. An average of n
-// differs from that with a variance of 1/n + 1 times the noise, and not the usual 2/n times.
-fn Yardstick.noise_among(self, compared: [Size], copiers: Set<Size>, noise: Pool) -> Pool {
-  if 2 * compared.count(inspector => copiers.has(inspector)) < compared.size { return noise }
-  Pool { ..noise, total: noise.total.times(@repeats + 1).over(2) }
 }
 
 // A wild average would pass for part of someone's usual bias, and make cells that agree seem to

@@ -125,15 +125,22 @@ fn with_copiers(take grid: Grid, copiers: Size) -> Grid {
 }
 
 // The limit is the one above. A copied reading is further off than an average, and that mustn't
-// count against the colleagues either.
-test "colleagues who copy raise no more alarms against the inspectors who measure" {
+// count against anyone either.
+test "inspectors who copy raise no more alarms, against their colleagues or themselves" {
   set_time_limit(120s)
-  (copiers, inspectors, parts, repeats) =
-    each((1, 2, 3, 3), (1, 2, 10, 3), (1, 2, 5, 2), (1, 2, 5, 6), (1, 3, 5, 3), (2, 4, 5, 3))
+  (copiers, inspectors, parts, repeats) = each(
+    (1, 2, 3, 3),
+    (1, 2, 10, 3),
+    (1, 2, 5, 2),
+    (1, 2, 5, 6),
+    (1, 3, 5, 3),
+    (1, 3, 3, 6),
+    (2, 4, 5, 3),
+  )
   var scatters = 0, strays = 0
   for seed in 0..2000 {
     grid = with_copiers(fair_grid(seed, inspectors, parts, repeats), copiers)
-    found = find(study_of(rows_of(grid, value => "{value}"))).filter(it => it.inspector >= copiers)
+    found = find(study_of(rows_of(grid, value => "{value}")))
     if found.any(it => it.kind == :scatters) { scatters += 1 }
     if found.any(it => it.kind != :scatters) { strays += 1 }
   }
@@ -358,6 +365,15 @@ test "beside colleagues who copy, just the wild readings are named for scatter" 
 
   expect found_in(grid)
     == wild.keys().sorted().map(((part, inspector)) => "{part}/{inspector} scatters").join(", ")
+}
+
+test "a copied reading that's within the colleagues' spread isn't a stray" {
+  copied = [0, 0, 40, 0]
+  grid: Grid = List.filled_by(4, part => {
+    [List.filled(5, copied[part]), [0, 10, 20, 30, 40], [0, 10, 20, 30, 40]]
+  })
+
+  expect found_in(grid) == ""
 }
 
 test "a wild reading is found when one colleague copies, and the other scatters everywhere" {
