@@ -1,9 +1,7 @@
 # Notes
 
 ## Open questions
-- Should readings of 12 digits or fewer be rounded too? They never are, and that breaks rule 8 in two
-  ways. A spreadsheet may export a calculated zero as 1.42109E-14, which counts as real variation.
-  And with a range of a billion, 10.299999999999999 becomes 10 while 10.3 stays as it is.
+None.
 
 ## Rules that must always hold
 1. Every reading appears once, under its own part and inspector.
@@ -15,15 +13,24 @@
 6. An inspector who struggles with a part is pointed out, and colleagues who agree aren't blamed.
 7. The picture never replaces the readings.
 8. Float error in calculated readings, when far below the study's range, never gets a coarse gauge
-   praised or anyone named.
+   praised or anyone named. The cases under "Limits" in README.md are the accepted exceptions.
 9. Nobody is blamed for ordinary scatter just because a colleague is unvarying.
 10. Nobody is said to read a part higher or lower when all the inspectors' averages on it are equal.
+11. No part is called good if any of its readings is outside the limits, or too low or too high
+    unless all are beyond that limit. A long reading counts as it's rounded.
+12. A coarse gauge or an incomplete study never gets a part called.
+13. Changing the unit or zero point of readings and limits alike changes no call or verdict, unless a
+    long reading is rounded.
 
 ## Other rules
 - Shares are of the variance, by two-way random-effects ANOVA. A negative estimate counts as zero.
   The interaction is never pooled into repetition, so figures can differ from tools that pool it.
 - Shares are rounded to tenths, and the largest remainders get the tenths that are left over.
-- Measuring is acceptable up to 1% of the variance and marginal up to 9%, judged before rounding.
+- The margin is three standard deviations of measuring, which is every source but parts.
+- With both limits, measuring is acceptable if twice the margin is up to 10% of the tolerance (upper
+  minus lower), and marginal up to 30%. Otherwise it's acceptable up to 1% of the variance and marginal
+  up to 9%. Both are judged before rounding, and so is a coarse gauge's "already unacceptable".
+- The share of the tolerance is rounded up to a tenth. A coarse gauge gets none, and no margin.
 - A gauge is too coarse if the repeats are identical in more than half of the combinations.
 - A reading's exponent beyond ±324 is refused.
 - A blank reading wasn't taken. Any other reading that isn't a number stops the run.
@@ -54,3 +61,17 @@
 - A steady bias doesn't change who is named, where or by how much, as long as the gauge's step comes
   out the same. It can change whether they're said to be closer than usual.
 - Whether someone is closer than usual is judged before the amount is rounded for printing.
+- A limit is a number like a reading, with a point for any decimals whatever the sheet uses. It's
+  never rounded, and is shown as written, less any spaces around it. A value on a limit is within it.
+- A limit that isn't a number, or a lower that isn't below the upper, is a bad option, which is named.
+- Limits change no share, struggle or exit code, and nothing in an incomplete study's report.
+- A part is good if its average is at least the margin inside each limit, and all its readings are
+  within them. It's too low or too high if its average is at least the margin beyond that limit, and
+  all its readings are beyond it. Any other part is in doubt.
+- The margin is shown to three significant digits (0.09996 as 0.100), or whole if it has more before
+  the point. Averages get as many decimals. Halves round away from zero, after the calls are made.
+- Each limit is a labeled line across every row of the chart. If parts are called, the margin is
+  shaded on both sides, as far as the plot's edge, and each call is under its part's name.
+- The scale stretches to a limit that's no further from the readings than their range. One further
+  off is only noted at that edge, with no shading. If all readings are equal, that's any limit but
+  their own value.
