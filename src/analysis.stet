@@ -2,6 +2,8 @@
 import ./anova { Variances }
 import ./exact { Ratio }
 import ./fraction
+import ./limits { Limits, no_limits }
+import ./margin { Margin }
 import ./shares { Percent }
 import ./struggles { Struggle }
 import ./study { Study, all_agree, is_flat }
@@ -12,9 +14,14 @@ import ./unvarying
 pub const acceptable_percent = 1
 pub const marginal_percent = 9
 
+// Its limits on gauge R&R's share of the tolerance, which apply instead if there is one.
+pub const acceptable_tolerance_percent = 10
+pub const marginal_tolerance_percent = 30
+
 pub type Verdict = acceptable | marginal | unacceptable | too_coarse
 
 pub data Analysis {
+  limits: Limits,
   variances: Variances,
   shares: List<Percent>?,
   flat_cells: Int,  // How many cells have repeats that are all the same.
@@ -24,7 +31,7 @@ pub data Analysis {
 }
 
 // Returns none if the study is incomplete.
-pub fn analyze(study: Study) -> Analysis? {
+pub fn analyze(study: Study, limits: Limits = no_limits) -> Analysis? {
   claim (result is not none) == study.is_balanced()
 
   // No verdict rests on a study with a hole in it.
@@ -47,10 +54,17 @@ pub fn analyze(study: Study) -> Analysis? {
         == (2 * analysis.flat_cells > study.parts.size * study.inspectors.size)
   }
 
-  // Any other gauge is acceptable up to exactly 1% of the variance, and unacceptable beyond 9%.
+  // Any other gauge is acceptable up to exactly 10% of the tolerance, and unacceptable beyond 30%.
+  // With no tolerance, that's 1% and 9% of the variance.
   claim if result is some(analysis) and analysis.verdict != :too_coarse {
-    (analysis.verdict == :acceptable) == is_within(analysis.variances, 1)
-      and (analysis.verdict == :unacceptable) == not is_within(analysis.variances, 9)
+    if limits.exact_tolerance() is some(tolerance) {
+      (analysis.verdict == :acceptable) == takes_at_most(analysis.variances, 10, tolerance)
+        and (analysis.verdict == :unacceptable)
+          == not takes_at_most(analysis.variances, 30, tolerance)
+    } else {
+      (analysis.verdict == :acceptable) == is_within(analysis.variances, 1)
+        and (analysis.verdict == :unacceptable) == not is_within(analysis.variances, 9)
+    }
   }
 
   // The shares and the verdict come from the same variances, which are those of this study.
@@ -63,8 +77,9 @@ pub fn analyze(study: Study) -> Analysis? {
   if not study.is_complete() { return none }
   variances = anova.divide(study)
   flat_cells = count_flat_cells(study)
-  verdict = judge(variances, flat_cells, study.cell_count())
+  verdict = judge(variances, flat_cells, study.cell_count(), limits)
   Analysis {
+    limits,
     variances,
     shares: shares.of(variances),
     flat_cells,
@@ -77,6 +92,14 @@ pub fn analyze(study: Study) -> Analysis? {
 spec fn is_within(variances: Variances, percent: Int) -> Bool {
   limit = variances.exact_total().times(Ratio { numerator: percent, denominator: 100 })
   not variances.exact_measuring().exceeds(limit)
+}
+
+// True if six standard deviations of measuring are at most this share of the tolerance. Both sides
+// are squared.
+spec fn takes_at_most(variances: Variances, percent: Int, tolerance: Ratio) -> Bool {
+  allowed = tolerance.times(Ratio { numerator: percent, denominator: 100 })
+  taken = variances.exact_measuring().times(Ratio { numerator: 6 * 6, denominator: 1 })
+  not taken.exceeds(allowed.times(allowed))
 }
 
 spec fn never_varies(study: Study) -> Bool {
@@ -116,21 +139,38 @@ fn count_flat_cells(study: Study) -> Int {
   count
 }
 
-fn judge(variances: Variances, flat_cells: Int, cells: Int) -> Verdict {
+fn judge(variances: Variances, flat_cells: Int, cells: Int, limits: Limits = no_limits) -> Verdict {
   claim (result == :too_coarse) == (2 * flat_cells > cells)
   claim if result != :too_coarse and variances.has_no_negative() {
-    (result == :acceptable) == is_within(variances, 1)
-      and (result == :unacceptable) == not is_within(variances, 9)
+    if limits.exact_tolerance() is some(tolerance) {
+      (result == :acceptable) == takes_at_most(variances, 10, tolerance)
+        and (result == :unacceptable) == not takes_at_most(variances, 30, tolerance)
+    } else {
+      (result == :acceptable) == is_within(variances, 1)
+        and (result == :unacceptable) == not is_within(variances, 9)
+    }
   }
 
   // A coarse gauge still flickers on a part that lies between two of its steps, so a few cells
   // that vary don't show that its noise has been seen.
   if flat_cells * 2 > cells { return :too_coarse }
+  judge_error(variances, limits)
+}
+
+// Judges the measuring error that shows, whether or not a coarse gauge hides more.
+pub fn judge_error(variances: Variances, limits: Limits) -> Verdict {
+  if limits.tolerance() is some(tolerance) {
+    margin = Margin.of(variances)
+    if margin.takes_over(marginal_tolerance_percent, tolerance) { return :unacceptable }
+    if margin.takes_over(acceptable_tolerance_percent, tolerance) { return :marginal }
+    return :acceptable
+  }
+
   if measuring_exceeds(variances, marginal_percent) { return :unacceptable }
   if measuring_exceeds(variances, acceptable_percent) { :marginal } else { :acceptable }
 }
 
-pub fn measuring_exceeds(variances: Variances, percent: Int) -> Bool {
+fn measuring_exceeds(variances: Variances, percent: Int) -> Bool {
   claim result == not is_within(variances, percent)
 
   (measuring, total, share) =

@@ -100,7 +100,7 @@ pub fn Element.number(self, name: Str) -> F64 {
 
 pub fn Element.label(self) -> Text {
   content = @between("<text", "<").cut('>').1 else panic("not a text element")
-  content.replace("&#39;", "'")
+  content.replace("&#39;", "'").replace("&amp;", "&")
 }
 
 fn Element.spans(self, x: F64) -> Bool { @number("x") < x < @number("x") + @number("width") }

@@ -10,6 +10,10 @@ pub spec fn Ratio.plus(self, other: Ratio) -> Ratio {
   }
 }
 
+pub spec fn Ratio.minus(self, other: Ratio) -> Ratio {
+  @plus(Ratio { ..other, numerator: -other.numerator })
+}
+
 pub spec fn Ratio.times(self, other: Ratio) -> Ratio {
   Ratio { numerator: @numerator * other.numerator, denominator: @denominator * other.denominator }
 }

@@ -3,6 +3,7 @@ import cli
 import io
 import system
 import ./analysis { analyze }
+import ./limits { Limits }
 import ./picture
 import ./report
 import ./sheet
@@ -15,9 +16,13 @@ const picture_ending_bytes = 256
 data Options {
   file: cli.FileOrDash?,  // a CSV file with the columns part, inspector and reading
   svg: cli.File?,         // save the chart in this file
+  lower: Text?,           // the drawing's lower limit, to judge the gauge and the parts against
+  upper: Text?,           // the drawing's upper limit
 }
 
-Options is cli.Cli { file as "FILE", svg as "--svg OUT" }
+Options is cli.Cli {
+  file as "FILE", svg as "--svg OUT", lower as "--lower L", upper as "--upper U"
+}
 
 table Outcome | exit_code: u8 {
   analyzed    | 0
@@ -66,13 +71,17 @@ fn check_output(out: Path, input: Path?) {
 }
 
 fn run(options: Options) -> Outcome {
+  limits = Limits.parse(options.lower, options.upper) catch problem {
+    fail bad_input(problem.message())
+  }
+
   input = options.file?.path()
   if options.svg is some(out) {
     check_output(out.path(), input) catch io.Error(e) { fail bad_input("{e}") }
   }
 
   study = read_study(input)
-  analysis = analyze(study)
+  analysis = analyze(study, limits)
   if options.svg is some(out) {
     image = picture.draw(study, analysis)
     io.save_or_print(out.path(), add => add(image)) catch e { fail output_lost(e) }

@@ -138,8 +138,8 @@ test "a reader that goes away ends the tool with 141" with scenarios {
 // All that one run gives its user.
 data Output { exit_code: Int, report: Text, picture: Drawing }
 
-fn output_for(csv: Str) -> Output {
-  ran = run_command("--svg out.svg", input: csv)
+fn output_for(csv: Str, options: Str = "") -> Output {
+  ran = run_command("--svg out.svg {options}", input: csv)
   expect ran.stderr == ""
   source = read_file("out.svg") else panic("there's no picture")
   Output { exit_code: ran.exit_code, report: ran.stdout, picture: Drawing { source } }
@@ -569,5 +569,125 @@ test "calculated readings get the report and the picture that tidy ones get" (mi
       line = dot.between("(line ", ")").to_int() else panic("not a line number")
       expect calculated.lines()[line - 1].ends_with(",{dot.between(": ", " ")}")
     }
+  })
+}
+
+test "a bad limit is named, and nothing is printed or saved" with scenarios {
+  (options, message) = each(
+    ("--lower 25 --upper 25.0", "--lower has to be below --upper"),
+    ("--lower -1 --upper -2", "--lower has to be below --upper"),
+    ("--lower 24,95 --upper 26", "--lower: can't use \"24,95\" as a limit"),
+    ("--lower 1 --upper inf", "--upper: can't use \"inf\" as a limit"),
+    ("--upper 1e325", "--upper: can't use \"1e325\" as a limit"),
+    ("--lower=", "--lower: can't use \"\" as a limit"),
+  )
+
+  with_tool(() => {
+    expect run_command("in.csv --svg out.svg {options}") == refusal(message)
+    expect read_file("out.svg") is none
+  })
+}
+
+test "the tolerance is judged exactly, and its share is rounded up" with scenarios {
+  // The standard deviation of measuring is 1.
+  csv = csv_of(["-1 0 1 | -1 0 1", "4 5 6 | 4 5 6"])
+  (upper, tone, share) = each(
+    ("1e324", "acceptable", "0.1"),
+    ("60", "acceptable", "10.0"),
+    ("59.9999999999999999999999999999", "marginal", "10.1"),
+    ("20", "marginal", "30.0"),
+    ("19.9999999999999999999999999999", "unacceptable", "30.1"),
+    ("7e-20", "unacceptable", "8571428571428571428571.5"),
+  )
+
+  with_tool(() => {
+    output = output_for(csv, "--lower -0 --upper {upper}")
+    expect output.headline(tone).lower_ascii().starts_with(tone)
+    expect output.section(1)[1].starts_with("Gauge R&R takes {share}% of the tolerance.")
+  })
+}
+
+type Width = Int where 1 <= it <= 300
+
+// A drawing's limits, in whole numbers. It has at least one.
+data Bounds { start: i8, width: Width, given: Given }
+type Given = both | only_lower | only_upper
+
+fn Bounds.lower(self) -> Int? {
+  if @given == :only_upper { none } else { Int(@start) }
+}
+
+fn Bounds.upper(self) -> Int? {
+  if @given == :only_lower { none } else { @start + @width }
+}
+
+fn options_for(lower: Text?, upper: Text?) -> Text {
+  (lower.map(limit => "--lower {limit} ") else "") + (upper.map(limit => "--upper {limit}") else "")
+}
+
+fn Bounds.options(self) -> Text {
+  options_for(@lower().map(limit => "{limit}"), @upper().map(limit => "{limit}"))
+}
+
+// Returns the margin's square as a numerator and a denominator, by the hand method.
+fn squared_margin(grid: Grid) -> (Int, Int) {
+  (p, o, r) = (grid.size, grid[0].size, grid[0][0].size)
+  (9 * scaled_variances(grid)[1..].sum(), (p - 1) * (o - 1) * (r - 1) * (p * o).pow(3) * r * r)
+}
+
+fn is_too_coarse(grid: Grid) -> Bool {
+  cells = grid.flat_map(row => row)
+  2 * cells.count(cell => cell.min() == cell.max()) > cells.size
+}
+
+test "both limits set the verdict, one doesn't, and neither changes a share or a struggle" (
+  mix: Mix,
+  bounds: Bounds,
+) with scenarios {
+  grid = mix.grid(each(5, 100))
+  (square, scale) = squared_margin(grid)
+  var tenths = 0
+  while (tenths * bounds.width).pow(2) * scale < 2000 * 2000 * square { tenths += 1 }
+
+  with_tool(() => {
+    (plain, output) =
+      (output_for(csv_of_grid(grid)), output_for(csv_of_grid(grid), bounds.options()))
+    expect output.exit_code == 0 and output.picture.bars() == plain.picture.bars()
+    for at in 2..plain.report.split_text("\n\n").size {
+      expect output.section(at) == plain.section(at)
+    }
+
+    (before, verdict) = (plain.section(1).join(" "), output.section(1).join(" "))
+    expect output.picture.words().contains(verdict)
+    already = " The measuring error that does show is already unacceptable."
+    unacceptable = "Unacceptable: fix the measuring, and trust only the clear calls."
+    if bounds.given != :both {
+      expect verdict == before.replace(
+        "Unacceptable: fix the measuring before rejecting any parts.",
+        unacceptable,
+      )
+    } else if is_too_coarse(grid) {
+      expect verdict == "{before.trim_suffix(already)}{if tenths > 300 { already } else { "" }}"
+    } else {
+      (tone, headline) = match tenths {
+        0..=100 => ("acceptable", "Acceptable: the measuring can tell good parts from bad.")
+        101..=300 => ("marginal", "Marginal: don't rely on the measuring for close calls.")
+        else => ("unacceptable", unacceptable)
+      }
+
+      expect output.headline(tone) == headline
+      expect verdict
+        == "{headline} Gauge R&R takes {tenths / 10}.{tenths % 10}% of the tolerance. "
+          + "Up to 10% is acceptable, and up to 30% is marginal. "
+          + plain.section(1)[1..].join(" ").cut_text(" Up to 1%").0
+    }
+  })
+}
+
+test "limits don't change an incomplete study's report" (bounds: Bounds) with scenarios {
+  csv = csv_of(["10.1 10.2 | 10.1 10.3", "12.0 12.1 | ", "14.2 14.1 | 14.3 14.2"])
+  with_tool(() => {
+    ran = run_command(each("--lower 9 --upper 15", bounds.options()), input: csv)
+    expect ran.exit_code == 1 and ran == run_command("", input: csv)
   })
 }

@@ -1,8 +1,12 @@
 // The sentences that describe a study, wherever they're shown.
 import printf
-import ./analysis { Analysis, acceptable_percent, marginal_percent, measuring_exceeds }
+import ./analysis {
+  Analysis, acceptable_percent, acceptable_tolerance_percent, judge_error, marginal_percent,
+  marginal_tolerance_percent,
+}
 import ./anova { Source }
 import ./fraction
+import ./margin { Margin }
 import ./shares
 import ./struggles { Struggle }
 import ./study { Study, fewest_to_compare }
@@ -17,10 +21,14 @@ pub fn size(study: Study) -> Text {
 }
 
 pub fn headline(analysis: Analysis?) -> Str {
-  verdict = analysis?.verdict else return "Incomplete: this study can't judge the gauge yet."
-  match verdict {
+  found = analysis else return "Incomplete: this study can't judge the gauge yet."
+  match found.verdict {
+    :acceptable if found.limits.tolerance() is not none =>
+      "Acceptable: the measuring can tell good parts from bad."
     :acceptable => "Acceptable: the measuring can tell these parts apart."
     :marginal => "Marginal: don't rely on the measuring for close calls."
+    :unacceptable if not found.limits.is_empty() =>
+      "Unacceptable: fix the measuring, and trust only the clear calls."
     :unacceptable => "Unacceptable: fix the measuring before rejecting any parts."
     :too_coarse => "Too coarse: the gauge's repeatability is unknown."
   }
@@ -34,9 +42,17 @@ pub fn explanation(study: Study, analysis: Analysis?) -> Text {
 
   measuring = shares.hundred - percents[Int(Source.parts)]
   of_deviation = found.variances.measuring().div(found.variances.total()).sqrt().times(100)
-  "Measuring accounts for {measuring}% of the variance (gauge R&R is {of_deviation.to_fixed(1)}% "
-    + "of the standard deviation). Up to {acceptable_percent}% of the variance is acceptable, and "
-    + "up to {marginal_percent}% is marginal."
+  of_variance = "Measuring accounts for {measuring}% of the variance (gauge R&R is "
+    + "{of_deviation.to_fixed(1)}% of the standard deviation)."
+  if found.limits.tolerance() is some(tolerance) {
+    taken = Margin.of(found.variances).percent_of(tolerance)
+    return "Gauge R&R takes {taken.to_fixed(1)}% of the tolerance. Up to "
+      + "{acceptable_tolerance_percent}% is acceptable, and up to {marginal_tolerance_percent}% is "
+      + "marginal. {of_variance}"
+  }
+
+  "{of_variance} Up to {acceptable_percent}% of the variance is acceptable, and up to "
+    + "{marginal_percent}% is marginal."
 }
 
 // A coarse gauge's share for repetition is near zero, and mustn't be left to speak for itself.
@@ -80,7 +96,7 @@ fn why_too_coarse(study: Study, analysis: Analysis) -> Text {
   var text = "The repeats are identical in {analysis.flat_cells} of {study.cell_count()} "
     + "combinations of part and inspector, so the gauge's steps hide its noise. Use a finer gauge, "
     + "or record more digits."
-  if measuring_exceeds(analysis.variances, marginal_percent) {
+  if judge_error(analysis.variances, analysis.limits) == :unacceptable {
     text.add(" The measuring error that does show is already unacceptable.")
   }
 

@@ -1,0 +1,50 @@
+// The limits that the drawing sets on the parts.
+import unicode
+import ./exact { Ratio }
+import ./fraction { Fraction }
+
+pub data Limit { value: Fraction, written: Text }
+
+// Either may be missing, or both.
+pub type Limits { pub readonly lower: Limit?, pub readonly upper: Limit? }
+  claim if @lower is some(lower) and @upper is some(upper) {
+    upper.value.exact().exceeds(lower.value.exact())
+  }
+
+pub const no_limits = Limits { lower: none, upper: none }
+
+pub type Problem = not_a_number(option: Text, written: Text) | out_of_order
+
+pub fn Problem.message(self) -> Text {
+  match self {
+    :not_a_number(option, written) => "{option}: can't use \"{written}\" as a limit"
+    :out_of_order => "--lower has to be below --upper"
+  }
+}
+
+pub fn Limits.parse(lower_text: Text?, upper_text: Text?) -> Limits {
+  (lower, upper) = (parse_limit("--lower", lower_text), parse_limit("--upper", upper_text))
+  if lower is some(low) and upper is some(high) and not high.value.exceeds(low.value) {
+    fail Problem.out_of_order
+  }
+
+  Limits { lower, upper }
+}
+
+fn parse_limit(option: Str, text: Text?) -> Limit? {
+  written = unicode.trim(try text)
+  value = fraction.parse(written) else fail Problem.not_a_number(option, written)
+  Limit { value, written }
+}
+
+pub fn Limits.is_empty(self) -> Bool { @lower is none and @upper is none }
+
+pub spec fn Limits.exact_tolerance(self) -> Ratio? {
+  (try @upper).value.exact().minus((try @lower).value.exact())
+}
+
+// Returns none unless there are both limits.
+pub fn Limits.tolerance(self) -> Fraction? {
+  (lower, upper) = (try @lower, try @upper)
+  upper.value.sub(lower.value)
+}
