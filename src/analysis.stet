@@ -1,5 +1,6 @@
 // What a study says about its gauge.
 import ./anova { Variances }
+import ./calls { Calls }
 import ./exact { Ratio }
 import ./fraction
 import ./limits { Limits, no_limits }
@@ -28,6 +29,7 @@ pub data Analysis {
   verdict: Verdict,
   unvarying: List<Size>,  // The positions of the inspectors whose repeats alone never vary.
   struggles: List<Struggle>,
+  calls: Calls?,  // There are none without a limit, or if the gauge is too coarse.
 }
 
 // Returns none if the study is incomplete.
@@ -78,6 +80,7 @@ pub fn analyze(study: Study, limits: Limits = no_limits) -> Analysis? {
   variances = anova.divide(study)
   flat_cells = count_flat_cells(study)
   verdict = judge(variances, flat_cells, study.cell_count(), limits)
+  can_call = not limits.is_empty() and verdict != :too_coarse
   Analysis {
     limits,
     variances,
@@ -86,6 +89,7 @@ pub fn analyze(study: Study, limits: Limits = no_limits) -> Analysis? {
     verdict,
     unvarying: unvarying.find(study),
     struggles: struggles.find(study),
+    calls: if can_call { calls.make(study, limits, Margin.of(variances)) } else { none },
   }
 }
 

@@ -691,3 +691,88 @@ test "limits don't change an incomplete study's report" (bounds: Bounds) with sc
     expect ran.exit_code == 1 and ran == run_command("", input: csv)
   })
 }
+
+// Calls a part by the ticket's words, in whole numbers. A distance is from the average, times the
+// number of readings.
+fn call_by_hand(readings: [Int], bounds: Bounds, grid: Grid) -> Str {
+  (square, scale) = squared_margin(grid)
+  (count, total) = (readings.size, readings.sum())
+  least = (square * count * count).ceil_div(scale)
+  clear = if least.isqrt().pow(2) == least { least.isqrt() } else { least.isqrt() + 1 }
+  (lower, upper) = (bounds.lower() else -1_000_000, bounds.upper() else 1_000_000)
+  if total - lower * count >= clear
+      and upper * count - total >= clear
+      and readings.all(it => lower <= it <= upper) {
+    return "good"
+  }
+
+  if lower * count - total >= clear and readings.all(it => it < lower) { return "too low" }
+  if total - upper * count >= clear and readings.all(it => it > upper) { return "too high" }
+  "in doubt"
+}
+
+// Returns each part's name and call from the report, as in "P3 too low".
+fn Output.calls(self) -> List<Text> {
+  @section(5).filter(row => row != "Part Average Call").map(row => {
+    words = row.words().list()
+    "{words[0]} {words[2..].join(" ")}"
+  })
+}
+
+test "each part gets the call that its readings call for, unless the gauge is too coarse" (
+  mix: Mix,
+  bounds: Bounds,
+  wild: i8,
+) with scenarios {
+  var grid = mix.grid(each(10, 150))
+  grid[0][0][0] += each(0, Int(wild))
+  (square, scale) = squared_margin(grid)
+  readings = grid.map(row => row.flat_map(cell => cell))
+
+  with_tool(() => {
+    output = output_for(csv_of_grid(grid), bounds.options())
+    line = output.section(if output.report.contains("Share") { 4 } else { 3 }).join(" ")
+    if is_too_coarse(grid) {
+      expect output.report.ends_with(". The gauge is too coarse to call any part.\n")
+      expect line.starts_with("Limit") and not output.report.contains("Call")
+      return
+    }
+
+    expect output.calls()
+      == List.filled_by(grid.size, at => "P{at + 1} {call_by_hand(readings[at], bounds, grid)}")
+
+    margin = line.cut_last(' ').1?.trim_suffix(".") else panic("there's no margin")
+    places = margin.cut('.').1?.size else 0
+    half_unit = 0.5000001 / 10.0.powi(places)
+    expect margin.to_float() is some(shown)
+      and (shown - (F64(square) / F64(scale)).sqrt()).abs() < half_unit
+    for at, values in readings {
+      expect output.section(5)[at + 1].words().get(1) is some(average)
+        and (average.cut('.').1?.size else 0) == places
+        and average.to_float() is some(shown)
+        and (shown - F64(values.sum()) / F64(values.size)).abs() < half_unit
+    }
+  })
+}
+
+test "moving readings and limits to another unit or zero point changes no call or verdict" (
+  mix: Mix,
+  bounds: Bounds,
+  factor: Width,
+  zero_point: i32,
+  exponent: i8,
+) with scenarios {
+  grid = mix.grid(each(10, 150))
+  moved = csv_of(rows_of(grid, value => "{value * factor + zero_point}e{exponent}"))
+  options = options_for(
+    bounds.lower().map(limit => "{limit * factor + zero_point}e{exponent}"),
+    bounds.upper().map(limit => "{limit * factor + zero_point}e{exponent}"),
+  )
+
+  with_tool(() => {
+    before = output_for(csv_of_grid(grid), bounds.options())
+    after = output_for(shuffled(moved, mix.seed), options)
+    expect after.section(1) == before.section(1)
+      and after.calls().sorted() == before.calls().sorted()
+  })
+}

@@ -4,6 +4,7 @@ import ./anova { Variances }
 import ./fraction { Fraction }
 
 const deviations = 3
+const digits_shown = 3
 
 pub type Margin { square: Fraction }
 
@@ -23,3 +24,25 @@ pub fn Margin.percent_of(self, tolerance: Fraction) -> Fraction {
   tenths = squared_tenths.sqrt().floor()
   (if tenths.squared() == squared_tenths { tenths } else { tenths.add(fraction.whole(1)) }).over(10)
 }
+
+// True if `high` is at least the margin above `low`.
+pub fn Margin.fits_between(self, low: Fraction, high: Fraction) -> Bool {
+  not low.exceeds(high) and not @square.exceeds(high.sub(low).squared())
+}
+
+// This isn't exact, so it's only for showing.
+pub fn Margin.size(self) -> Fraction { @square.sqrt() }
+
+// Scaling before the root is taken keeps the root's error from crossing a half.
+fn Margin.rounded(self, places: Size) -> Fraction {
+  scale = fraction.power_of_ten(places)
+  @square.mul(scale.squared()).sqrt().round().div(scale)
+}
+
+// Returns how many decimals it's shown with. Rounding can add a digit in front, as 9.996 gives
+// 10.0.
+pub fn Margin.places(self) -> Size {
+  @rounded(@size().places_for(digits_shown)).places_for(digits_shown)
+}
+
+pub fn Margin.shown(self) -> Text { @rounded(@places()).to_fixed(@places()) }

@@ -3,6 +3,7 @@ import unicode
 import unicode/wrapping
 import ./analysis { Analysis }
 import ./anova { Source }
+import ./calls { Calls }
 import ./shares { Percent }
 import ./study { Study }
 import ./wording
@@ -15,6 +16,8 @@ pub fn write(study: Study, analysis: Analysis?) -> Text {
   if analysis is some(found) {
     if found.shares is some(percents) { sections.push(share_table(found, percents)) }
     sections.push(struggle_list(study, found))
+    if wording.limits_line(found) is some(line) { sections.push(paragraph(line)) }
+    if found.calls is some(calls) { sections.push(call_table(study, calls)) }
   } else if gap_table(study) is some(gaps) {
     sections.push(gaps)
   }
@@ -45,6 +48,16 @@ fn struggle_list(study: Study, analysis: Analysis) -> Text {
   if analysis.struggles.is_empty() { sentences.push(wording.no_struggles) }
   sentences.append(analysis.struggles.map(struggle => wording.struggle_sentence(study, struggle)))
   sentences.map(sentence => paragraph(sentence)).join("")
+}
+
+fn call_table(study: Study, calls: Calls) -> Text {
+  places = calls.margin.places()
+  var rows: List<List<Text>> = [["Part", "Average", "Call"]]
+  for at, part in calls.parts {
+    rows.push([study.parts[at], part.average.to_fixed(places), part.call.label])
+  }
+
+  unicode.format_table(rows, [:left, :right])
 }
 
 fn gap_table(study: Study) -> Text? {

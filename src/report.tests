@@ -1,5 +1,6 @@
 import ./analysis { analyze }
 import ./fixtures { Design, rows_of, study_of }
+import ./limits { Limits }
 import ./sheet
 
 fn report_on(rows: [Text]) -> Text {
@@ -247,4 +248,242 @@ test "an inspector is only closer if the plain difference is less than half of t
     "250 251 | {readings} | 250 251",
     "300 301 | 330 331 | 300 301",
   ]) == [sentence]
+}
+
+// The parts are named 1, 2 and so on.
+fn report_against(lower: Text?, upper: Text?, rows: [Text]) -> Text {
+  study = Study.of(sheet.parse(fixtures.csv_of(rows).replace("\nP", "\n")))
+  write(study, analyze(study, Limits.parse(lower, upper)))
+}
+
+test "a gauge that takes half of the tolerance is unacceptable, however the parts spread" {
+  text = report_against("24.95", "25.05", [
+    "24.801 24.812 | 24.795 24.809",
+    "24.953 24.941 | 24.948 24.960",
+    "25.004 24.992 | 25.001 25.011",
+    "25.031 25.042 | 25.044 25.033",
+    "25.195 25.207 | 25.210 25.198",
+  ])
+  expect text == """
+    Where the variation comes from: 5 parts, 2 inspectors, 20 readings
+
+    Unacceptable: fix the measuring, and trust only the clear calls.
+    Gauge R&R takes 50.7% of the tolerance. Up to 10% is acceptable, and up to 30%
+    is marginal. Measuring accounts for 0.3% of the variance (gauge R&R is 5.8% of
+    the standard deviation).
+
+    Source        Share  Std dev
+    Parts         99.7%   0.1442  real differences between parts
+    Inspectors     0.0%   0.0015  some read higher than others
+    Interaction    0.0%   0.0000  disagreement on particular parts
+    Repetition     0.3%   0.0083  noise in the gauge
+    Total        100.0%   0.1444
+
+    No inspector stands out on any particular part.
+
+    Limits: 24.95 to 25.05. A reading can be off by 0.0253.
+
+    Part  Average  Call
+    1     24.8043  too low
+    2     24.9505  in doubt
+    3     25.0020  good
+    4     25.0375  in doubt
+    5     25.2025  too high
+
+    """
+}
+
+test "a fine gauge is acceptable on a uniform lot" {
+  text = report_against("-0.050", "0.050", [
+    "-0.002 -0.001 | -0.003 -0.001",
+    "0.001 0.002 | 0.000 0.002",
+    "0.003 0.005 | 0.004 0.003",
+  ])
+  expect text == """
+    Where the variation comes from: 3 parts, 2 inspectors, 12 readings
+
+    Acceptable: the measuring can tell good parts from bad.
+    Gauge R&R takes 7.1% of the tolerance. Up to 10% is acceptable, and up to 30% is
+    marginal. Measuring accounts for 15.4% of the variance (gauge R&R is 39.2% of
+    the standard deviation).
+
+    Source        Share   Std dev
+    Parts         84.6%  0.002754  real differences between parts
+    Inspectors     1.4%  0.000354  some read higher than others
+    Interaction    0.0%  0.000000  disagreement on particular parts
+    Repetition    14.0%  0.001118  noise in the gauge
+    Total        100.0%  0.002993
+
+    No inspector stands out on any particular part.
+
+    Limits: -0.050 to 0.050. A reading can be off by 0.00352.
+
+    Part   Average  Call
+    1     -0.00175  good
+    2      0.00125  good
+    3      0.00375  good
+
+    """
+}
+
+test "exactly 30% is marginal, and exactly a margin away is a clear call" {
+  text = report_against("100", "120", [
+    "102 103 104 | 104 103 102",
+    "122 123 124 | 123 124 122",
+    "117 118 119 | 118 117 119",
+    "96 97 98 | 97 96 98",
+    "97 98 99 | 99 98 97",
+  ])
+  expect text == """
+    Where the variation comes from: 5 parts, 2 inspectors, 30 readings
+
+    Marginal: don't rely on the measuring for close calls.
+    Gauge R&R takes 30.0% of the tolerance. Up to 10% is acceptable, and up to 30%
+    is marginal. Measuring accounts for 0.7% of the variance (gauge R&R is 8.3% of
+    the standard deviation).
+
+    Source        Share  Std dev
+    Parts         99.3%    11.95  real differences between parts
+    Inspectors     0.0%     0.00  some read higher than others
+    Interaction    0.0%     0.00  disagreement on particular parts
+    Repetition     0.7%     1.00  noise in the gauge
+    Total        100.0%    11.99
+
+    No inspector stands out on any particular part.
+
+    Limits: 100 to 120. A reading can be off by 3.00.
+
+    Part  Average  Call
+    1      103.00  good
+    2      123.00  too high
+    3      118.00  in doubt
+    4       97.00  too low
+    5       98.00  in doubt
+
+    """
+}
+
+test "one reading over the limit puts a part in doubt" {
+  text = report_against(none, "5", [
+    "4.1 4.2 4.0 | 4.1 4.0 5.1",
+    "3.0 3.1 3.2 | 3.1 3.2 3.0",
+    "6.4 6.5 6.6 | 6.5 6.6 6.4",
+    "3.6 3.7 3.5 | 3.5 3.6 3.7",
+  ])
+  expect text == """
+    Where the variation comes from: 4 parts, 2 inspectors, 24 readings
+
+    Marginal: don't rely on the measuring for close calls.
+    Measuring accounts for 2.4% of the variance (gauge R&R is 15.5% of the standard
+    deviation). Up to 1% of the variance is acceptable, and up to 9% is marginal.
+
+    Source        Share  Std dev
+    Parts         97.6%    1.499  real differences between parts
+    Inspectors     0.0%    0.000  some read higher than others
+    Interaction    0.0%    0.000  disagreement on particular parts
+    Repetition     2.4%    0.235  noise in the gauge
+    Total        100.0%    1.517
+
+    Ben's repeats on part 1 scatter widely, over a range of 1.1.
+
+    Limit: at most 5. A reading can be off by 0.704.
+
+    Part  Average  Call
+    1       4.250  in doubt
+    2       3.100  good
+    3       6.500  too high
+    4       3.600  good
+
+    """
+}
+
+test "float error doesn't put a reading outside a limit that it's on" {
+  text = report_against("10.3", none, [
+    "11.3 11.4 11.2 | 11.3 11.4 10.299999999999999",
+    "12.0 12.1 12.2 | 12.1 12.2 12.0",
+    "11.6 11.7 11.5 | 11.5 11.6 11.7",
+    "11.8 11.9 12.0 | 12.0 11.9 11.8",
+  ])
+  expect text == """
+    Where the variation comes from: 4 parts, 2 inspectors, 24 readings
+
+    Unacceptable: fix the measuring, and trust only the clear calls.
+    Measuring accounts for 25.0% of the variance (gauge R&R is 50.0% of the standard
+    deviation). Up to 1% of the variance is acceptable, and up to 9% is marginal.
+
+    Source        Share  Std dev
+    Parts         75.0%   0.4062  real differences between parts
+    Inspectors     0.0%   0.0000  some read higher than others
+    Interaction    0.0%   0.0000  disagreement on particular parts
+    Repetition    25.0%   0.2345  noise in the gauge
+    Total        100.0%   0.4690
+
+    Ben's repeats on part 1 scatter widely, over a range of 1.1.
+
+    Limit: at least 10.3. A reading can be off by 0.704.
+
+    Part  Average  Call
+    1      11.150  good
+    2      12.100  good
+    3      11.600  good
+    4      11.900  good
+
+    """
+}
+
+test "a coarse gauge calls no part" {
+  text = report_against("18", "22", [
+    "10 10 | 10 10",
+    "20 20 | 20 21",
+    "30 30 | 30 30",
+  ])
+  expect text == """
+    Where the variation comes from: 3 parts, 2 inspectors, 12 readings
+
+    Too coarse: the gauge's repeatability is unknown.
+    The repeats are identical in 5 of 6 combinations of part and inspector, so the
+    gauge's steps hide its noise. Use a finer gauge, or record more digits. The
+    measuring error that does show is already unacceptable.
+
+    Source        Share  Std dev
+    Parts         99.9%    10.00  real differences between parts
+    Inspectors     0.0%     0.00  some read higher than others
+    Interaction    0.0%     0.00  disagreement on particular parts
+    Repetition     0.1%     0.29  hidden by the coarse gauge
+    Total        100.0%    10.00
+
+    No inspector stands out on any particular part.
+
+    Limits: 18 to 22. The gauge is too coarse to call any part.
+
+    """
+}
+
+test "parts are called before the average and the margin are rounded" {
+  // The margin is 3, and the averages are 0.005 and -10.005.
+  rows: List<Text> = [
+    "-0.995 0.005 1.005 | -0.995 0.005 1.005",
+    "-11.005 -10.005 -9.005 | -11.005 -10.005 -9.005",
+  ]
+  expect report_against("-7.005", "3.005", rows)
+    .ends_with("1        0.01  good\n2      -10.01  too low\n")
+  expect report_against("-7.00500000000000000000000001", "3.00499999999999999999999999", rows)
+    .ends_with("1        0.01  in doubt\n2      -10.01  in doubt\n")
+}
+
+test "a reading on a limit is within it, however far off the average is" {
+  var rows: List<Text> = List.filled(20, "0 1 | 0 1")
+  rows.push("100 150 | 150 150")
+  expect report_against(none, "100", rows).ends_with("137.5  in doubt\n")
+  expect report_against(none, "99.9", rows).ends_with("137.5  too high\n")
+  expect report_against("100", none, rows).ends_with("137.5  good\n")
+  expect report_against("100.1", none, rows).ends_with("137.5  in doubt\n")
+}
+
+expect report_against(" +.50", "1E1", ["5 5 | 5 5", "5 5 | 5 5"])
+  .ends_with("\n\nLimits: +.50 to 1E1. The gauge is too coarse to call any part.\n")
+
+test "a part's name can't forge a call" {
+  study = Study.of(sheet.parse(fixtures.csv_of(copied).replace("P5", "\"5\nForged\"")))
+  expect write(study, analyze(study, Limits.parse("0", none))).contains("\n5\u{fffd}Forged  ")
 }

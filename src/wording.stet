@@ -55,6 +55,19 @@ pub fn explanation(study: Study, analysis: Analysis?) -> Text {
     + "{marginal_percent}% is marginal."
 }
 
+// Returns none if there are no limits.
+pub fn limits_line(analysis: Analysis) -> Text? {
+  limits = match (analysis.limits.lower, analysis.limits.upper) {
+    (some(lower), some(upper)) => "Limits: {lower.written} to {upper.written}."
+    (some(lower), none) => "Limit: at least {lower.written}."
+    (none, some(upper)) => "Limit: at most {upper.written}."
+    (none, none) => return none
+  }
+
+  calls = analysis.calls else return "{limits} The gauge is too coarse to call any part."
+  "{limits} A reading can be off by {calls.margin.shown()}."
+}
+
 // A coarse gauge's share for repetition is near zero, and mustn't be left to speak for itself.
 pub fn meaning(source: Source, analysis: Analysis) -> Str {
   is_hidden = source == :repetition and analysis.verdict == :too_coarse
