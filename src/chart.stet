@@ -1,6 +1,7 @@
 // The nested dot chart. Each part has a panel, in which each inspector has a column of dots.
 import markup
 import ./fraction { Fraction }
+import ./limits { Limit, Limits, no_limits }
 import ./scale { Scale }
 import ./statistics { extremes, mean }
 import ./study { Study }
@@ -18,18 +19,33 @@ const dot_spacing = 7.0
 // style.html has this many colors for inspectors.
 const color_count = 6
 
+// Only a chart with limits carries these styles.
+const limit_style: Html = embed "limit_style.html"
+
 // Shades a cell's column, and puts a short label on top of it.
 pub data Flag { class: Text, label: Text }
 
 // The keys are the positions of a part and an inspector.
 pub type Flags = Map<(Size, Size), Flag>
 
+// The labels go on opposite sides of their lines, so that they don't overlap if the limits are
+// close.
+table Side | title: Str    | label_drop: F64 {
+  lower    | "Lower limit" | 9.0
+  upper    | "Upper limit" | -9.0
+}
+
+type Place = on_scale | far_above | far_below
+type LimitMark { side: Side, limit: Limit, place: Place }
+
 type Chart {
   study: read Study,
   flags: read Flags,
   scale: Scale,
+  limits: List<LimitMark>,
   overall_average: Fraction,
   axis_width: F64,
+  gutter_width: F64,  // The room on the right for the limits' labels, where they can't cover a dot.
   column_width: F64,
   name_width: F64,  // The room that the longest inspector's name needs.
   parts_per_row: Int,
@@ -37,21 +53,27 @@ type Chart {
 
 // Parts that don't fit in `width` go on further rows, on the same scale. The chart is only wider
 // than that if a single part is.
-pub fn draw(study: Study, flags: Flags, width: F64) -> Block {
-  chart = lay_out(study, flags, width)
+pub fn draw(study: Study, flags: Flags, width: F64, limits: Limits = no_limits) -> Block {
+  chart = lay_out(study, flags, width, limits)
   var rows = List<Block>()
   for first in 0..study.parts.size by chart.parts_per_row {
     rows.push(chart.row(first, min(first + chart.parts_per_row, study.parts.size)))
   }
 
-  svg.stack(rows, 2.0 * flag_height)
+  var block = svg.stack(rows, 2.0 * flag_height)
+  if not limits.is_empty() { block.shapes.push(limit_style) }
+  block
 }
 
-fn lay_out(study: Study, flags: Flags, width: F64) -> Chart {
+fn lay_out(study: Study, flags: Flags, width: F64, limits: Limits) -> Chart {
   values = study.all_values()
-  scale = Scale.around(values)
+  (lowest, highest) = extremes(values)
+  marks = mark_limits(limits, lowest, highest)
+  on_scale = marks.filter(mark => mark.place == :on_scale).map(mark => mark.limit.value)
+  scale = Scale.around(on_scale + [lowest, highest])
   axis_width = room_for(scale.ticks().map(tick => tick.label) + ["Inspector"])
-  available = width - axis_width
+  gutter_width = if marks.is_empty() { 0.0 } else { room_for(marks.map(mark => mark.label())) }
+  available = width - axis_width - gutter_width
 
   (parts, inspectors) = (study.parts.size, F64(study.inspectors.size))
   most_dots =
@@ -65,11 +87,43 @@ fn lay_out(study: Study, flags: Flags, width: F64) -> Chart {
     study,
     flags,
     scale,
+    limits: marks,
     overall_average: mean(values),
     axis_width,
+    gutter_width,
     column_width: max(least_panel, available / F64(parts_per_row)) / inspectors,
     name_width: room_for(study.inspectors),
     parts_per_row,
+  }
+}
+
+// Stretching the scale to a limit that's further off than the readings' range would squash the
+// dots.
+fn mark_limits(limits: Limits, lowest: Fraction, highest: Fraction) -> List<LimitMark> {
+  range = highest.sub(lowest)
+  var marks = List<LimitMark>()
+  for (side, given) in [(Side.lower, limits.lower), (Side.upper, limits.upper)] {
+    limit = given else continue
+    place: Place = if limit.value.exceeds(highest.add(range)) {
+      :far_above
+    } else if lowest.sub(range).exceeds(limit.value) {
+      :far_below
+    } else {
+      :on_scale
+    }
+
+    marks.push(LimitMark { side, limit, place })
+  }
+
+  marks
+}
+
+fn LimitMark.label(self) -> Text {
+  name = "{@side.title} {@limit.written}"
+  match @place {
+    :on_scale => name
+    :far_above => "{name}, far above"
+    :far_below => "{name}, far below"
   }
 }
 
@@ -98,7 +152,20 @@ fn Chart.row(self, first_part: Size, end_part: Size) -> Block {
     shapes.append(@panel(part, Rect { left, top: 0.0, width: panel_width, height: plot_height }))
   }
 
-  Block { width: right, height: @part_tier_top() + tier_height, shapes }
+  for mark in @limits { shapes.append(@limit_shapes(mark, right)) }
+  Block { width: right + @gutter_width, height: @part_tier_top() + tier_height, shapes }
+}
+
+fn Chart.limit_shapes(self, mark: LimitMark, right: F64) -> List<Html> {
+  y = match mark.place {
+    :on_scale => @y(mark.limit.value)
+    :far_above => 0.0
+    :far_below => plot_height
+  }
+
+  label = svg.text("limit-label", right + padding, y + mark.side.label_drop, mark.label())
+  if mark.place != :on_scale { return [label] }
+  [svg.level_line("limit", @axis_width, right + @gutter_width, y), label]
 }
 
 fn Chart.axis(self, right: F64) -> List<Html> {

@@ -6,10 +6,7 @@ fn drawing_of(block: Block) -> Drawing { Drawing { source: svg.document("", bloc
 
 // Returns the rounded values that each line of a class passes through.
 fn line_values(chart: Drawing, class: Str) -> List<List<F64>> {
-  chart.elements(class).map(line => line.between("points='", "'").words().map(point => {
-    y = point.cut(',').1?.to_float() else panic("not a point")
-    chart.value_at(y).round()
-  }))
+  chart.elements(class).map(line => line.points().map(point => chart.value_at(point.1).round()))
 }
 
 type Part = pin | cam | hub
@@ -73,4 +70,58 @@ test "a flag stands over its own cell" {
   [label] = chart.elements("flag") else panic("not drawn once")
   expect chart.name_under("part", label.number("x")) == "P3"
   expect chart.name_under("inspector", label.number("x")) == "Ben"
+}
+
+test "a limit is a labeled line across every row, or if it's far off, a note at that edge" (
+  start: i8,
+  gap: u8,
+) {
+  // The readings run from 0 to 40, and the last row is short.
+  study = fixtures.study_of(List.filled(13, "0 10 | 30 40"))
+  (lower, upper) = each((Int(start), Int(start) + gap + 1), (-40, 80), (-41, 81), (80, 81))
+  block = draw(study, Map(), 600.0, Limits.parse("{lower}", "{upper}.0"))
+  rows = drawing_of(block).chart_rows()
+  expect block.width < 600.1 and rows.size > 1
+  for row in rows {
+    (frames, lines) = (row.elements("frame"), row.elements("limit'"))
+    right = frames[0].number("x") + frames.sum(frame => frame.number("width"))
+    near = [lower, upper].filter(limit => -40 <= limit <= 80)
+    expect line_values(row, "limit'") == near.map(limit => List.filled(2, F64(limit)))
+    for line in lines {
+      expect line.points()[0].0 == frames[0].number("x") and line.points()[1].0 > right
+      expect 0.0 < line.points()[0].1 < plot_height
+    }
+
+    labels = row.elements("limit-label")
+    expect labels.size == 2 and labels[0].number("y") - labels[1].number("y") > 14.0
+    for at, (limit, name) in [(lower, "Lower limit {lower}"), (upper, "Upper limit {upper}.0")] {
+      (y, text) = if limit > 80 {
+        (0.0, "{name}, far above")
+      } else if limit < -40 {
+        (plot_height, "{name}, far below")
+      } else {
+        (lines[near.find(limit) else panic("it's near")].points()[0].1, name)
+      }
+
+      expect labels[at].label() == text and labels[at].number("x") > right
+      expect (labels[at].number("y") - y).abs() < 10.0
+    }
+
+    for dot in row.elements("reading") {
+      expect row.names_under(dot.number("cx")) == dot.between("Part ", ":").replace(",", "")
+      expect dot.between(": ", " ").to_float() == row.value_at(dot.number("cy")).round()
+    }
+
+    if near.is_empty() {
+      plain = drawing_of(draw(study, Map(), 600.0)).chart_rows()[0]
+      expect row.elements("tick") == plain.elements("tick")
+    }
+  }
+}
+
+test "if every reading is the same, only a limit at that value is drawn" {
+  study = fixtures.study_of(["5 5 | 5 5", "5 5 | 5 5"])
+  chart = drawing_of(draw(study, Map(), 600.0, Limits.parse("5", each("5.1", "1e324"))))
+  expect line_values(chart, "limit'") == [[5.0, 5.0]]
+  expect chart.elements("limit-label")[1].label().ends_with(", far above")
 }

@@ -98,6 +98,14 @@ pub fn Element.number(self, name: Str) -> F64 {
   @between(" {name}='", "'").to_float() else panic("not a number")
 }
 
+// Returns the x and the y of each point on a line.
+pub fn Element.points(self) -> List<(F64, F64)> {
+  @between("points='", "'").words().map(point => {
+    [x, y] = point.split(',').filter_map(number => number.to_float()) else panic("not a point")
+    (x, y)
+  })
+}
+
 pub fn Element.label(self) -> Text {
   content = @between("<text", "<").cut('>').1 else panic("not a text element")
   content.replace("&#39;", "'").replace("&amp;", "&")

@@ -83,7 +83,7 @@ fn run(options: Options) -> Outcome {
   study = read_study(input)
   analysis = analyze(study, limits)
   if options.svg is some(out) {
-    image = picture.draw(study, analysis)
+    image = picture.draw(study, analysis, limits)
     io.save_or_print(out.path(), add => add(image)) catch e { fail output_lost(e) }
   }
 

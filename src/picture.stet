@@ -4,6 +4,7 @@ import unicode/wrapping
 import ./analysis { Analysis }
 import ./anova { Source }
 import ./chart { Flag, Flags }
+import ./limits { Limits, no_limits }
 import ./shares { Percent }
 import ./study { Study }
 import ./svg { Block, Rect }
@@ -13,13 +14,14 @@ const width = 1120.0
 const margin = 32.0
 const line_height = 20.0
 
-pub fn draw(study: Study, analysis: Analysis?) -> Text {
+// An incomplete study has no analysis to hold the limits, and its chart shows them too.
+pub fn draw(study: Study, analysis: Analysis?, limits: Limits = no_limits) -> Text {
   flags = if analysis is some(found) { struggle_flags(found) } else { gap_flags(study) }
   var blocks: List<Block> = [
     heading(study),
     banner(study, analysis),
     legend(),
-    chart.draw(study, flags, width),
+    chart.draw(study, flags, width, limits),
   ]
   if analysis is some(found) {
     if found.shares is some(percents) { blocks.push(bars(found, percents)) }
