@@ -1,5 +1,6 @@
 // The nested dot chart. Each part has a panel, in which each inspector has a column of dots.
 import markup
+import ./calls { Call, Calls }
 import ./fraction { Fraction }
 import ./limits { Limit, Limits, no_limits }
 import ./scale { Scale }
@@ -41,6 +42,7 @@ type LimitMark { side: Side, limit: Limit, place: Place }
 type Chart {
   study: read Study,
   flags: read Flags,
+  calls: Calls?,
   scale: Scale,
   limits: List<LimitMark>,
   overall_average: Fraction,
@@ -53,8 +55,14 @@ type Chart {
 
 // Parts that don't fit in `width` go on further rows, on the same scale. The chart is only wider
 // than that if a single part is.
-pub fn draw(study: Study, flags: Flags, width: F64, limits: Limits = no_limits) -> Block {
-  chart = lay_out(study, flags, width, limits)
+pub fn draw(
+  study: Study,
+  flags: Flags,
+  width: F64,
+  limits: Limits = no_limits,
+  calls: Calls? = none,
+) -> Block {
+  chart = lay_out(study, flags, width, limits, calls)
   var rows = List<Block>()
   for first in 0..study.parts.size by chart.parts_per_row {
     rows.push(chart.row(first, min(first + chart.parts_per_row, study.parts.size)))
@@ -65,7 +73,7 @@ pub fn draw(study: Study, flags: Flags, width: F64, limits: Limits = no_limits) 
   block
 }
 
-fn lay_out(study: Study, flags: Flags, width: F64, limits: Limits) -> Chart {
+fn lay_out(study: Study, flags: Flags, width: F64, limits: Limits, calls: Calls?) -> Chart {
   values = study.all_values()
   (lowest, highest) = extremes(values)
   marks = mark_limits(limits, lowest, highest)
@@ -79,13 +87,15 @@ fn lay_out(study: Study, flags: Flags, width: F64, limits: Limits) -> Chart {
   most_dots =
     study.map_cells(cell => cell.size).flat_map(row => row).max() else panic("a study has a cell")
   least_column = max(narrowest_column, F64(most_dots) * dot_spacing + padding)
-  least_panel = max(least_column * inspectors, room_for(study.parts))
+  call_width = if calls is none { 0.0 } else { room_for(Call.all.map(call => "{call.label}")) }
+  least_panel = max(least_column * inspectors, max(room_for(study.parts), call_width))
   row_count = parts.ceil_div((available / least_panel).floor().to_int_clamped(1, parts))
   parts_per_row = parts.ceil_div(row_count)
 
   Chart {
     study,
     flags,
+    calls,
     scale,
     limits: marks,
     overall_average: mean(values),
@@ -118,6 +128,11 @@ fn mark_limits(limits: Limits, lowest: Fraction, highest: Fraction) -> List<Limi
   marks
 }
 
+pub fn has_limit_on_scale(study: Study, limits: Limits) -> Bool {
+  (lowest, highest) = extremes(study.all_values())
+  mark_limits(limits, lowest, highest).any(mark => mark.place == :on_scale)
+}
+
 fn LimitMark.label(self) -> Text {
   name = "{@side.title} {@limit.written}"
   match @place {
@@ -143,17 +158,38 @@ fn Chart.inspector_tier_height(self) -> F64 {
 
 fn Chart.part_tier_top(self) -> F64 { plot_height + @inspector_tier_height() }
 
+fn Chart.call_tier_top(self) -> F64 { @part_tier_top() + tier_height }
+
+fn Chart.row_height(self) -> F64 {
+  @call_tier_top() + if @calls is none { 0.0 } else { tier_height }
+}
+
 fn Chart.row(self, first_part: Size, end_part: Size) -> Block {
   panel_width = @column_width * F64(@study.inspectors.size)
   right = @axis_width + panel_width * F64(end_part - first_part)
-  var shapes = @axis(right)
+  var shapes = @margins(right) + @axis(right)
   for part in first_part..end_part {
     left = @axis_width + panel_width * F64(part - first_part)
     shapes.append(@panel(part, Rect { left, top: 0.0, width: panel_width, height: plot_height }))
   }
 
   for mark in @limits { shapes.append(@limit_shapes(mark, right)) }
-  Block { width: right + @gutter_width, height: @part_tier_top() + tier_height, shapes }
+  Block { width: right + @gutter_width, height: @row_height(), shapes }
+}
+
+// Shades both sides of each limit that's drawn, as far as the plot's edge.
+fn Chart.margins(self, right: F64) -> List<Html> {
+  size = @calls?.margin.size() else return []
+  @limits.filter(mark => mark.place == :on_scale).map(mark => {
+    top = max(@y(mark.limit.value.add(size)), 0.0)
+    bottom = min(@y(mark.limit.value.sub(size)), plot_height)
+    svg.rect("margin", Rect {
+      left: @axis_width,
+      top,
+      width: right - @axis_width,
+      height: bottom - top,
+    })
+  })
 }
 
 fn Chart.limit_shapes(self, mark: LimitMark, right: F64) -> List<Html> {
@@ -176,6 +212,10 @@ fn Chart.axis(self, right: F64) -> List<Html> {
     shapes.push(svg.text("tick muted flush-right", label_x, @y(tick.value), tick.label))
   }
 
+  if @calls is not none {
+    shapes.push(svg.text("flush-right", label_x, @call_tier_top() + tier_height / 2.0, "Call"))
+  }
+
   shapes + [
     svg.level_line("overall-average", @axis_width, right, @y(@overall_average)),
     svg.text("flush-right", label_x, plot_height + @inspector_tier_height() / 2.0, "Inspector"),
@@ -186,6 +226,10 @@ fn Chart.axis(self, right: F64) -> List<Html> {
 fn Chart.panel(self, part: Size, area: Rect) -> List<Html> {
   part_tier = Rect { ..area, top: @part_tier_top(), height: tier_height }
   var backdrop = tier_box("part", part_tier, @study.parts[part], false)
+  if @calls is some(calls) {
+    backdrop.append(call_box(Rect { ..part_tier, top: @call_tier_top() }, calls.parts[part].call))
+  }
+
   var marks = List<Html>(), averages = List<Point>(), part_values = List<Fraction>()
   for inspector, name in @study.inspectors {
     column = Rect { ..area, left: area.left + @column_width * F64(inspector), width: @column_width }
@@ -227,6 +271,11 @@ fn tier_box(tier: Str, area: Rect, name: Str, is_turned: Bool) -> List<Html> {
   class = "{tier}-name centered"
   label = if is_turned { svg.turned_text(class, x, y, name) } else { svg.text(class, x, y, name) }
   [svg.rect("{tier}-tier", area), label]
+}
+
+fn call_box(area: Rect, call: Call) -> List<Html> {
+  Point { x, y } = area.middle()
+  [svg.rect("call-tier", area), svg.text("call-name centered {call.name}", x, y, call.label)]
 }
 
 fn Chart.cell(self, part: Size, inspector: Size, center: F64) -> List<Html> {

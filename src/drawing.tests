@@ -46,6 +46,13 @@ pub fn Drawing.names_under(self, x: F64) -> Text {
   "{@name_under("part", x) else "nothing"} {@name_under("inspector", x) else "nobody"}"
 }
 
+// Returns each part's name and the call under it, as in "P3 too low".
+pub fn Drawing.calls(self) -> List<Text> {
+  @chart_rows().flat_map(row => row.elements("call-name").map(call => {
+    "{row.name_under("part", call.number("x")) else "nothing"} {call.label()}"
+  }))
+}
+
 // Returns the names under each shaded column, and the label on top of it, as in "P3 Ben 1/2".
 pub fn Drawing.flags(self, class: Str) -> List<Text> {
   @chart_rows().flat_map(row => row.elements("shade {class}").map(shade => {

@@ -732,7 +732,11 @@ test "each part gets the call that its readings call for, unless the gauge is to
   with_tool(() => {
     output = output_for(csv_of_grid(grid), bounds.options())
     line = output.section(if output.report.contains("Share") { 4 } else { 3 }).join(" ")
+    expect output.picture.words().contains(line) and output.picture.calls() == output.calls()
+    expect output.picture.elements("key").is_empty()
+      == output.picture.elements("margin'").is_empty()
     if is_too_coarse(grid) {
+      expect output.picture.elements("margin'").is_empty()
       expect output.report.ends_with(". The gauge is too coarse to call any part.\n")
       expect line.starts_with("Limit") and not output.report.contains("Call")
       return
@@ -774,5 +778,50 @@ test "moving readings and limits to another unit or zero point changes no call o
     after = output_for(shuffled(moved, mix.seed), options)
     expect after.section(1) == before.section(1)
       and after.calls().sorted() == before.calls().sorted()
+  })
+}
+
+test "the margin is shaded on both sides of each limit, on every row, and stays in the plot"
+    with scenarios {
+  // The margin is 3, and the readings run from -1 to 30.
+  csv = csv_of(List.filled_by(30, at => List.filled(2, "{at - 1} {at} {at + 1}").join("|")))
+  (options, bands) = each(
+    ("--lower 5 --upper 20", "2 to 8, 17 to 23"),
+    ("--lower -2.8 --upper 33", "-5 to 0, 30 to 35"),
+    ("--lower 5 --upper 62", "2 to 8"),
+  )
+
+  with_tool(() => {
+    output = output_for(csv, options)
+    rows = output.picture.chart_rows()
+    expect rows.size > 1 and output.picture.calls() == output.calls() and output.calls().size == 30
+    for row in rows {
+      (shades, frames) = (row.elements("margin'"), row.elements("frame"))
+      expect bands
+        == shades
+          .map(shade => {
+            top = shade.number("y")
+            "{row.value_at(top + shade.number("height")).round()} to {row.value_at(top).round()}"
+          })
+          .join(", ")
+
+      for shade in shades {
+        expect shade.number("x") == frames[0].number("x")
+        expect (shade.number("width") - frames.sum(frame => frame.number("width"))).abs() < 1.0
+      }
+    }
+  })
+}
+
+test "a coarse or incomplete study's chart gets only the lines" with scenarios {
+  (second_part, is_complete) = each(("20 20 | 20 21", true), ("19 20 | 21", false))
+  with_tool(() => {
+    picture = output_for(csv_of(["10 10 | 10 10", second_part]), "--lower 18 --upper 22").picture
+    expect picture.elements("limit'").size == 2
+    expect picture.elements("limit-label").map(text => text.label())
+      == ["Lower limit 18", "Upper limit 22"]
+    expect picture.elements("margin'").is_empty() and picture.elements("call").is_empty()
+    expect picture.words().contains("Limits: 18 to 22.") == is_complete
+    expect not picture.words().contains("can be off")
   })
 }

@@ -17,12 +17,13 @@ const line_height = 20.0
 // An incomplete study has no analysis to hold the limits, and its chart shows them too.
 pub fn draw(study: Study, analysis: Analysis?, limits: Limits = no_limits) -> Text {
   flags = if analysis is some(found) { struggle_flags(found) } else { gap_flags(study) }
-  var blocks: List<Block> = [
-    heading(study),
-    banner(study, analysis),
-    legend(),
-    chart.draw(study, flags, width, limits),
-  ]
+  var blocks: List<Block> = [heading(study), banner(study, analysis)]
+  if analysis is some(found) and wording.limits_line(found) is some(line) {
+    blocks.push(paragraph(line, 0.0, line_height / 2.0))
+  }
+
+  blocks.push(legend(analysis?.calls is not none and chart.has_limit_on_scale(study, limits)))
+  blocks.push(chart.draw(study, flags, width, limits, analysis?.calls))
   if analysis is some(found) {
     if found.shares is some(percents) { blocks.push(bars(found, percents)) }
     blocks.push(struggle_list(study, found))
@@ -76,7 +77,7 @@ fn paragraph(text: Str, x: F64, y: F64) -> Block {
   Block { width, height: line_height * F64(lines.size), shapes }
 }
 
-fn legend() -> Block {
+fn legend(has_margin: Bool) -> Block {
   (y, key_width) = (10.0, 170.0)
   keys = [
     ("cell-average", "inspector's average"),
@@ -88,6 +89,12 @@ fn legend() -> Block {
     x = width - key_width * F64(keys.size - at)
     shapes.push(svg.level_line(class, x, x + 24.0, y))
     shapes.push(svg.text("muted", x + 32.0, y, label))
+  }
+
+  if has_margin {
+    x = width - key_width * F64(keys.size + 1) - 90.0
+    shapes.push(svg.rect("key margin", Rect { left: x, top: y - 6.0, width: 24.0, height: 12.0 }))
+    shapes.push(svg.text("muted", x + 32.0, y, "how far a reading can be off"))
   }
 
   Block { width, height: 24.0, shapes }
