@@ -76,6 +76,18 @@ pub fn analyze(study: Study, limits: Limits = no_limits) -> Analysis? {
 
   claim if result is some(analysis) { analysis.unvarying == unvarying.find(study) }
 
+  // Parts are called just when there's a limit and the gauge isn't too coarse. Then they all are,
+  // against those limits, and by this study's margin.
+  claim if result is some(analysis) {
+    analysis.limits == limits
+      and (analysis.calls is none)
+        == (analysis.verdict == :too_coarse or (limits.lower is none and limits.upper is none))
+  }
+
+  claim if result is some(analysis) and analysis.calls is some(made) {
+    made == calls.make(study, limits, Margin.of(analysis.variances))
+  }
+
   if not study.is_complete() { return none }
   variances = anova.divide(study)
   flat_cells = count_flat_cells(study)
@@ -103,7 +115,7 @@ spec fn is_within(variances: Variances, percent: Int) -> Bool {
 spec fn takes_at_most(variances: Variances, percent: Int, tolerance: Ratio) -> Bool {
   allowed = tolerance.times(Ratio { numerator: percent, denominator: 100 })
   taken = variances.exact_measuring().times(Ratio { numerator: 6 * 6, denominator: 1 })
-  not taken.exceeds(allowed.times(allowed))
+  not taken.exceeds(allowed.squared())
 }
 
 spec fn never_varies(study: Study) -> Bool {
@@ -165,6 +177,9 @@ fn judge(variances: Variances, flat_cells: Int, cells: Int, limits: Limits = no_
 pub fn judge_error(variances: Variances, limits: Limits) -> Verdict {
   if limits.tolerance() is some(tolerance) {
     margin = Margin.of(variances)
+    spec exact_tolerance = limits.exact_tolerance() else tolerance.exact()
+    proof margin_decides(variances, margin, 10, tolerance.exact(), exact_tolerance)
+    proof margin_decides(variances, margin, 30, tolerance.exact(), exact_tolerance)
     if margin.takes_over(marginal_tolerance_percent, tolerance) { return :unacceptable }
     if margin.takes_over(acceptable_tolerance_percent, tolerance) { return :marginal }
     return :acceptable
@@ -172,6 +187,33 @@ pub fn judge_error(variances: Variances, limits: Limits) -> Verdict {
 
   if measuring_exceeds(variances, marginal_percent) { return :unacceptable }
   if measuring_exceeds(variances, acceptable_percent) { :marginal } else { :acceptable }
+}
+
+// Comparing the margin with half of the share is the same as comparing six deviations with it all.
+proof fn margin_decides(
+  variances: Variances,
+  margin: Margin,
+  percent: Int,
+  tolerance: Ratio,
+  same: Ratio,
+) {
+  require margin.exact_square()
+    .equals(variances.exact_measuring().times(Ratio { numerator: 9, denominator: 1 }))
+  require tolerance.equals(same)
+
+  claim takes_at_most(variances, percent, same) == not margin.exact_square()
+    .exceeds(tolerance.times(Ratio { numerator: percent, denominator: 200 }).squared())
+
+  half = Ratio { numerator: percent, denominator: 200 }
+  (allowed, same_allowed) = (tolerance.times(half), same.times(half))
+  exact.products_are_equal(tolerance, half, same, half)
+  exact.products_are_equal(allowed, allowed, same_allowed, same_allowed)
+  exact.order_is_kept(
+    margin.exact_square(),
+    allowed.squared(),
+    variances.exact_measuring().times(Ratio { numerator: 9, denominator: 1 }),
+    same_allowed.squared(),
+  )
 }
 
 fn measuring_exceeds(variances: Variances, percent: Int) -> Bool {

@@ -38,6 +38,8 @@ pub spec fn Ratio.rounds_to(self, whole: Int) -> Bool {
   }
 }
 
+pub spec fn Ratio.squared(self) -> Ratio { @times(self) }
+
 // These lemmas let a ratio be replaced by an equal one, such as its lowest terms.
 pub proof fn equals_chains(a: Ratio, b: Ratio, c: Ratio) {
   require a.equals(b), b.equals(c)
@@ -55,4 +57,19 @@ pub proof fn products_are_equal(a: Ratio, b: Ratio, same_a: Ratio, same_b: Ratio
   require a.equals(same_a), b.equals(same_b)
 
   claim a.times(b).equals(same_a.times(same_b))
+}
+
+pub proof fn order_is_kept(a: Ratio, b: Ratio, same_a: Ratio, same_b: Ratio) {
+  require a.equals(same_a), b.equals(same_b)
+
+  claim a.exceeds(b) == same_a.exceeds(same_b)
+}
+
+pub proof fn squares_are_equal(square: Ratio, a: Ratio, same_a: Ratio) {
+  require square.equals(a.squared()), a.equals(same_a)
+
+  claim square.equals(same_a.squared())
+
+  products_are_equal(a, a, same_a, same_a)
+  equals_chains(square, a.squared(), same_a.squared())
 }

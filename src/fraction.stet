@@ -87,6 +87,7 @@ pub fn Fraction.add(self, other: Fraction) -> Fraction {
 
 pub fn Fraction.sub(self, other: Fraction) -> Fraction {
   claim result.exact().plus(other.exact()).equals(@exact())
+  claim result.exact().equals(@exact().minus(other.exact()))
 
   @add(Fraction { ..other, numerator: other.numerator.neg() })
 }
@@ -118,6 +119,7 @@ pub fn Fraction.over(self, divisor: Int) -> Fraction {
 
 pub fn Fraction.squared(self) -> Fraction {
   claim not result.is_negative()
+  claim result.exact().equals(@exact().squared())
 
   @mul(self)
 }

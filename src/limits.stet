@@ -45,6 +45,11 @@ pub spec fn Limits.exact_tolerance(self) -> Ratio? {
 
 // Returns none unless there are both limits.
 pub fn Limits.tolerance(self) -> Fraction? {
+  claim (result is none) == (@exact_tolerance() is none)
+  claim if result is some(found) and @exact_tolerance() is some(tolerance) {
+    found.exact().equals(tolerance)
+  }
+
   (lower, upper) = (try @lower, try @upper)
   upper.value.sub(lower.value)
 }

@@ -1,6 +1,7 @@
 // How far a reading can be off. That's a square root, which no fraction may equal, so the margin is
 // kept as its square. Then a value that's exactly a margin away is never taken for a closer one.
 import ./anova { Variances }
+import ./exact { Ratio }
 import ./fraction { Fraction }
 
 const deviations = 3
@@ -8,13 +9,35 @@ const digits_shown = 3
 
 pub type Margin { square: Fraction }
 
+pub spec fn Margin.exact_square(self) -> Ratio { @square.exact() }
+
 pub fn Margin.of(variances: Variances) -> Margin {
+  claim result.exact_square()
+    .equals(variances.exact_measuring().times(Ratio { numerator: 3 * 3, denominator: 1 }))
+
   Margin { square: variances.measuring().times(deviations * deviations) }
 }
 
 // True if twice the margin is over this share of the tolerance.
 pub fn Margin.takes_over(self, percent: Int, tolerance: Fraction) -> Bool {
-  @square.times(200 * 200).exceeds(tolerance.times(percent).squared())
+  claim result == @exact_square()
+    .exceeds(tolerance.exact().times(Ratio { numerator: percent, denominator: 200 }).squared())
+
+  share = fraction.ratio(percent, 2 * 100)
+  allowed = tolerance.mul(share)
+  squared = allowed.squared()
+  spec exact_share = Ratio { numerator: percent, denominator: 200 }
+  spec exact_allowed = tolerance.exact().times(exact_share)
+  proof exact.products_are_equal(tolerance.exact(), share.exact(), tolerance.exact(), exact_share)
+  proof exact.equals_chains(allowed.exact(), tolerance.exact().times(share.exact()), exact_allowed)
+  proof exact.squares_are_equal(squared.exact(), allowed.exact(), exact_allowed)
+  proof exact.order_is_kept(
+    @square.exact(),
+    squared.exact(),
+    @square.exact(),
+    exact_allowed.squared(),
+  )
+  @square.exceeds(squared)
 }
 
 // Returns the share of the tolerance that twice the margin takes. It's rounded up to a tenth, so
@@ -25,9 +48,25 @@ pub fn Margin.percent_of(self, tolerance: Fraction) -> Fraction {
   (if tenths.squared() == squared_tenths { tenths } else { tenths.add(fraction.whole(1)) }).over(10)
 }
 
+pub spec fn Margin.is_cleared_by(self, distance: Ratio) -> Bool {
+  distance.numerator >= 0 and not @exact_square().exceeds(distance.squared())
+}
+
 // True if `high` is at least the margin above `low`.
 pub fn Margin.fits_between(self, low: Fraction, high: Fraction) -> Bool {
-  not low.exceeds(high) and not @square.exceeds(high.sub(low).squared())
+  claim result == @is_cleared_by(high.exact().minus(low.exact()))
+
+  distance = high.sub(low)
+  squared = distance.squared()
+  spec exact_distance = high.exact().minus(low.exact())
+  proof exact.squares_are_equal(squared.exact(), distance.exact(), exact_distance)
+  proof exact.order_is_kept(
+    @square.exact(),
+    squared.exact(),
+    @square.exact(),
+    exact_distance.squared(),
+  )
+  not low.exceeds(high) and not @square.exceeds(squared)
 }
 
 // This isn't exact, so it's only for showing.
