@@ -206,8 +206,6 @@ proof fn margin_decides(
 
   half = Ratio { numerator: percent, denominator: 200 }
   (allowed, same_allowed) = (tolerance.times(half), same.times(half))
-  exact.products_are_equal(tolerance, half, same, half)
-  exact.products_are_equal(allowed, allowed, same_allowed, same_allowed)
   exact.order_is_kept(
     margin.exact_square(),
     allowed.squared(),

@@ -69,7 +69,4 @@ pub proof fn squares_are_equal(square: Ratio, a: Ratio, same_a: Ratio) {
   require square.equals(a.squared()), a.equals(same_a)
 
   claim square.equals(same_a.squared())
-
-  products_are_equal(a, a, same_a, same_a)
-  equals_chains(square, a.squared(), same_a.squared())
 }

@@ -60,12 +60,6 @@ pub fn Margin.fits_between(self, low: Fraction, high: Fraction) -> Bool {
   squared = distance.squared()
   spec exact_distance = high.exact().minus(low.exact())
   proof exact.squares_are_equal(squared.exact(), distance.exact(), exact_distance)
-  proof exact.order_is_kept(
-    @square.exact(),
-    squared.exact(),
-    @square.exact(),
-    exact_distance.squared(),
-  )
   not low.exceeds(high) and not @square.exceeds(squared)
 }
 
