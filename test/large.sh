@@ -18,6 +18,15 @@ test "$(grep -c -e 'reads part' -e scatter report)" = 1
 grep -q '^I3 reads part 77 higher' report
 grep -q '^Total  *100.0%' report
 
+# The same against limits.
+"$PROGRAM" large.csv --lower 1000 --upper 4000 --svg large.svg > report
+test "$(grep -c -E '^[0-9]+ +[0-9.]+  (good|in doubt|too low|too high)$' report)" = 5000
+test "$(grep -c "class='call-name" large.svg)" = 5000
+grep -q '^900 .* too low$' report
+grep -q '^1000 .* in doubt$' report
+grep -q '^2500 .* good$' report
+grep -q '^4100 .* too high$' report
+
 # As many again, calculated as gross minus tare, with one inspector who copies and one who measures.
 awk 'BEGIN {
   print "part,inspector,reading"
