@@ -64,7 +64,7 @@ None.
 - A limit is a number like a reading, with a point for any decimals whatever the sheet uses. It's
   never rounded, and is shown as written, less any spaces around it. A value on a limit is within it.
 - A limit that isn't a number, or a lower that isn't below the upper, is a bad option, which is named.
-- Limits change no share, struggle or exit code, and nothing in an incomplete study's report.
+- Limits change no source's share, struggle or exit code, and nothing in an incomplete study's report.
 - A part is good if its average is at least the margin inside each limit, and all its readings are
   within them. It's too low or too high if its average is at least the margin beyond that limit, and
   all its readings are beyond it. Any other part is in doubt.

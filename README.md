@@ -30,6 +30,25 @@ part's averages linked. It flags struggles and missing readings, and has a bar f
 browser, point at a dot to see its line in the file. Also try samples/coarse.csv and
 samples/incomplete.csv.
 
+## Judging against the drawing
+`--lower` and `--upper` give the drawing's limits, either or both. Write them with a point for any
+decimals. With both, the gauge is judged against the tolerance, and not against the parts' spread.
+
+    tmp/main samples/shafts.csv --lower 24.95 --upper 25.05 --svg tmp/shafts.svg
+
+says that gauge R&R takes 59.1% of the tolerance, which is unacceptable. With any limit, the report
+ends with a call on every part, which is "good", "too low", "too high" or "in doubt":
+
+    Limits: 24.95 to 25.05. A reading can be off by 0.0295.
+
+    Part  Average  Call
+    1     25.0131  good
+    2     24.9687  in doubt
+
+The 0.0295 is the margin. A part is in doubt if its average is closer than that to a limit, or its
+readings fall on both sides of one. A coarse gauge or an incomplete study gets no calls. The chart
+shows the limits, the margin around them and the calls. NOTES.md has the exact rules.
+
 ## Unvarying inspectors
 An inspector is unvarying if their repeats are identical on every part, while the repeats vary in
 more than half of the other inspectors' combinations. The report and the picture say so first:
@@ -64,8 +83,9 @@ minus its smallest, as written). So a range of 4.2 means nine decimals, and a fr
 range is zero. The rounded values count everywhere, but pointing at a dot shows what was written.
 
 A complete study has at least two parts and two inspectors, and the same number of readings, at
-least two, for each combination. Choose parts that span normal production, since the gauge is judged
-against their spread. NOTES.md has the rules for the verdict and for who struggles.
+least two, for each combination. Unless you give both limits, choose parts that span normal
+production, since the gauge is judged against their spread. NOTES.md has the rules for the verdict and
+for who struggles.
 
 `--svg` replaces an earlier picture, and refuses to replace any other file that has something in it.
 
@@ -82,9 +102,14 @@ the output couldn't be written.
 - There's no option for the decimal mark. Beside 998, the reading 1.002 counts as about one unless
   the separator is a semicolon, and if it is, 1,002 does.
 - The picture needs a file of its own. With `--svg /dev/stdout`, the report follows it and spoils it.
+- The margin only covers the error that the study shows. If the gauge reads everything too high, so
+  that it needs calibrating, the calls can be wrong.
+- Long readings are rounded and limits aren't, so 10.299999999999999 is within a lower limit of 10.3.
+  Give the limits as the drawing has them, with no float error of their own.
 
 Rounding can't tell all float error from real digits. In these cases a coarse gauge can still be
-praised, or someone named, so round the readings to the gauge's digits yourself:
+praised and have its parts called, or someone be named, so round the readings to the gauge's digits
+yourself:
 - The error is written with 12 digits or fewer, as in 1.42109E-14 or a 32-bit float's 10.299999.
 - The error reaches about the tenth digit of the range, as when the tare dwarfs the range, or when
   the readings differ by nothing but error.
@@ -95,7 +120,7 @@ Nor does rounding restore the gauge's step after a conversion that doesn't come 
 millimeters to inches, so a flicker of one step may be named. Use the gauge's own unit.
 
 The readings can't show why an inspector is unvarying: they may copy, round or just be that steady.
-- Their zeros lower the share of repetition, so the verdict may be too kind.
+- Their zeros lower the share of repetition, so the verdict may be too kind and the margin too small.
 - Someone who copies on only some parts isn't unvarying. Nor is anyone if the colleagues' repeats
   vary in half of their combinations or fewer, as when two of three copy. Those identical repeats
   count as noise, so whoever measures may be named for scatter.
@@ -114,13 +139,16 @@ in NOTES.md.
 | 1 | The lists of parts and inspectors hold every reading's names, each once. Walking them meets each reading once, under its own names. | That each row of the CSV becomes the right reading, and that each reading gets one dot, at its value and above its names. |
 | 2 | There are four shares, none is negative, and they total exactly 100. There are none only if the total variance is zero. | That each is within a tenth of its source's exact share, and is the same in the report and beside a bar of that length. |
 | 3 | A study gets a verdict just when it has at least two parts and two inspectors, and the same number of readings, at least two, everywhere. The expected number is the commonest one, as NOTES.md defines it. The list of gaps has each combination with another number once, and no others. | The printed list, the chart's marks and the exit code. |
-| 4 | The verdict is "too coarse" just when the repeats are identical, to the last digit, in over half of the combinations. Otherwise it follows the 1% and 9% limits exactly, given the four variances. | That equal numbers count as identical however they're written (1.0 and 1.00), and the words and color of each verdict. |
+| 4 | The verdict is "too coarse" just when the repeats are identical, to the last digit, in over half of the combinations. Otherwise, given the four variances, it follows 10% and 30% of the tolerance exactly if there are both limits, and 1% and 9% of the variance if not. | That equal numbers count as identical however they're written (1.0 and 1.00), the words and color of each verdict, and the printed share of the tolerance. |
 | 5 | No variance is negative. Fractions are added, subtracted, multiplied, divided and compared exactly. | The formulas for the variances, against the hand method and a textbook example. That the unit, the zero point and the order of the rows change no share or verdict, if no reading is rounded. |
 | 6 | Nothing. | Finding who struggles, by faults planted in studies of 2 to 10 parts and 2 to 5 inspectors and repeats. That the unit, the zero point, the order of the rows and a steady bias don't change who is named, where or by how much. That the report and the picture name the same ones. |
 | 7 | Nothing. | That the readings are kept, whether they're named, redirected or piped. |
 | 8 | Rounding keeps every reading, with its names and what was written. A fraction is rounded to the nearest whole number, with halves away from zero. | Which readings are rounded, and at which place. That net weights worked out in floats get the report and the picture that tidy ones get. |
 | 9 | The list of unvarying inspectors has just those who meet the definition above, in order. | That the report and the picture name them, that their colleagues get no more false alarms, and that real struggles are still found. |
 | 10 | Nothing. | That each sentence about an average fits the plain difference from the colleagues, in the report and the picture. |
+| 11 | No part is called good with a reading outside the limits, or too low or too high with one that isn't beyond that limit. Given its average and the four variances, each part gets exactly the call that NOTES.md defines. | Reading the limits from the options, the averages, the printed margin, and that the report and the picture show each call by the right name. The chart's lines, shading and scale. |
+| 12 | Parts are called just when the study is complete, there's a limit and the gauge isn't too coarse. Then all of them are. | That the report and the picture show no calls otherwise. |
+| 13 | Nothing. | That moving readings and limits to another unit and zero point changes no call or verdict. |
 
 Reducing a fraction uses a library's greatest common divisor, which isn't proved. That it divides
 exactly is checked on every call, and that it's the greatest is only tested.
@@ -130,5 +158,6 @@ False alarms are counted in 2,000 simulated fair studies of each of seven shapes
 and neither kind may occur in more than 1.75% of them. The same holds in seven shapes where some
 inspectors copy. Rules 6 and 8 can fail as "Limits" says.
 
-A million readings take 5 to 10 seconds and about 1 GB with `--svg`. Memory also grows with parts times
-inspectors, since every combination is drawn or listed even if it's empty.
+A million readings take 5 to 10 seconds and about 1 GB with `--svg`, or twice that if they're of 250,000
+parts. Memory also grows with parts times inspectors, since every combination is drawn or listed even
+if it's empty.
