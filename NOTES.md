@@ -1,7 +1,10 @@
 # Notes
 
 ## Open questions
-None.
+Should a guard band overrule rule 11? Its ticket calls a part by the average alone, and doesn't name
+that rule, so the rule is kept: a part with readings on both sides of a limit is in doubt, even if its
+average clears the guard band. With `--upper 5 --guard 0.5`, readings of 4.0, 4.1, 4.2 and 5.1 are in
+doubt, where the ticket's words would make them good. The smaller the band, the more parts this affects.
 
 ## Rules that must always hold
 1. Every reading appears once, under its own part and inspector.
@@ -20,7 +23,8 @@ None.
     unless all are beyond that limit. A long reading counts as it's rounded.
 12. A coarse gauge or an incomplete study never gets a part called.
 13. Changing the unit or zero point of readings and limits alike changes no call or verdict, unless a
-    long reading is rounded.
+    long reading is rounded. Any guard band has to change its unit with them.
+14. A valid guard band changes no verdict, share, margin, struggle or exit code.
 
 ## Other rules
 - Shares are of the variance, by two-way random-effects ANOVA. A negative estimate counts as zero.
@@ -68,10 +72,16 @@ None.
 - A part is good if its average is at least the margin inside each limit, and all its readings are
   within them. It's too low or too high if its average is at least the margin beyond that limit, and
   all its readings are beyond it. Any other part is in doubt.
+- A guard band takes the margin's place in the calls, whether it's smaller or larger. It's read and
+  shown like a limit, and is zero or more (-0 is zero).
+- A guard band that isn't a number, is negative or comes without a limit is a bad option, whatever the
+  study. A valid one changes nothing in the report or picture of a coarse gauge or an incomplete study.
 - The margin is shown to three significant digits (0.09996 as 0.100), or whole if it has more before
-  the point. Averages get as many decimals. Halves round away from zero, after the calls are made.
+  the point. Averages get as many decimals, with or without a guard band. Halves round away from zero,
+  after the calls are made.
 - Each limit is a labeled line across every row of the chart. If parts are called, the margin is
-  shaded on both sides, as far as the plot's edge, and each call is under its part's name.
+  shaded on both sides, as far as the plot's edge, and each call is under its part's name. A guard
+  band is shaded in place of the margin, with its own key, and one of zero gets neither.
 - The scale stretches to a limit that's no further from the readings than their range. One further
-  off is only noted at that edge, with no shading. If all readings are equal, that's any limit but
-  their own value.
+  off is only noted at that edge, with no shading, even if its guard band reaches the plot. If all
+  readings are equal, that's any limit but their own value.
