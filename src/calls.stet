@@ -1,4 +1,5 @@
 // Sorts the parts against the drawing's limits.
+import ./exact { Ratio }
 import ./fraction { Fraction }
 import ./limits { Limits }
 import ./margin { Margin }
@@ -20,7 +21,7 @@ pub data Calls { margin: Margin, parts: List<CalledPart> }
 pub fn make(study: Study, limits: Limits, margin: Margin) -> Calls {
   claim result.margin == margin and result.parts.size == study.parts.size
 
-  // No call goes against any one reading of its part, whatever the average and the margin are.
+  // No call goes against any one reading of its part, whatever the average, margin and guard band.
   claim every part, called in result.parts {
     every inspector in 0..study.inspectors.size {
       every reading in study.readings_at(part, inspector) {
@@ -48,14 +49,23 @@ spec fn allows(value: Fraction, call: Call, limits: Limits) -> Bool {
   }
 }
 
-// True if the average is at least the margin from the limits, on the side that the call says.
+// True if the distance is at least the guard band, or if there's none, the margin.
+spec fn is_enough(distance: Ratio, limits: Limits, margin: Margin) -> Bool {
+  if limits.guard_band is some(band) {
+    not band.width.exact().exceeds(distance)
+  } else {
+    margin.is_cleared_by(distance)
+  }
+}
+
+// True if the average is far enough from the limits, on the side that the call says.
 spec fn is_clear(average: Fraction, call: Call, limits: Limits, margin: Margin) -> Bool {
   (at, lower, upper) = (average.exact(), limits.lower?.value.exact(), limits.upper?.value.exact())
   match call {
-    :good => not (lower is some(low) and not margin.is_cleared_by(at.minus(low)))
-      and not (upper is some(high) and not margin.is_cleared_by(high.minus(at)))
-    :too_low => lower is some(low) and margin.is_cleared_by(low.minus(at))
-    :too_high => upper is some(high) and margin.is_cleared_by(at.minus(high))
+    :good => not (lower is some(low) and not is_enough(at.minus(low), limits, margin))
+      and not (upper is some(high) and not is_enough(high.minus(at), limits, margin))
+    :too_low => lower is some(low) and is_enough(low.minus(at), limits, margin)
+    :too_high => upper is some(high) and is_enough(at.minus(high), limits, margin)
     :in_doubt => true
   }
 }
@@ -125,15 +135,23 @@ fn decide(values: [Fraction], average: Fraction, limits: Limits, margin: Margin)
   var is_good = true
   if limits.lower is some(lower) {
     below = values.count(value => lower.value.exceeds(value))
-    if below == values.size and margin.fits_between(average, lower.value) { return :too_low }
-    if below > 0 or not margin.fits_between(lower.value, average) { is_good = false }
+    if below == values.size and are_apart(average, lower.value, limits, margin) { return :too_low }
+    if below > 0 or not are_apart(lower.value, average, limits, margin) { is_good = false }
   }
 
   if limits.upper is some(upper) {
     above = values.count(value => value.exceeds(upper.value))
-    if above == values.size and margin.fits_between(upper.value, average) { return :too_high }
-    if above > 0 or not margin.fits_between(average, upper.value) { is_good = false }
+    if above == values.size and are_apart(upper.value, average, limits, margin) { return :too_high }
+    if above > 0 or not are_apart(average, upper.value, limits, margin) { is_good = false }
   }
 
   if is_good { :good } else { :in_doubt }
+}
+
+// True if `high` is far enough above `low` for a clear call.
+fn are_apart(low: Fraction, high: Fraction, limits: Limits, margin: Margin) -> Bool {
+  claim result == is_enough(high.exact().minus(low.exact()), limits, margin)
+
+  band = limits.guard_band else return margin.fits_between(low, high)
+  not band.width.exceeds(high.sub(low))
 }

@@ -18,10 +18,15 @@ data Options {
   svg: cli.File?,         // save the chart in this file
   lower: Text?,           // the drawing's lower limit, to judge the gauge and the parts against
   upper: Text?,           // the drawing's upper limit
+  guard: Text?,           // a guard band to call the parts by, in place of the margin
 }
 
 Options is cli.Cli {
-  file as "FILE", svg as "--svg OUT", lower as "--lower L", upper as "--upper U"
+  file as "FILE",
+  svg as "--svg OUT",
+  lower as "--lower L",
+  upper as "--upper U",
+  guard as "--guard G"
 }
 
 table Outcome | exit_code: u8 {
@@ -71,7 +76,7 @@ fn check_output(out: Path, input: Path?) {
 }
 
 fn run(options: Options) -> Outcome {
-  limits = Limits.parse(options.lower, options.upper) catch problem {
+  limits = Limits.parse(options.lower, options.upper, options.guard) catch problem {
     fail bad_input(problem.message())
   }
 

@@ -588,6 +588,26 @@ test "a bad limit is named, and nothing is printed or saved" with scenarios {
   })
 }
 
+test "a bad guard band is named, whatever the study, and nothing is printed or saved"
+    with scenarios {
+  not_valid = "--guard has to be a number of zero or more, not"
+  (options, message) = each(
+    ("--upper 25.05 --guard -0.005", "{not_valid} \"-0.005\""),
+    ("--upper 25.05 --guard -1e-324", "{not_valid} \"-1e-324\""),
+    ("--lower 1 --guard 0,005", "{not_valid} \"0,005\""),
+    ("--lower 1 --guard inf", "{not_valid} \"inf\""),
+    ("--lower 1 --guard=", "{not_valid} \"\""),
+    ("--guard 0.005", "--guard needs --lower or --upper"),
+    ("--guard 0", "--guard needs --lower or --upper"),
+  )
+
+  csv = csv_of(["1 2 | 1 1", each("5 6 | 5 6", "5 5 | 5 5", "5 6 | 5")])
+  with_tool(() => {
+    expect run_command("--svg out.svg {options}", input: csv) == refusal(message)
+    expect read_file("out.svg") is none
+  })
+}
+
 test "the tolerance is judged exactly, and its share is rounded up" with scenarios {
   // The standard deviation of measuring is 1.
   csv = csv_of(["-1 0 1 | -1 0 1", "4 5 6 | 4 5 6"])
@@ -694,11 +714,12 @@ test "limits don't change an incomplete study's report" (bounds: Bounds) with sc
 
 // Calls a part by the ticket's words, in whole numbers. A distance is from the average, times the
 // number of readings.
-fn call_by_hand(readings: [Int], bounds: Bounds, grid: Grid) -> Str {
+fn call_by_hand(readings: [Int], bounds: Bounds, grid: Grid, guard: Int? = none) -> Str {
   (square, scale) = squared_margin(grid)
   (count, total) = (readings.size, readings.sum())
   least = (square * count * count).ceil_div(scale)
-  clear = if least.isqrt().pow(2) == least { least.isqrt() } else { least.isqrt() + 1 }
+  by_margin = if least.isqrt().pow(2) == least { least.isqrt() } else { least.isqrt() + 1 }
+  clear = guard.map(width => width * count) else by_margin
   (lower, upper) = (bounds.lower() else -1_000_000, bounds.upper() else 1_000_000)
   if total - lower * count >= clear
       and upper * count - total >= clear
@@ -759,14 +780,64 @@ test "each part gets the call that its readings call for, unless the gauge is to
   })
 }
 
+type GuardWidth = Int where 0 <= it <= 60
+
+test "a guard band takes the margin's place in the calls, and changes nothing else" (
+  mix: Mix,
+  bounds: Bounds,
+  guard: GuardWidth,
+  wild: i8,
+) with scenarios {
+  var grid = mix.grid(each(10, 150))
+  grid[0][0][0] += each(0, Int(wild))
+  readings = grid.map(row => row.flat_map(cell => cell))
+
+  with_tool(() => {
+    plain = output_for(csv_of_grid(grid), bounds.options())
+    output = output_for(csv_of_grid(grid), "{bounds.options()} --guard {guard}")
+    if is_too_coarse(grid) {
+      expect output == plain
+      return
+    }
+
+    expect output.calls() == List.filled_by(
+      grid.size,
+      at => "P{at + 1} {call_by_hand(readings[at], bounds, grid, guard)}",
+    )
+    expect output.picture.calls() == output.calls()
+
+    line = "{plain.section(4).join(" ")} The calls use a guard band of {guard}."
+    expect output.section(4).join(" ") == line and output.picture.words().contains(line)
+
+    expect output.exit_code == plain.exit_code and output.picture.bars() == plain.picture.bars()
+    expect output.picture.flags("struggle") == plain.picture.flags("struggle")
+    for at in 0..4 { expect output.section(at) == plain.section(at) }
+    for at, row in plain.section(5) {
+      expect output.section(5)[at].words().get(1) == row.words().get(1)
+    }
+  })
+}
+
+test "a guard band changes nothing for an incomplete study" (bounds: Bounds, guard: GuardWidth)
+    with scenarios {
+  csv = csv_of(["10.1 10.2 | 10.1 10.3", "12.0 12.1 | 12.1", "14.2 14.1 | 14.3 14.2"])
+  limits = each("--upper 15", bounds.options())
+  with_tool(() => {
+    output = output_for(csv, "{limits} --guard {guard}")
+    expect output.exit_code == 1 and output == output_for(csv, limits)
+  })
+}
+
 test "moving readings and limits to another unit or zero point changes no call or verdict" (
   mix: Mix,
   bounds: Bounds,
+  guard: GuardWidth,
   factor: Width,
   zero_point: i32,
   exponent: i8,
 ) with scenarios {
   grid = mix.grid(each(10, 150))
+  (band, moved_band) = each(("", ""), ("--guard {guard}", "--guard {guard * factor}e{exponent}"))
   moved = csv_of(rows_of(grid, value => "{value * factor + zero_point}e{exponent}"))
   options = options_for(
     bounds.lower().map(limit => "{limit * factor + zero_point}e{exponent}"),
@@ -774,8 +845,8 @@ test "moving readings and limits to another unit or zero point changes no call o
   )
 
   with_tool(() => {
-    before = output_for(csv_of_grid(grid), bounds.options())
-    after = output_for(shuffled(moved, mix.seed), options)
+    before = output_for(csv_of_grid(grid), "{bounds.options()} {band}")
+    after = output_for(shuffled(moved, mix.seed), "{options} {moved_band}")
     expect after.section(1) == before.section(1)
       and after.calls().sorted() == before.calls().sorted()
   })

@@ -65,7 +65,9 @@ pub fn limits_line(analysis: Analysis) -> Text? {
   }
 
   calls = analysis.calls else return "{limits} The gauge is too coarse to call any part."
-  "{limits} A reading can be off by {calls.margin.shown()}."
+  line = "{limits} A reading can be off by {calls.margin.shown()}."
+  band = analysis.limits.guard_band else return line
+  "{line} The calls use a guard band of {band.written}."
 }
 
 // A coarse gauge's share for repetition is near zero, and mustn't be left to speak for itself.
