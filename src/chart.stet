@@ -45,6 +45,7 @@ type Chart {
   calls: Calls?,
   scale: Scale,
   limits: List<LimitMark>,
+  shaded_distance: Fraction?,
   overall_average: Fraction,
   axis_width: F64,
   gutter_width: F64,  // The room on the right for the limits' labels, where they can't cover a dot.
@@ -98,6 +99,7 @@ fn lay_out(study: Study, flags: Flags, width: F64, limits: Limits, calls: Calls?
     calls,
     scale,
     limits: marks,
+    shaded_distance: shaded_distance(limits, calls),
     overall_average: mean(values),
     axis_width,
     gutter_width,
@@ -128,7 +130,15 @@ fn mark_limits(limits: Limits, lowest: Fraction, highest: Fraction) -> List<Limi
   marks
 }
 
-pub fn has_limit_on_scale(study: Study, limits: Limits) -> Bool {
+// Returns how far the shading reaches from a limit, or none if there's nothing to shade.
+fn shaded_distance(limits: Limits, calls: Calls?) -> Fraction? {
+  margin = try calls?.margin
+  band = limits.guard_band else return margin.size()
+  if band.width == fraction.zero { none } else { band.width }
+}
+
+pub fn has_shading(study: Study, limits: Limits, calls: Calls?) -> Bool {
+  if shaded_distance(limits, calls) is none { return false }
   (lowest, highest) = extremes(study.all_values())
   mark_limits(limits, lowest, highest).any(mark => mark.place == :on_scale)
 }
@@ -177,12 +187,13 @@ fn Chart.row(self, first_part: Size, end_part: Size) -> Block {
   Block { width: right + @gutter_width, height: @row_height(), shapes }
 }
 
-// Shades both sides of each limit that's drawn, as far as the plot's edge.
+// Shades both sides of each limit that's drawn, as far as the plot's edge. A guard band can be too
+// wide for a float, so it's cut off there first.
 fn Chart.margins(self, right: F64) -> List<Html> {
-  size = @calls?.margin.size() else return []
+  size = @shaded_distance else return []
   @limits.filter(mark => mark.place == :on_scale).map(mark => {
-    top = max(@y(mark.limit.value.add(size)), 0.0)
-    bottom = min(@y(mark.limit.value.sub(size)), plot_height)
+    top = @y(@scale.nearest(mark.limit.value.add(size)))
+    bottom = @y(@scale.nearest(mark.limit.value.sub(size)))
     svg.rect("margin", Rect {
       left: @axis_width,
       top,

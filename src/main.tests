@@ -852,7 +852,7 @@ test "moving readings and limits to another unit or zero point changes no call o
   })
 }
 
-test "the margin is shaded on both sides of each limit, on every row, and stays in the plot"
+test "the margin or the guard band is shaded around each limit, on every row, within the plot"
     with scenarios {
   // The margin is 3, and the readings run from -1 to 30.
   csv = csv_of(List.filled_by(30, at => List.filled(2, "{at - 1} {at} {at + 1}").join("|")))
@@ -860,6 +860,12 @@ test "the margin is shaded on both sides of each limit, on every row, and stays 
     ("--lower 5 --upper 20", "2 to 8, 17 to 23"),
     ("--lower -2.8 --upper 33", "-5 to 0, 30 to 35"),
     ("--lower 5 --upper 62", "2 to 8"),
+    ("--lower 5 --upper 20 --guard 1", "4 to 6, 19 to 21"),
+    ("--lower 5 --upper 20 --guard 12", "-5 to 17, 8 to 32"),
+    ("--lower 5 --upper 20 --guard 1e-324", "5 to 5, 20 to 20"),
+    ("--lower 5 --upper 20 --guard 1e324", "-5 to 35, -5 to 35"),
+    ("--lower 5 --upper 62 --guard 40", "-5 to 35"),
+    ("--lower 5 --upper 20 --guard 0", ""),
   )
 
   with_tool(() => {
@@ -881,6 +887,23 @@ test "the margin is shaded on both sides of each limit, on every row, and stays 
         expect (shade.number("width") - frames.sum(frame => frame.number("width"))).abs() < 1.0
       }
     }
+  })
+}
+
+test "the key says what's shaded, and is left out if nothing is" with scenarios {
+  (options, key) = each(
+    ("--upper 50", "how far a reading can be off "),
+    ("--upper 50 --guard 2", "guard band "),
+    ("--upper 50 --guard 0", ""),
+    ("--upper 50 --guard -0.00", ""),
+    ("--upper 500 --guard 2", ""),
+  )
+
+  with_tool(() => {
+    picture = output_for(complete, options).picture
+    expect picture.words().contains("overall average {key}0 ")
+    expect picture.elements("key").is_empty() == key.is_empty()
+    expect picture.elements("margin'").is_empty() == key.is_empty()
   })
 }
 

@@ -22,7 +22,7 @@ pub fn draw(study: Study, analysis: Analysis?, limits: Limits = no_limits) -> Te
     blocks.push(paragraph(line, 0.0, line_height / 2.0))
   }
 
-  blocks.push(legend(analysis?.calls is not none and chart.has_limit_on_scale(study, limits)))
+  blocks.push(legend(limits, chart.has_shading(study, limits, analysis?.calls)))
   blocks.push(chart.draw(study, flags, width, limits, analysis?.calls))
   if analysis is some(found) {
     if found.shares is some(percents) { blocks.push(bars(found, percents)) }
@@ -77,7 +77,7 @@ fn paragraph(text: Str, x: F64, y: F64) -> Block {
   Block { width, height: line_height * F64(lines.size), shapes }
 }
 
-fn legend(has_margin: Bool) -> Block {
+fn legend(limits: Limits, has_shading: Bool) -> Block {
   (y, key_width) = (10.0, 170.0)
   keys = [
     ("cell-average", "inspector's average"),
@@ -91,10 +91,16 @@ fn legend(has_margin: Bool) -> Block {
     shapes.push(svg.text("muted", x + 32.0, y, label))
   }
 
-  if has_margin {
-    x = width - key_width * F64(keys.size + 1) - 90.0
+  if has_shading {
+    (label, extra_width) = if limits.guard_band is none {
+      ("how far a reading can be off", 90.0)
+    } else {
+      ("guard band", 0.0)
+    }
+
+    x = width - key_width * F64(keys.size + 1) - extra_width
     shapes.push(svg.rect("key margin", Rect { left: x, top: y - 6.0, width: 24.0, height: 12.0 }))
-    shapes.push(svg.text("muted", x + 32.0, y, "how far a reading can be off"))
+    shapes.push(svg.text("muted", x + 32.0, y, label))
   }
 
   Block { width, height: 24.0, shapes }

@@ -31,6 +31,9 @@ fn round_up(size: Fraction) -> Fraction {
   power.times(10)
 }
 
+// Returns the nearest value that's on the scale.
+pub fn Scale.nearest(self, value: Fraction) -> Fraction { value.at_least(@bottom).at_most(@top) }
+
 // Returns 0 at the bottom of the scale, and 1 at the top.
 pub fn Scale.position(self, value: Fraction) -> F64 {
   value.sub(@bottom).div(@top.sub(@bottom)).to_float() else panic("the value is on the scale")
