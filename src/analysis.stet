@@ -75,9 +75,10 @@ pub fn analyze(study: Study, limits: Limits = no_limits) -> Analysis? {
   }
 
   claim if result is some(analysis) { analysis.unvarying == unvarying.find(study) }
+  claim if result is some(analysis) { analysis.struggles == struggles.find(study) }
 
   // Parts are called just when there's a limit and the gauge isn't too coarse. Then they all are,
-  // against those limits, and by this study's margin.
+  // against those limits, and by their guard band or else this study's margin.
   claim if result is some(analysis) {
     analysis.limits == limits
       and (analysis.calls is none)
@@ -102,6 +103,20 @@ pub fn analyze(study: Study, limits: Limits = no_limits) -> Analysis? {
     unvarying: unvarying.find(study),
     struggles: struggles.find(study),
     calls: if can_call { calls.make(study, limits, Margin.of(variances)) } else { none },
+  }
+}
+
+// A guard band changes nothing but the calls. The exit code goes by whether there's an analysis.
+pub proof fn guard_band_only_changes_calls(study: Study, one: Limits, other: Limits) {
+  require one.lower == other.lower, one.upper == other.upper
+
+  claim if analyze(study, one) returns first and analyze(study, other) returns second {
+    (first is none) == (second is none)
+      and first?.verdict == second?.verdict
+      and first?.variances == second?.variances
+      and first?.shares == second?.shares
+      and first?.struggles == second?.struggles
+      and first?.calls?.margin == second?.calls?.margin
   }
 }
 
