@@ -27,6 +27,16 @@ grep -q '^1000 .* in doubt$' report
 grep -q '^2500 .* good$' report
 grep -q '^4100 .* too high$' report
 
+# A guard band of 200 leaves about 400 parts in doubt around each limit.
+"$PROGRAM" large.csv --lower 1000 --upper 4000 --guard 200 --svg large.svg > report
+test "$(grep -c "class='call-name" large.svg)" = 5000
+grep -q '>guard band<' large.svg
+grep -q '^790 .* too low$' report
+grep -q '^900 .* in doubt$' report
+grep -q '^1210 .* good$' report
+grep -q '^4100 .* in doubt$' report
+grep -q '^4210 .* too high$' report
+
 # As many again, calculated as gross minus tare, with one inspector who copies and one who measures.
 awk 'BEGIN {
   print "part,inspector,reading"
