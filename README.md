@@ -49,6 +49,24 @@ The 0.0295 is the margin. A part is in doubt if its average is closer than that 
 readings fall on both sides of one. A coarse gauge or an incomplete study gets no calls. The chart
 shows the limits, the margin around them and the calls. NOTES.md has the exact rules.
 
+### A contract's guard band
+If a contract says how close to a limit is too close, give that distance as `--guard`, with at least
+one limit. It's a number of zero or more, in the readings' unit, and is written like a limit.
+
+    tmp/main samples/shafts.csv --lower 24.95 --upper 25.05 --guard 0.005
+
+The calls then go by it in place of the margin, whether it's smaller or larger, and the chart shades it:
+
+    Limits: 24.95 to 25.05. A reading can be off by 0.0295. The calls use a guard
+    band of 0.005.
+
+    Part  Average  Call
+    1     25.0131  good
+    2     24.9687  good
+
+A part with readings on both sides of a limit is still in doubt, even with `--guard 0`. The verdict
+and the margin stay as they were.
+
 ## Unvarying inspectors
 An inspector is unvarying if their repeats are identical on every part, while the repeats vary in
 more than half of the other inspectors' combinations. The report and the picture say so first:
@@ -104,6 +122,8 @@ the output couldn't be written.
 - The picture needs a file of its own. With `--svg /dev/stdout`, the report follows it and spoils it.
 - The margin only covers the error that the study shows. If the gauge reads everything too high, so
   that it needs calibrating, the calls can be wrong.
+- A guard band below the margin calls parts that the measuring can't be sure of, even if the verdict
+  is unacceptable.
 - Long readings are rounded and limits aren't, so 10.299999999999999 is within a lower limit of 10.3.
   Give the limits as the drawing has them, with no float error of their own.
 
@@ -146,9 +166,10 @@ in NOTES.md.
 | 8 | Rounding keeps every reading, with its names and what was written. A fraction is rounded to the nearest whole number, with halves away from zero. | Which readings are rounded, and at which place. That net weights worked out in floats get the report and the picture that tidy ones get. |
 | 9 | The list of unvarying inspectors has just those who meet the definition above, in order. | That the report and the picture name them, that their colleagues get no more false alarms, and that real struggles are still found. |
 | 10 | Nothing. | That each sentence about an average fits the plain difference from the colleagues, in the report and the picture. |
-| 11 | No part is called good with a reading outside the limits, or too low or too high with one that isn't beyond that limit. Given its average and the four variances, each part gets exactly the call that NOTES.md defines. | Reading the limits from the options, the averages, the printed margin, and that the report and the picture show each call by the right name. The chart's lines, shading and scale. |
+| 11 | No part is called good with a reading outside the limits, or too low or too high with one that isn't beyond that limit, whatever the guard band. Given its average and the four variances, each part gets exactly the call that NOTES.md defines, by the margin or the guard band. | Reading the limits and the guard band from the options, the averages, the printed margin, and that the report and the picture show each call by the right name. The chart's lines, shading and scale. |
 | 12 | Parts are called just when the study is complete, there's a limit and the gauge isn't too coarse. Then all of them are. | That the report and the picture show no calls otherwise. |
-| 13 | Nothing. | That moving readings and limits to another unit and zero point changes no call or verdict. |
+| 13 | Nothing. | That moving readings and limits to another unit and zero point changes no call or verdict, with or without a guard band in that unit. |
+| 14 | With the same study and limits, any guard band or none gives the same verdict, variances, shares, margin and struggles, and the study is just as complete. | The exit code, and that the report and the picture show the same ones. That neither changes at all for a coarse gauge or an incomplete study. |
 
 Reducing a fraction uses a library's greatest common divisor, which isn't proved. That it divides
 exactly is checked on every call, and that it's the greatest is only tested.
