@@ -150,34 +150,47 @@ Nor can the readings tell a usual bias from strays on most parts. If two inspect
 of the parts or more, the wrong parts may be named, or a colleague. "Closer" only changes the words.
 
 ## What's proved, and what's tested
-The proofs cover calls that return. They start at the readings that the CSV reader gives, with the
-long ones rounded, and stop before anything is printed or drawn. The numbers are those of the rules
-in NOTES.md.
+The proofs cover the calculation in the middle, whenever it finishes. These steps around it are only
+tested, for every rule:
+- Reading the CSV, the limits and the guard band.
+- Choosing which readings to round, and at which digit. The proofs see the rounded values, so a reading
+  of 5.0000000000001 can count as within an upper limit of 5.
+- The formulas for the four variances and for each part's average. The variances are checked against
+  the hand method and a textbook example. The shares, the verdict and the calls rest on these figures.
+- Everything that's printed or drawn, and the exit code.
+
+The rules are numbered as in NOTES.md, which has their full wording.
 
 | Rule | Proved | Only tested |
 |-|-|-|
-| 1 | The lists of parts and inspectors hold every reading's names, each once. Walking them meets each reading once, under its own names. | That each row of the CSV becomes the right reading, and that each reading gets one dot, at its value and above its names. |
-| 2 | There are four shares, none is negative, and they total exactly 100. There are none only if the total variance is zero. | That each is within a tenth of its source's exact share, and is the same in the report and beside a bar of that length. |
-| 3 | A study gets a verdict just when it has at least two parts and two inspectors, and the same number of readings, at least two, everywhere. The expected number is the commonest one, as NOTES.md defines it. The list of gaps has each combination with another number once, and no others. | The printed list, the chart's marks and the exit code. |
-| 4 | The verdict is "too coarse" just when the repeats are identical, to the last digit, in over half of the combinations. Otherwise, given the four variances, it follows 10% and 30% of the tolerance exactly if there are both limits, and 1% and 9% of the variance if not. | That equal numbers count as identical however they're written (1.0 and 1.00), the words and color of each verdict, and the printed share of the tolerance. |
-| 5 | No variance is negative. Fractions are added, subtracted, multiplied, divided and compared exactly. | The formulas for the variances, against the hand method and a textbook example. That the unit, the zero point and the order of the rows change no share or verdict, if no reading is rounded. |
-| 6 | Nothing. | Finding who struggles, by faults planted in studies of 2 to 10 parts and 2 to 5 inspectors and repeats. That the unit, the zero point, the order of the rows and a steady bias don't change who is named, where or by how much. That the report and the picture name the same ones. |
-| 7 | Nothing. | That the readings are kept, whether they're named, redirected or piped. |
-| 8 | Rounding keeps every reading, with its names and what was written. A fraction is rounded to the nearest whole number, with halves away from zero. | Which readings are rounded, and at which place. That net weights worked out in floats get the report and the picture that tidy ones get. |
-| 9 | The list of unvarying inspectors has just those who meet the definition above, in order. | That the report and the picture name them, that their colleagues get no more false alarms, and that real struggles are still found. |
-| 10 | Nothing. | That each sentence about an average fits the plain difference from the colleagues, in the report and the picture. |
-| 11 | No part is called good with a reading outside the limits, or too low or too high with one that isn't beyond that limit, whatever the guard band. Given its average and the four variances, each part gets exactly the call that NOTES.md defines, by the margin or the guard band. | Reading the limits and the guard band from the options, the averages, the printed margin, and that the report and the picture show each call by the right name. The chart's lines, shading and scale. |
-| 12 | Parts are called just when the study is complete, there's a limit and the gauge isn't too coarse. Then all of them are. | That the report and the picture show no calls otherwise. |
-| 13 | Nothing. | That moving readings and limits to another unit and zero point changes no call or verdict, with or without a guard band in that unit. |
-| 14 | With the same study and limits, any guard band or none gives the same verdict, variances, shares, margin and struggles, and the study is just as complete. | The exit code, and that the report and the picture show the same ones. That neither changes at all for a coarse gauge or an incomplete study. |
+| 1. Every reading appears once | Each reading is filed once, under its own part and inspector. No part or inspector is listed twice. | That each reading gets one dot, at its value and above its names. |
+| 2. The shares total 100 | There are four shares, none is negative, and they total exactly 100. A complete study only has none if its total variance is zero. | That each is within a tenth of its source's exact share, and has a bar of that length. |
+| 3. An incomplete study gets no verdict | A study gets a verdict if it's complete, and never otherwise. The gaps are exactly the combinations that don't have the expected number of readings, each listed once. That number is the commonest one, and at least two. | The printed list, and the chart's marks. |
+| 4. A coarse gauge isn't praised | The verdict is "too coarse" exactly when the repeats are identical in over half of the combinations. Any other verdict follows the thresholds exactly: 10% and 30% of the tolerance with both limits, and otherwise 1% and 9% of the variance. | That equal numbers count as identical however they're written (1.0 and 1.00). |
+| 5. Variation goes to its source | Only that no variance is negative, and that adding, subtracting, multiplying, dividing and comparing sizes are exact. | The rule itself. That the unit, the zero point and the order of the rows change no share or verdict, if no reading is rounded. |
+| 6. Whoever struggles is named | Nothing. | That faults are found when planted in studies of 2 to 10 parts and 2 to 5 inspectors and repeats. That the unit, the zero point, the order of the rows and a steady bias don't change who is named, where or by how much. |
+| 7. The picture never replaces the readings | Nothing. | That the readings are kept, whether they're named, redirected or piped. |
+| 8. Float error doesn't mislead | Only that rounding drops no reading and changes nothing but its value, and that a number rounds to the nearest whole one, with halves away from zero. | The rule itself: net weights worked out in floats get the report and the picture that tidy ones get. |
+| 9. Nobody is blamed because a colleague is unvarying | Only that the inspectors found to be unvarying are exactly those who meet the definition above. | The rule itself: their colleagues get no more false alarms, and real struggles are still found. |
+| 10. Equal averages aren't said to differ | Nothing. | That each sentence about an average fits the plain difference from the colleagues on that part. |
+| 11. No call goes against a reading | Whatever the guard band, a good part has no reading outside the limits, and one that's too low or too high has all of them beyond that limit. Each part gets exactly the call that NOTES.md defines, by the margin or the guard band. | That each call is shown by the right part, and the chart's lines, shading and scale. |
+| 12. A coarse or incomplete study gets no calls | Every part is called if the study is complete, there's a limit and the gauge isn't too coarse. Otherwise none is. | That none is shown otherwise. |
+| 13. The unit changes no call | Nothing. | That moving readings and limits to another unit and zero point changes no call or verdict, with or without a guard band in that unit. |
+| 14. A guard band changes only the calls | With the same study and limits, any guard band or none gives the same verdict, variances, shares, margin and struggles. | That it doesn't change the exit code, or anything that's shown for a coarse gauge or an incomplete study. |
 
-Reducing a fraction uses a library's greatest common divisor, which isn't proved. That it divides
-exactly is checked on every call, and that it's the greatest is only tested.
+Rules 6 and 8 can fail as "Limits" says. Rule 6 can also fail where repeats scatter. That combination's
+average isn't compared, so even a large disagreement on that part can go unmentioned. And someone with
+no usual bias can be called "closer" on a part where a colleague also scatters or strays. REVIEWS.md
+has examples.
 
-Most of those tests use generated studies, and read the report and the SVG back as a person would.
+Numbers are kept as fractions, and reduced by a library's greatest common divisor, which isn't proved.
+That it divides exactly is checked on every call. That it's the greatest, which is what makes equal
+numbers identical, is only tested.
+
+Most of the tests use generated studies, and read the report and the SVG back as a person would.
 False alarms are counted in 2,000 simulated fair studies of each of seven shapes, with normal noise,
 and neither kind may occur in more than 1.75% of them. The same holds in seven shapes where some
-inspectors copy. Rules 6 and 8 can fail as "Limits" says.
+inspectors copy.
 
 A million readings take 5 to 10 seconds and about 1 GB with `--svg`, or twice that if they're of 250,000
 parts. Memory also grows with parts times inspectors, since every combination is drawn or listed even
