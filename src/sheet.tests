@@ -184,3 +184,37 @@ test "each row with a value becomes one reading, and each name is listed once" (
     expect parse(text) == Sheet { parts, inspectors, readings }
   }
 }
+
+// A row as it's typed by hand, with a ditto mark in at most one of its cells.
+data TypedRow { ditto_at: u8? }
+
+type NoteCount = Int where 0 <= it <= 2
+
+// The first row holds the headings.
+test "whichever cells have ditto marks, every row is read or the sheet is refused" (
+  rows: List<TypedRow>,
+  notes_before: NoteCount,
+  notes_after: NoteCount,
+) {
+  (separator, line_end) = (each(",", ";", "\t", "|"), each("\n", "\r\n"))
+  var text = ""
+  for at, row in rows {
+    named: List<Text> = if at == 0 {
+      ["part", "inspector", "reading"]
+    } else {
+      ["1", "Ana", "{at}"]
+    }
+
+    var cells = List.filled(notes_before, Text("")) + named + List.filled(notes_after, Text(""))
+    if row.ditto_at is some(position) { cells[Int(position) % cells.size] = "\"" }
+    text.add(cells.join(separator) + line_end)
+  }
+
+  sheet = parse(text) catch _ {
+    expect rows.size < 2 or rows.any(row => row.ditto_at is not none)
+    return
+  }
+
+  expect sheet.readings.map(reading => reading.written)
+    == List.filled_by(rows.size - 1, at => "{at + 1}")
+}
