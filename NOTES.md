@@ -25,6 +25,7 @@ doubt, where the ticket's words would make them good. The smaller the band, the 
 13. Changing the unit or zero point of readings and limits alike changes no call or verdict, unless a
     long reading is rounded. Any guard band has to change its unit with them.
 14. A valid guard band changes no verdict, share, margin, struggle or exit code.
+15. No row with a cell for each heading is silently lost inside another row's cell.
 
 ## Other rules
 - Shares are of the variance, by two-way random-effects ANOVA. A negative estimate counts as zero.

@@ -111,6 +111,9 @@ The exit code is 0 for any verdict, 1 for an incomplete study, 2 for bad input o
 the output couldn't be written.
 
 ## Limits
+- A cell can't hold both a line break and as many separators as divide the headings, or more. A lone
+  `"`, typed as a ditto mark, joins rows into just such a cell, so the sheet is refused, with the line
+  where that row starts. If it really is a note, put it on one line or take out some separators.
 - If every reading is the same, there are no shares, since there's no variation to divide. The gauge
   is called too coarse.
 - An incomplete study gets no shares either, since the formulas assume equal numbers of readings. It
@@ -177,6 +180,7 @@ The rules are numbered as in NOTES.md, which has their full wording.
 | 12. A coarse or incomplete study gets no calls | Every part is called if the study is complete, there's a limit and the gauge isn't too coarse. Otherwise none is. | That none is shown otherwise. |
 | 13. The unit changes no call | Nothing. | That moving readings and limits to another unit and zero point changes no call or verdict, with or without a guard band in that unit. |
 | 14. A guard band changes only the calls | With the same study and limits, any guard band or none gives the same verdict, variances, shares, margin and struggles. | That it doesn't change the exit code, or anything that's shown for a coarse gauge or an incomplete study. |
+| 15. No row is lost inside a cell | Nothing. | That with ditto marks in any columns, the headings included, every row is read or the sheet is refused. |
 
 Rules 6 and 8 can fail as "Limits" says. Rule 6 can also fail where repeats scatter. That combination's
 average isn't compared, so even a large disagreement on that part can go unmentioned. And someone with

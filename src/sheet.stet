@@ -44,6 +44,7 @@ fn Column.is_named(self, heading: Str) -> Bool {
 
 pub type Problem =
   | not_csv(csv.ParseError)
+  | joined_rows(line: Size)
   | no_column(Column)
   | two_columns(Column)
   | no_name(line: Size, column: Column)
@@ -54,6 +55,7 @@ pub type Problem =
 pub fn Problem.message(self) -> Text {
   match self {
     :not_csv(reason) => "{reason}"
+    :joined_rows(line) => "line {line}: a quote mark may have joined rows into one cell"
     :no_column(column) => "the first row needs a column named {column.headings.join(" or ")}"
     :two_columns(column) => "more than one column is named {column.headings.join(" or ")}"
     :no_name(line, column) => "line {line}: the {column.name} is blank"
@@ -92,6 +94,7 @@ fn read_rows(text: Str, separator: csv.Separator) -> Sheet {
   var reader = csv.reader(text, separator)
   if not reader.next() { fail Problem.no_readings }
   headings = copy reader.row
+  check_not_joined(reader, headings.size, separator)
   part_at = find_column(headings, :part)
   inspector_at = find_column(headings, :inspector)
   reading_at = find_column(headings, :reading)
@@ -102,6 +105,7 @@ fn read_rows(text: Str, separator: csv.Separator) -> Sheet {
       parts.has(reading.part) and inspectors.has(reading.inspector)
     }
 
+    check_not_joined(reader, headings.size, separator)
     if reader.row.all(cell => cell.is_blank()) { continue }
     line = reader.line
     if reader.row.size != headings.size { fail csv.ParseError { line, kind: :wrong_cell_count } }
@@ -118,6 +122,17 @@ fn read_rows(text: Str, separator: csv.Separator) -> Sheet {
 
   round_off_float_error(edit readings)
   Sheet { parts: parts.keys(), inspectors: inspectors.keys(), readings }
+}
+
+// A lone quote mark, such as a ditto mark, opens a cell that runs on to the next one. That's valid
+// CSV, and only shows in that the cell has taken in a whole row's separators.
+fn check_not_joined(reader: csv.Reader, columns: Size, separator: csv.Separator) {
+  for cell in reader.row {
+    has_line_break = cell.has('\n') or cell.has('\r')
+    if has_line_break and cell.bytes.count(byte => byte == separator) >= columns - 1 {
+      fail Problem.joined_rows(reader.line)
+    }
+  }
 }
 
 fn find_column(headings: [Text], column: Column) -> Size {

@@ -218,3 +218,25 @@ test "whichever cells have ditto marks, every row is read or the sheet is refuse
   expect sheet.readings.map(reading => reading.written)
     == List.filled_by(rows.size - 1, at => "{at + 1}")
 }
+
+test "a note is refused just if it has a line break, and a row's worth of the sheet's separator" {
+  separators_in_note = each(0..=4)
+  (separator, other) = each((",", ";"), (";", ","), ("\t", "|"), ("|", "\t"))
+  line_break = each("", "\n", "\r\n", "\r")
+  note = "\"worn{separator.repeat(separators_in_note)}{line_break}{other.repeat(4)}\""
+  rows = [
+    "part,inspector,reading,note",
+    "1,Ana,1,\"two\nlines\"",
+    each("1,Ana,2,NOTE", "NOTE,Ana,2,"),
+  ]
+  text = rows.join("\n").replace(",", separator).replace("NOTE", note)
+  if separators_in_note >= 3 and not line_break.is_empty() {
+    expect parse(text) fails :joined_rows(4)
+  } else {
+    expect parse(text).readings.size == 2
+  }
+}
+
+// The joined row would otherwise be skipped as blank, or be said to have too many cells.
+expect parse("part\tinspector\treading\n1\tAna\t2\n\t\t\"\n\t\t\"\n") fails :joined_rows(3)
+expect parse("part,inspector,reading,note\n1,Ana,1,\"\n1,Ana,2,\n\",Ana,3,\n") fails :joined_rows(2)
