@@ -716,3 +716,70 @@ test "a guard band is shown as written, less the spaces around it" {
   guard = each("+.50", "5E-3", "-0.0")
   expect report_against("0", none, near_the_limits, " {guard} ").contains("band of\n{guard}.\n")
 }
+
+// Adds parts up to this count, on which everyone reads part p as 100p and 100p + 1.
+fn agreeing_up_to(parts: Size, first_rows: [Text]) -> List<Text> {
+  inspectors = first_rows[0].count("|") + 1
+  List.filled_by(parts, at => {
+    agreed = "{100 * (at + 1)} {100 * (at + 1) + 1}"
+    if at < first_rows.size {
+      copy first_rows[at]
+    } else {
+      List.filled(inspectors, agreed).join("|")
+    }
+  })
+}
+
+const strays_beside_scatter: List<Text> = [
+  " 80  81 | 100 101 |  70 131",
+  "170 231 | 200 201 | 180 181",
+  "300 301 | 320 321 | 300 301",
+]
+
+test "a stray beside a colleague's scatter gets nobody named where everyone agrees" {
+  expect report_against(none, none, agreeing_up_to(6, strays_beside_scatter)) == """
+    Where the variation comes from: 6 parts, 3 inspectors, 36 readings
+
+    Acceptable: the measuring can tell these parts apart.
+    Measuring accounts for 0.6% of the variance (gauge R&R is 7.7% of the standard
+    deviation). Up to 1% of the variance is acceptable, and up to 9% is marginal.
+
+    Source        Share  Std dev
+    Parts         99.4%    189.6  real differences between parts
+    Inspectors     0.0%      2.1  some read higher than others
+    Interaction    0.0%      0.0  disagreement on particular parts
+    Repetition     0.6%     14.4  noise in the gauge
+    Total        100.0%    190.1
+
+    Ana reads part 1 lower than a colleague, by 20 beyond any usual bias. Either may
+    be right.
+    Ben reads part 1 higher than a colleague, by 20 beyond any usual bias. Either
+    may be right.
+    Cy's repeats on part 1 scatter widely, over a range of 61.
+    Ana's repeats on part 2 scatter widely, over a range of 61.
+    Ben reads part 2 higher than a colleague, by 20 beyond any usual bias. Either
+    may be right.
+    Cy reads part 2 lower than a colleague, by 20 beyond any usual bias. Either may
+    be right.
+    Ben reads part 3 higher than the others, by 20 beyond any usual bias.
+
+    """
+}
+
+test "with one agreeing part fewer or more, the same strays are found" {
+  expect findings_on(agreeing_up_to(each(5, 7), strays_beside_scatter))
+    == findings_on(agreeing_up_to(6, strays_beside_scatter))
+}
+
+test "one combination that scatters doesn't give its inspector a usual bias" {
+  findings = findings_on(agreeing_up_to(4, [
+    "100 101 | 100 101 |  70 131 | 140 141 | 140 141",
+    "200 201 | 200 201 | 240 241 | 200 201 | 200 201",
+  ]))
+  split = "than a colleague, by 40 beyond any usual bias. Either may be right."
+  expect findings.join(" ")
+    == "Ana reads part P1 lower {split} Ben reads part P1 lower {split} "
+      + "Cy's repeats on part P1 scatter widely, over a range of 61. "
+      + "Dee reads part P1 higher {split} Eli reads part P1 higher {split} "
+      + "Cy reads part P2 higher than the others, by 40 beyond any usual bias."
+}

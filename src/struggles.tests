@@ -540,3 +540,28 @@ test "the unit, the zero point and the order of the rows change no struggle" (
   expect named_struggles(shuffled(moved, shape.seed), unit)
     == named_struggles(plain, fraction.whole(1))
 }
+
+// The limit is the one for fair studies.
+test "through noise too, strays beside scatter get nobody named where everyone agrees" {
+  parts = each(5, 6)
+  var alarms = 0
+  for seed in 0..200 {
+    var grid = fair_grid(seed, parts: parts, repeats: 2)
+    for edit row in grid {
+      for inspector, edit cell in row { cell = cell.map(value => value - inspector * 150) }
+    }
+
+    for (part, inspector, shift) in [(0, 0, -400), (1, 2, -400), (2, 1, 400)] {
+      for edit value in grid[part][inspector] { value += shift }
+    }
+
+    for (part, inspector) in [(0, 2), (1, 0)] {
+      grid[part][inspector][0] -= 600
+      grid[part][inspector][1] += 600
+    }
+
+    if find(study_of(rows_of(grid, value => "{value}"))).any(it => it.part > 2) { alarms += 1 }
+  }
+
+  expect alarms <= 3
+}
