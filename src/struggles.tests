@@ -565,3 +565,78 @@ test "through noise too, strays beside scatter get nobody named where everyone a
 
   expect alarms <= 3
 }
+
+// For each part, how far off each inspector reads, or none where their repeats scatter.
+data Plan { offsets: List<List<Int?>> }
+
+// Faults crowd onto a few parts, since it takes several at once to mislead.
+fn Plan.drawn(edit rng: random.Rng) -> Plan {
+  (parts, inspectors) = (rng.between(3, 7), rng.between(2, 5))
+  faults: List<Int?> = [none, none, 0, 0, 0, 10_000, 10_000, -10_000]
+  offsets = List.filled_by(parts, _ => {
+    is_troubled = rng.below(2) == 0
+    List.filled_by(inspectors, _ => if is_troubled {
+      faults[rng.below(faults.size)]
+    } else {
+      some(0)
+    })
+  })
+
+  Plan { offsets }
+}
+
+// Returns, for each pair of inspectors, on how many parts both are steady, and on how many of those
+// they agree.
+fn Plan.pairs(self) -> List<(Int, Int)> {
+  positions(@offsets[0].size).flat_map(one => positions(one).map(other => {
+    shared = @offsets.filter(row => row[one] is not none and row[other] is not none)
+    (shared.size, shared.count(row => row[one] == row[other]))
+  }))
+}
+
+fn Plan.grid(self, biases: [Int], edit rng: random.Rng) -> Grid {
+  @offsets.map(row => List.filled_by(row.size, inspector => {
+    level = biases[inspector] + rng.between(-1, 1)
+    offset = row[inspector] else return [level, level + 1_000_000 * (rng.below(2) * 2 - 1)]
+    [level + offset, level + offset + 10]
+  }))
+}
+
+test "whatever scatters, only real differences are reported, and at their real size" {
+  set_time_limit(120s)
+  bias_limit = each(0, 50_000)
+  var rng = random.new(1), tried = 0
+  while tried < 1500 {
+    plan = Plan.drawn(edit rng)
+    (parts, inspectors) = (plan.offsets.size, plan.offsets[0].size)
+    wild = plan.offsets.sum(row => row.count(offset => offset is none))
+    if not (1 <= wild <= min(10, parts * inspectors / 2)) { continue }
+
+    // These are the limits in README.md.
+    is_within_limits = plan.pairs().all(((shared, agreed)) => {
+      2 * agreed > shared or (bias_limit == 0 and 2 * agreed == shared and shared < parts)
+    })
+
+    if not is_within_limits { continue }
+    tried += 1
+    biases = List.filled_by(inspectors, _ => rng.between(-bias_limit, bias_limit))
+    found = find(study_of(rows_of(plan.grid(biases, edit rng), value => "{value}")))
+    for part, row in plan.offsets {
+      on_part = found.filter(it => it.part == part)
+      expect on_part.filter(it => it.kind == :scatters).map(it => it.inspector)
+        == positions(inspectors).filter(at => row[at] is none)
+
+      (steady, strays) =
+        (row.filter_map(offset => offset), on_part.filter(it => it.kind != :scatters))
+      if plan.pairs().all(((shared, _)) => shared >= 3) {
+        expect strays.is_empty() == (steady.min() == steady.max())
+      }
+
+      for stray in strays {
+        own = row[stray.inspector] else panic("a wild reading isn't compared")
+        expect stray.amount.to_int() is some(amount)
+          and steady.any(other => other != own and (own - other - amount).abs() < 10)
+      }
+    }
+  }
+}
