@@ -26,6 +26,7 @@ doubt, where the ticket's words would make them good. The smaller the band, the 
     long reading is rounded. Any guard band has to change its unit with them.
 14. A valid guard band changes no verdict, share, margin, struggle or exit code.
 15. No row with a cell for each heading is silently lost inside another row's cell.
+16. Scatter never gives anyone a usual bias. The cases under "Limits" in README.md are the exceptions.
 
 ## Other rules
 - Shares are of the variance, by two-way random-effects ANOVA. A negative estimate counts as zero.
@@ -61,10 +62,14 @@ doubt, where the ticket's words would make them good. The smaller the band, the 
 - A combination whose repeats scatter isn't compared with the others, and doesn't count towards a
   usual bias. With three inspectors or more, one who scatters isn't compared on any part unless
   they and the steadiest inspector are both steady on at least three parts.
-- An inspector's usual bias is their median difference from one colleague: whichever of the first
-  three by name leaves the least disagreement.
+- An inspector's usual bias is their median difference from one colleague, on the parts where both
+  are steady. Of the first three by name who can be compared, it's whichever leaves the least
+  disagreement. Two who have too few such parts are each measured against the steadiest inspector.
+- If scatter leaves a pair's two middle differences far apart, and one of them isn't far from zero,
+  that one is the bias. Otherwise the parts where nobody scatters decide, if there are three or more.
 - A steady bias doesn't change who is named, where or by how much, as long as the gauge's step comes
-  out the same. It can change whether they're said to be closer than usual.
+  out the same, except where scatter leaves the bias in doubt and agreement settles it. It can change
+  whether they're said to be closer than usual.
 - Whether someone is closer than usual is judged before the amount is rounded for printing.
 - A limit is a number like a reading, with a point for any decimals whatever the sheet uses. It's
   never rounded, and is shown as written, less any spaces around it. A value on a limit is within it.

@@ -151,6 +151,8 @@ The readings can't show why an inspector is unvarying: they may copy, round or j
 
 Nor can the readings tell a usual bias from strays on most parts. If two inspectors disagree on half
 of the parts or more, the wrong parts may be named, or a colleague. "Closer" only changes the words.
+A part where either of them scatters doesn't count, so it then takes fewer strays. But if that leaves
+exactly half, and they agree on the other half, they're taken to have no usual bias.
 
 ## What's proved, and what's tested
 The proofs cover the calculation in the middle, whenever it finishes. These steps around it are only
@@ -171,7 +173,7 @@ The rules are numbered as in NOTES.md, which has their full wording.
 | 3. An incomplete study gets no verdict | A study gets a verdict if it's complete, and never otherwise. The gaps are exactly the combinations that don't have the expected number of readings, each listed once. That number is the commonest one, and at least two. | The printed list, and the chart's marks. |
 | 4. A coarse gauge isn't praised | The verdict is "too coarse" exactly when the repeats are identical in over half of the combinations. Any other verdict follows the thresholds exactly: 10% and 30% of the tolerance with both limits, and otherwise 1% and 9% of the variance. | That equal numbers count as identical however they're written (1.0 and 1.00). |
 | 5. Variation goes to its source | Only that no variance is negative, and that adding, subtracting, multiplying, dividing and comparing sizes are exact. | The rule itself. That the unit, the zero point and the order of the rows change no share or verdict, if no reading is rounded. |
-| 6. Whoever struggles is named | Nothing. | That faults are found when planted in studies of 2 to 10 parts and 2 to 5 inspectors and repeats. That the unit, the zero point, the order of the rows and a steady bias don't change who is named, where or by how much. |
+| 6. Whoever struggles is named | Nothing. | That faults are found when planted in studies of 2 to 10 parts and 2 to 5 inspectors and repeats. That the unit, the zero point, the order of the rows and a steady bias don't change who is named, where or by how much, unless scatter leaves the bias in doubt. |
 | 7. The picture never replaces the readings | Nothing. | That the readings are kept, whether they're named, redirected or piped. |
 | 8. Float error doesn't mislead | Only that rounding drops no reading and changes nothing but its value, and that a number rounds to the nearest whole one, with halves away from zero. | The rule itself: net weights worked out in floats get the report and the picture that tidy ones get. |
 | 9. Nobody is blamed because a colleague is unvarying | Only that the inspectors found to be unvarying are exactly those who meet the definition above. | The rule itself: their colleagues get no more false alarms, and real struggles are still found. |
@@ -181,8 +183,9 @@ The rules are numbered as in NOTES.md, which has their full wording.
 | 13. The unit changes no call | Nothing. | That moving readings and limits to another unit and zero point changes no call or verdict, with or without a guard band in that unit. |
 | 14. A guard band changes only the calls | With the same study and limits, any guard band or none gives the same verdict, variances, shares, margin and struggles. | That it doesn't change the exit code, or anything that's shown for a coarse gauge or an incomplete study. |
 | 15. No row is lost inside a cell | Nothing. | That with ditto marks in any columns, the headings included, every row is read or the sheet is refused. |
+| 16. Scatter gives nobody a usual bias | Nothing. | That with scatter and strays crowded into 3,000 small studies, only real differences are reported, at their real size. |
 
-Rules 6 and 8 can fail as "Limits" says. Rule 6 can also fail where repeats scatter. That combination's
+Rules 6, 8 and 16 can fail as "Limits" says. Rule 6 can also fail where repeats scatter. That combination's
 average isn't compared, so even a large disagreement on that part can go unmentioned. And someone with
 no usual bias can be called "closer" on a part where a colleague also scatters or strays. REVIEWS.md
 has examples.

@@ -17,6 +17,9 @@ const largest_wild_group = 10
 // the whole study.
 const most_references = 3
 
+// A median of fewer values than this follows a single stray.
+const fewest_for_median = 3
+
 pub type Kind =
   | scatters   // The repeats are far more spread out than the colleagues' repeats.
   | strays     // The average is far from the colleagues', allowing for everyone's usual bias.
@@ -34,8 +37,15 @@ pub data Struggle {
 // The variance of repeats, pooled over some cells.
 data Pool { total: Fraction = fraction.zero, cells: Int = 0 }
 
-// For each part, every inspector's average, and the inspectors who can be compared on it.
-data Averages { rows: List<List<Fraction>>, comparable: List<List<Size>> }
+// All that usual biases are worked out from. A wild average would pass for part of a bias, and make
+// cells that agree seem to differ, so a cell that scatters has none here.
+data SteadyAverages {
+  rows: List<List<Fraction?>>,  // There's one for each part.
+  calm_parts: List<Size>,       // Nobody scatters on these.
+  copiers: Set<Size>,
+  yardstick: Yardstick,
+  noise: Pool,
+}
 
 // What the inspectors make of a part. A split holds the nearest average from each side.
 type Consensus = agreed(Fraction) | split(low: Fraction, high: Fraction)
@@ -157,19 +167,28 @@ fn find_strays(
   yardstick: Yardstick,
 ) -> List<Struggle> {
   noise = pool(noise_cells(steady, copiers))
+  (parts, everyone) = (positions(study.parts.size), positions(study.inspectors.size))
+  rows = study.map_cells(values => mean(values))
+  biases = SteadyAverages {
+    rows: parts.map(part => everyone.map(at => steady[part][at].map(_ => rows[part][at]))),
+    calm_parts: parts.filter(part => not steady[part].has(none)),
+    copiers,
+    yardstick,
+    noise,
+  }.usual_biases(study)
+
   var found = List<Struggle>()
-  Averages { rows, comparable } = steady_averages(study, steady)
-  for part, averages in without_biases(study, rows, yardstick.clear_stray(noise)) {
-    compared = comparable[part]
+  for part, row in rows {
+    compared = everyone.filter(at => steady[part][at] is not none and biases[at] is not none)
     if compared.size < 2 { continue }
+    averages = compared.filter_map(at => row[at].sub(try biases[at]))
 
     // If half of the inspectors copy, the middle average may be one of theirs.
     is_middle_copied = 2 * compared.count(inspector => copiers.has(inspector)) >= compared.size
-    consensus =
-      yardstick.consensus(compared.map(inspector => averages[inspector]), noise, is_middle_copied)
+    consensus = yardstick.consensus(averages, noise, is_middle_copied)
     var colleagues = List<Fraction>()  // Most parts have no stray, and never need these.
     for at, inspector in compared {
-      average = averages[inspector]
+      average = averages[at]
       (kind, amount) = match consensus {
         :agreed(value) => (Kind.strays, average.sub(value))
         :split(low, high) =>
@@ -179,10 +198,10 @@ fn find_strays(
       is_copied = is_middle_copied or copiers.has(inspector)
       if not yardstick.is_far(amount, noise, is_copied) { continue }
       if colleagues.is_empty() {
-        colleagues = statistics.medians_of_others(compared.map(other => rows[part][other]))
+        colleagues = statistics.medians_of_others(compared.map(other => row[other]))
       }
 
-      is_closer = is_mostly_bias(amount, rows[part][inspector].sub(colleagues[at]))
+      is_closer = is_mostly_bias(amount, row[inspector].sub(colleagues[at]))
       found.push(Struggle { part, inspector, kind, amount, is_closer })
     }
   }
@@ -215,32 +234,32 @@ fn Yardstick.is_far(self, difference: Fraction, noise: Pool, is_copied: Bool) ->
   difference.abs().exceeds(@step) and @is_beyond_chance(implied, 1, noise)
 }
 
-// A wild average would pass for part of someone's usual bias, and make cells that agree seem to
-// differ. So a cell that can't be compared gets the average that the other cells predict for it.
-fn steady_averages(study: Study, steady: [List<Fraction?>]) -> Averages {
-  var rows = study.map_cells(values => mean(values))
+// Returns how much higher each inspector usually reads, or none if they're steady on too few parts.
+// That's measured against one colleague, since the middle inspector of a part changes whenever
+// anyone strays past them. The colleague may stray too, so the one who leaves the least
+// disagreement is chosen.
+fn SteadyAverages.usual_biases(self, study: Study) -> List<Fraction?> {
   everyone = positions(study.inspectors.size)
-  if steady.all(row => not row.has(none)) {
-    return Averages { rows, comparable: List.filled(rows.size, everyone) }
+  steadiest = steadiest_inspector(study, @rows)
+  from_steadiest = everyone.map(at => @bias(at, steadiest))
+
+  // A tie goes by name, so that the order of the rows doesn't matter.
+  by_name =
+    everyone.filter(at => from_steadiest[at] is not none).sorted_by(at => study.inspectors[at][..])
+  var best: (Fraction, List<Fraction?>)? = none
+  for reference in by_name.first_items(most_references) {
+    // The steadiest inspector links two who are seldom steady on the same part.
+    biases = everyone.map(at => {
+      linked = try difference_in(from_steadiest, at, reference)
+      some(if reference == steadiest { linked } else { @bias(at, reference) else linked })
+    })
+
+    left = @disagreement(biases)
+    if best is some((least, _)) and not least.exceeds(left) { continue }
+    best = (left, biases)
   }
 
-  offsets = offsets_from(steadiest_inspector(study, steady), rows, steady)
-  var comparable = List<List<Size>>()
-  for part, edit row in rows {
-    is_comparable = everyone.map(at => steady[part][at] is not none and offsets[at] is not none)
-    compared = everyone.filter(at => is_comparable[at])
-    if compared.size < everyone.size {
-      sizes = compared.filter_map(at => row[at].sub(try offsets[at]))
-      size = if sizes.is_empty() { fraction.zero } else { median(sizes) }
-      for at, edit average in row {
-        if not is_comparable[at] { average = size.add(offsets[at] else fraction.zero) }
-      }
-    }
-
-    comparable.push(compared)
-  }
-
-  Averages { rows, comparable }
+  best?.1 else from_steadiest
 }
 
 // A tie goes by name, so that the order of the rows doesn't matter.
@@ -250,61 +269,45 @@ fn steadiest_inspector(study: Study, steady: [List<Fraction?>]) -> Size {
     else panic("a study has an inspector")
 }
 
-// Returns how much higher each inspector reads than this one, on the parts where both are steady,
-// or none if those are too few.
-fn offsets_from(
-  reference: Size,
-  averages: [List<Fraction>],
-  steady: [List<Fraction?>],
-) -> List<Fraction?> {
-  (parts, inspectors) = (steady.size, steady[0].size)
+// Returns the median difference from the reference on the parts where both are steady, or none if
+// those are too few.
+fn SteadyAverages.bias(self, inspector: Size, reference: Size) -> Fraction? {
+  differences = @rows.filter_map(row => difference_in(row, inspector, reference))
 
-  // A median of fewer than three follows a stray, and its inspector would then outvote a colleague
-  // who is right. Two inspectors can't outvote each other.
-  fewest = if inspectors == 2 { 1 } else { min(parts, 3) }
-  List.filled_by(inspectors, inspector => {
-    shared = positions(parts)
-      .filter(part => [reference, inspector].all(at => steady[part][at] is not none))
-    differences = shared.map(part => averages[part][inspector].sub(averages[part][reference]))
-    if differences.size < fewest { none } else { some(median(differences)) }
-  })
-}
+  // With a bias that follows a stray, an inspector would outvote a colleague who is right. Two
+  // inspectors can't outvote each other.
+  fewest = if @rows[0].size == 2 { 1 } else { min(@rows.size, fewest_for_median) }
+  if differences.size < fewest { return none }
 
-// Takes from each average the amount by which its inspector usually reads high. That's measured
-// against one colleague, since the middle inspector of a part changes whenever anyone strays past
-// them. The colleague may stray too, so the one who leaves the least disagreement is chosen.
-fn without_biases(
-  study: Study,
-  averages: [List<Fraction>],
-  clear_stray: Fraction,
-) -> List<List<Fraction>> {
-  // A tie goes by name, so that the order of the rows doesn't matter.
-  by_name = positions(study.inspectors.size).sorted_by(at => study.inspectors[at][..])
-  var best: (Fraction, List<List<Fraction>>)? = none
-  for reference in by_name.first_items(most_references) {
-    aligned = aligned_with(reference, averages)
-    left = disagreement(aligned, clear_stray)
-    if best is some((least, _)) and not least.exceeds(left) { continue }
-    best = (left, aligned)
+  (low, high) = statistics.middles(differences)
+  is_copied = @copiers.has(inspector) or @copiers.has(reference)
+  if differences.size == @rows.size or not @yardstick.is_far(high.sub(low), @noise, is_copied) {
+    return mean([low, high])
   }
 
-  best?.1 else panic("a study has an inspector")
+  // Scatter has left the parts evenly split, and a bias halfway between them would get the pair
+  // named on them all. If they agree on one side, that's no bias. Otherwise the parts that gave
+  // nobody trouble are the likeliest to show it.
+  agreed = [low, high].filter(middle => not @yardstick.is_far(middle, @noise, is_copied))
+  if agreed.size == 1 { return agreed[0] }
+  if @calm_parts.size < fewest_for_median { return mean([low, high]) }
+  on_calm_parts = @calm_parts.filter_map(part => difference_in(@rows[part], inspector, reference))
+  median(on_calm_parts).at_least(low).at_most(high)
 }
 
-fn aligned_with(reference: Size, averages: [List<Fraction>]) -> List<List<Fraction>> {
-  biases = List.filled_by(averages[0].size, inspector => {
-    median(averages.map(row => row[inspector].sub(row[reference])))
-  })
-
-  averages.map(row => List.filled_by(row.size, inspector => row[inspector].sub(biases[inspector])))
+fn difference_in(row: [Fraction?], inspector: Size, reference: Size) -> Fraction? {
+  (try row[inspector]).sub(try row[reference])
 }
 
 // Adds up the squared distance of each average from the middle one for its part. All clear strays
 // count alike, or the choice would go to whichever colleague makes them seem smallest.
-fn disagreement(averages: [List<Fraction>], clear_stray: Fraction) -> Fraction {
-  statistics.sum(averages.map(row => {
-    center = median(row)
-    statistics.sum(row.map(average => average.sub(center).squared().at_most(clear_stray)))
+fn SteadyAverages.disagreement(self, biases: [Fraction?]) -> Fraction {
+  (everyone, clear_stray) = (positions(biases.size), @yardstick.clear_stray(@noise))
+  statistics.sum(@rows.map(row => {
+    averages = everyone.filter_map(at => (try row[at]).sub(try biases[at]))
+    if averages.is_empty() { return fraction.zero }
+    center = median(averages)
+    statistics.sum(averages.map(average => average.sub(center).squared().at_most(clear_stray)))
   }))
 }
 

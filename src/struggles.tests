@@ -503,18 +503,25 @@ fn apart_from_closeness(found: [Struggle]) -> List<Struggle> {
   found.map(struggle => Struggle { ..struggle, is_closer: false })
 }
 
+fn with_biases(grid: Grid, biases: [Int]) -> Grid {
+  grid.map(row => List.filled_by(row.size, at => row[at].map(value => value + biases[at])))
+}
+
 test "the inspectors' usual biases change no struggle" (
   shape: Shape,
   faults: Faults,
   biases: [i16; 5],
 ) {
-  grid = shape.troubled_grid(faults)
-  biased = grid.map(row => {
-    List.filled_by(row.size, at => row[at].map(value => value + Int(biases[at])))
-  })
+  var grid = shape.troubled_grid(faults)
+
+  // Where scatter leaves a bias in doubt, it counts that two inspectors agree. So then they're kept
+  // too far apart for that, with the drawn biases or without.
+  if found_in(grid).contains("scatters") {
+    grid = with_biases(grid, List.filled_by(shape.inspectors, at => 100_000 * at))
+  }
 
   before = study_of(rows_of(grid, value => "{value}"))
-  after = study_of(rows_of(biased, value => "{value}"))
+  after = study_of(rows_of(with_biases(grid, biases.map(bias => Int(bias))), value => "{value}"))
 
   // A bias that isn't a whole number of steps is a sign of a finer gauge.
   if gauge_step(before) == gauge_step(after) {
@@ -541,10 +548,10 @@ test "the unit, the zero point and the order of the rows change no struggle" (
     == named_struggles(plain, fraction.whole(1))
 }
 
-// The limit is the one for fair studies.
+// The limit on each kind of alarm is the one for fair studies.
 test "through noise too, strays beside scatter get nobody named where everyone agrees" {
   parts = each(5, 6)
-  var alarms = 0
+  var scatters = 0, strays = 0
   for seed in 0..200 {
     var grid = fair_grid(seed, parts: parts, repeats: 2)
     for edit row in grid {
@@ -560,10 +567,12 @@ test "through noise too, strays beside scatter get nobody named where everyone a
       grid[part][inspector][1] += 600
     }
 
-    if find(study_of(rows_of(grid, value => "{value}"))).any(it => it.part > 2) { alarms += 1 }
+    alarms = find(study_of(rows_of(grid, value => "{value}"))).filter(it => it.part > 2)
+    if alarms.any(it => it.kind == :scatters) { scatters += 1 }
+    if alarms.any(it => it.kind != :scatters) { strays += 1 }
   }
 
-  expect alarms <= 3
+  expect scatters <= 3 and strays <= 3
 }
 
 // For each part, how far off each inspector reads, or none where their repeats scatter.
@@ -640,3 +649,24 @@ test "whatever scatters, only real differences are reported, and at their real s
     }
   }
 }
+
+// Ben is steady on four parts with each colleague, and differs from them on two of those.
+test "if scatter leaves the parts evenly split, the side where people agree shows the bias" {
+  (ben, expected) = each(
+    ([0, 0, 0, -20, -20], "0/2 scatters, 1/0 scatters, 3/1 strays, 4/1 strays"),
+    ([20, 20, 20, 0, 0], ben_on_first_three),
+
+    // If they agree on neither side, the parts where nobody scatters show it.
+    ([520, 520, 520, 500, 500], ben_on_first_three),
+    ([-480, -480, -480, -500, -500], ben_on_first_three),
+  )
+  var grid: Grid = ben.map(level => [[0, 1], [level, level + 1], [0, 1]])
+
+  // It makes no difference where the wild readings lie.
+  wild: List<Int> = each([-30, 31], [-10, 51], [0, 900], [-900, 0])
+  (grid[0][2], grid[1][0]) = (wild, wild)
+  expect found_in(grid) == expected
+}
+
+const ben_on_first_three = "0/0 disagrees, 0/1 disagrees, 0/2 scatters, "
+  + "1/0 scatters, 1/1 disagrees, 1/2 disagrees, 2/1 strays"
