@@ -670,3 +670,49 @@ test "if scatter leaves the parts evenly split, the side where people agree show
 
 const ben_on_first_three = "0/0 disagrees, 0/1 disagrees, 0/2 scatters, "
   + "1/0 scatters, 1/1 disagrees, 1/2 disagrees, 2/1 strays"
+
+// How a cell's two readings lie on one part: their average, and how far each is from it.
+data Placed { level: Int, reach: Int }
+
+fn Placed.scatters(self) -> Bool { @reach > 1 }
+
+fn Placed.is_clear_of(self, others: [Placed]) -> Bool {
+  gap = 2 * 2 * @reach
+  others.all(other => (@level - @reach) - (other.level + other.reach) > gap)
+    or others.all(other => (other.level - other.reach) - (@level + @reach) > gap)
+}
+
+// Everyone agrees on four more parts, apart from their usual biases.
+fn struggles_with(first_part: [Placed], biases: [Int]) -> List<Struggle> {
+  row = first_part.map(cell => [cell.level - cell.reach, cell.level + cell.reach].map(it => it))
+  grid: Grid = [row] + List.filled(4, List.filled(row.size, [-1, 1]))
+  find(study_of(rows_of(with_biases(grid, biases), value => "{value}")))
+}
+
+test "scatter is compared like any other cell just if it's clear of every colleague's readings" {
+  inspectors = each(2..=5)
+  var rng = random.new(1)
+
+  // Some of these are exactly twice a range from another reading, and some are just beyond that.
+  (levels, reaches) = ([0, 0, 0, 501, 502, 600, 601, 1100, 1101, 9000], [1, 1, 100, 100, 200])
+  for _ in 0..500 {
+    cells = List.filled_by(inspectors, _ => Placed {
+      level: levels[rng.below(levels.size)] * (rng.below(2) * 2 - 1),
+      reach: reaches[rng.below(reaches.size)],
+    })
+
+    // A cell that should be compared is made steady, and any other is made far too wide to be.
+    plain = List.filled_by(inspectors, at => {
+      is_compared = not cells[at].scatters() or cells[at].is_clear_of(cells[..at] + cells[at + 1..])
+      Placed { ..cells[at], reach: if is_compared { 1 } else { 1_000_000 } }
+    })
+
+    biases = List.filled_by(inspectors, _ => 300 * rng.between(-3, 3))
+    found = struggles_with(cells, biases)
+    expect found.filter(it => it.kind != :scatters)
+      == struggles_with(plain, biases).filter(it => it.kind != :scatters)
+    expect found.filter(it => it.kind == :scatters).map(it => it.inspector)
+      == positions(inspectors).filter(at => cells[at].scatters())
+    expect found.map(it => (it.inspector, it.kind != :scatters)).is_sorted()
+  }
+}
