@@ -6,6 +6,11 @@ that rule, so the rule is kept: a part with readings on both sides of a limit is
 average clears the guard band. With `--upper 5 --guard 0.5`, readings of 4.0, 4.1, 4.2 and 5.1 are in
 doubt, where the ticket's words would make them good. The smaller the band, the more parts this affects.
 
+Is one steady part enough for a usual bias? If two inspectors are both steady on just one part, a stray
+there passes for a bias, and would get them both named on every part where scattered readings agree.
+Rules 6 and 16 forbid that, so there a combination that scatters is compared only if it's also clear of
+the colleague with no bias taken out. The ticket's words ask for that only with biases taken out.
+
 ## Rules that must always hold
 1. Every reading appears once, under its own part and inspector.
 2. The printed shares total one hundred, and none is negative.
@@ -59,9 +64,11 @@ doubt, where the ticket's words would make them good. The smaller the band, the 
   So does everyone's on a part where at least half of those compared are unvarying.
 - When the inspectors on a part split evenly, as two who disagree do, all are named, and either side
   may be right. If most of them stray the same way, it's the rest who are named.
-- A combination whose repeats scatter isn't compared with the others, and doesn't count towards a
-  usual bias. With three inspectors or more, one who scatters isn't compared on any part unless
-  they and the steadiest inspector are both steady on at least three parts.
+- A combination whose repeats scatter never counts towards a usual bias. It's compared only if, with
+  usual biases taken out, its readings are all above or all below every colleague's on that part by more
+  than twice its own range. It can then get two sentences, scatter first, and its flag has both numbers.
+- One who scatters has no usual bias unless they and the steadiest inspector are both steady on three
+  parts, or on one if there are two inspectors. They're then neither compared nor compared with.
 - An inspector's usual bias is their median difference from one colleague, on the parts where both
   are steady. Of the first three by name who can be compared, it's whichever leaves the least
   disagreement. Two who have too few such parts are each measured against the steadiest inspector.

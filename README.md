@@ -120,6 +120,12 @@ the output couldn't be written.
   gets its list of missing combinations, and its chart with the gaps marked.
 - Scatter that's too widespread to name anyone counts only as repetition. With 12 equally wild
   combinations of 30, the report says that no inspector stands out.
+- A combination whose repeats scatter is compared with the colleagues only if it's clear of them. With
+  usual biases taken out, its readings have to be all above, or all below, every colleague's reading on
+  that part by more than twice its own range. A smaller disagreement there goes unmentioned. If two
+  inspectors are both steady on just one part, it has to be that clear with the biases left in too.
+- Someone with too few steady parts for a usual bias isn't compared on any part, however far off they
+  are. It takes three on which the steadiest inspector is steady too, or one if there are two inspectors.
 - There's no option for the decimal mark. Beside 998, the reading 1.002 counts as about one unless
   the separator is a semicolon, and if it is, 1,002 does.
 - The picture needs a file of its own. With `--svg /dev/stdout`, the report follows it and spoils it.
@@ -173,7 +179,7 @@ The rules are numbered as in NOTES.md, which has their full wording.
 | 3. An incomplete study gets no verdict | A study gets a verdict if it's complete, and never otherwise. The gaps are exactly the combinations that don't have the expected number of readings, each listed once. That number is the commonest one, and at least two. | The printed list, and the chart's marks. |
 | 4. A coarse gauge isn't praised | The verdict is "too coarse" exactly when the repeats are identical in over half of the combinations. Any other verdict follows the thresholds exactly: 10% and 30% of the tolerance with both limits, and otherwise 1% and 9% of the variance. | That equal numbers count as identical however they're written (1.0 and 1.00). |
 | 5. Variation goes to its source | Only that no variance is negative, and that adding, subtracting, multiplying, dividing and comparing sizes are exact. | The rule itself. That the unit, the zero point and the order of the rows change no share or verdict, if no reading is rounded. |
-| 6. Whoever struggles is named | Nothing. | That faults are found when planted in studies of 2 to 10 parts and 2 to 5 inspectors and repeats. That the unit, the zero point, the order of the rows and a steady bias don't change who is named, where or by how much, unless scatter leaves the bias in doubt. |
+| 6. Whoever struggles is named | Nothing. | That faults are found when planted in studies of 2 to 10 parts and 2 to 5 inspectors and repeats. That a combination that scatters is compared just when it's clear of the colleagues. That the unit, the zero point, the order of the rows and a steady bias don't change who is named, where or by how much, unless scatter leaves the bias in doubt. |
 | 7. The picture never replaces the readings | Nothing. | That the readings are kept, whether they're named, redirected or piped. |
 | 8. Float error doesn't mislead | Only that rounding drops no reading and changes nothing but its value, and that a number rounds to the nearest whole one, with halves away from zero. | The rule itself: net weights worked out in floats get the report and the picture that tidy ones get. |
 | 9. Nobody is blamed because a colleague is unvarying | Only that the inspectors found to be unvarying are exactly those who meet the definition above. | The rule itself: their colleagues get no more false alarms, and real struggles are still found. |
@@ -185,10 +191,8 @@ The rules are numbered as in NOTES.md, which has their full wording.
 | 15. No row is lost inside a cell | Nothing. | That with ditto marks in any columns, the headings included, every row is read or the sheet is refused. |
 | 16. Scatter gives nobody a usual bias | Nothing. | That with scatter and strays crowded into 3,000 small studies, only real differences are reported, at their real size. |
 
-Rules 6, 8 and 16 can fail as "Limits" says. Rule 6 can also fail where repeats scatter. That combination's
-average isn't compared, so even a large disagreement on that part can go unmentioned. And someone with
-no usual bias can be called "closer" on a part where a colleague also scatters or strays. REVIEWS.md
-has examples.
+Rules 6, 8 and 16 can fail as "Limits" says. And someone with no usual bias can be called "closer" on a
+part where they stray, if a colleague also scatters or strays there. REVIEWS.md has examples.
 
 Numbers are kept as fractions, and reduced by a library's greatest common divisor, which isn't proved.
 That it divides exactly is checked on every call. That it's the greatest, which is what makes equal

@@ -87,7 +87,8 @@ fn lay_out(study: Study, flags: Flags, width: F64, limits: Limits, calls: Calls?
   (parts, inspectors) = (study.parts.size, F64(study.inspectors.size))
   most_dots =
     study.map_cells(cell => cell.size).flat_map(row => row).max() else panic("a study has a cell")
-  least_column = max(narrowest_column, F64(most_dots) * dot_spacing + padding)
+  flag_width = room_for(flags.map((_, flag) => copy flag.label)) - padding
+  least_column = max(narrowest_column, max(flag_width, F64(most_dots) * dot_spacing + padding))
   call_width = if calls is none { 0.0 } else { room_for(Call.all.map(call => "{call.label}")) }
   least_panel = max(least_column * inspectors, max(room_for(study.parts), call_width))
   row_count = parts.ceil_div((available / least_panel).floor().to_int_clamped(1, parts))

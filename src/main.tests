@@ -4,6 +4,7 @@ import tasks
 import server/scenarios { CommandResult, read_file, run_command, start_command, write_file }
 import ./drawing { Drawing }
 import ./fixtures { Count, Grid, csv_of, rows_of, shuffled }
+import ./svg
 
 const complete = csv_of(["10 11 | 10 11", "90.5 91 | 91 9e1"])
 
@@ -429,6 +430,28 @@ test "the report and the picture point out the same struggles, under the right n
   })
 }
 
+test "a combination that scatters and strays has both sentences, and both numbers" with scenarios {
+  // There are enough parts for the narrowest columns, and for numbers of two digits.
+  var grid: Grid = List.filled(36, List.filled(3, [0, 1]))
+  var flags = List<Text>(), sentences = List<Text>()
+  for part in 1..=6 {
+    grid[part - 1][1] = [495, 506]
+    flags.push("P{part} Ben {2 * part - 1}, {2 * part}")
+    sentences.push("Ben's repeats on part P{part} scatter widely, over a range of 11.")
+    sentences.push("Ben reads part P{part} higher than the others, by 500 beyond any usual bias.")
+  }
+
+  with_tool(() => {
+    output = output_for(csv_of_grid(grid))
+    expect output.section(3) == sentences and output.picture.flags("struggle") == flags
+    notes = output.picture.numbered_notes()
+    expect List.filled_by(notes.size, at => notes["{at + 1}"]) == sentences
+    for shade in output.picture.elements("shade struggle") {
+      expect shade.number("width") >= svg.text_width("11, 12")
+    }
+  })
+}
+
 // Each inspector is some way off on each part, and often just as far off as on other parts.
 fn offset_grid(parts: Size, inspectors: Size, seed: u64) -> Grid {
   var rng = random.new(seed)
@@ -462,7 +485,7 @@ test "each sentence about an average fits the plain difference from the colleagu
   seed: u64,
 ) with scenarios {
   var grid = offset_grid(parts + 2, inspectors, seed)
-  grid[0][0][0] += each(0, 9000)  // An inspector who scatters isn't compared on that part.
+  grid[0][0][0] += each(0, 9000)  // An inspector with a wild reading isn't compared on that part.
   study = Study.of(sheet.parse(csv_of_grid(grid)))
   found = analyze(study)?.struggles else panic("the study is complete")
 

@@ -32,11 +32,13 @@ pub fn draw(study: Study, analysis: Analysis?, limits: Limits = no_limits) -> Te
   svg.document(wording.title, svg.stack(blocks, line_height), margin)
 }
 
-// The numbers refer to the list below the chart.
+// The numbers refer to the list below the chart, where a cell can have two sentences.
 fn struggle_flags(analysis: Analysis) -> Flags {
   var flags: Flags = Map()
   for at, struggle in analysis.struggles {
-    flags[(struggle.part, struggle.inspector)] = Flag { class: "struggle", label: "{at + 1}" }
+    cell = (struggle.part, struggle.inspector)
+    label = if flags.get(cell) is some(first) { "{first.label}, {at + 1}" } else { "{at + 1}" }
+    flags[cell] = Flag { class: "struggle", label }
   }
 
   flags

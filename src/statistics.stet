@@ -51,7 +51,7 @@ pub fn medians_of_others(values: [Fraction]) -> List<Fraction> {
   )
 }
 
-fn in_order(values: [Fraction]) -> List<Fraction> {
+pub fn in_order(values: [Fraction]) -> List<Fraction> {
   var sorted = copy values
   sorted.sort_with((earlier, later) => later.exceeds(earlier))
   sorted

@@ -47,13 +47,17 @@ data SteadyAverages {
   noise: Pool,
 }
 
+// How far one inspector's readings of a part reach.
+data Span { inspector: Size, lowest: Fraction, highest: Fraction }
+
 // What the inspectors make of a part. A split holds the nearest average from each side.
 type Consensus = agreed(Fraction) | split(low: Fraction, high: Fraction)
 
 // What a difference has to exceed before it counts against an inspector.
 data Yardstick { step: Fraction, repeats: Int, cells: Int }
 
-// Returns at most one struggle for each cell, in order of part and inspector.
+// The struggles are in order of part and inspector. A cell can both scatter and be far from the
+// colleagues, and then its scatter comes first.
 pub fn find(study: Study) -> List<Struggle> {
   require study.is_complete()
 
@@ -65,8 +69,7 @@ pub fn find(study: Study) -> List<Struggle> {
 
   copiers = Set.of(unvarying.find(study))
 
-  // A cell's variance becomes none once it's found to scatter, and it's left out of later
-  // comparisons.
+  // A cell's variance becomes none once it's found to scatter, and no longer counts as noise.
   var steady: List<List<Fraction?>> = study.map_cells(values => some(variance(values)))
   var found = List<Struggle>()
 
@@ -169,17 +172,18 @@ fn find_strays(
   noise = pool(noise_cells(steady, copiers))
   (parts, everyone) = (positions(study.parts.size), positions(study.inspectors.size))
   rows = study.map_cells(values => mean(values))
-  biases = SteadyAverages {
+  steady_averages = SteadyAverages {
     rows: parts.map(part => everyone.map(at => steady[part][at].map(_ => rows[part][at]))),
     calm_parts: parts.filter(part => not steady[part].has(none)),
     copiers,
     yardstick,
     noise,
-  }.usual_biases(study)
+  }
 
+  biases = steady_averages.usual_biases(study)
   var found = List<Struggle>()
   for part, row in rows {
-    compared = everyone.filter(at => steady[part][at] is not none and biases[at] is not none)
+    compared = steady_averages.compared_on(study, part, biases)
     if compared.size < 2 { continue }
     averages = compared.filter_map(at => row[at].sub(try biases[at]))
 
@@ -207,6 +211,43 @@ fn find_strays(
   }
 
   found
+}
+
+// Returns the inspectors whose averages on this part can be compared. Repeats that scatter only say
+// roughly where they lie, so they have to be clear of everyone else's.
+fn SteadyAverages.compared_on(self, study: Study, part: Size, biases: [Fraction?]) -> List<Size> {
+  row = @rows[part]
+  var clear = if row.has(none) { clear_of_colleagues(study, part, biases) } else { [] }
+
+  // A bias from a single part may just be a stray, and mustn't set apart readings that agree.
+  if row.size == 2 and @calm_parts.size == 1 {
+    as_read = clear_of_colleagues(study, part, [fraction.zero, fraction.zero])
+    clear.retain(at => as_read.has(at))
+  }
+
+  positions(row.size)
+    .filter(at => biases[at] is not none and (row[at] is not none or clear.has(at)))
+}
+
+// Returns the inspectors whose readings, less their bias, are all above or all below every
+// colleague's by more than twice their own range. Anyone who has no bias is left out.
+fn clear_of_colleagues(study: Study, part: Size, biases: [Fraction?]) -> List<Size> {
+  spans = positions(biases.size).filter_map(inspector => {
+    bias = try biases[inspector]
+    (lowest, highest) = statistics.extremes(study.values(part, inspector))
+    Span { inspector, lowest: lowest.sub(bias), highest: highest.sub(bias) }
+  })
+
+  if spans.size < 2 { return [] }
+
+  // Only the highest span can be above all of the others, so it's the next one that it has to
+  // clear.
+  next_highest = statistics.in_order(spans.map(span => span.highest))[spans.size - 2]
+  next_lowest = statistics.in_order(spans.map(span => span.lowest))[1]
+  spans.filter_map(span => {
+    gap = span.lowest.sub(next_highest).at_least(next_lowest.sub(span.highest))
+    if gap.exceeds(span.highest.sub(span.lowest).times(2)) { some(span.inspector) } else { none }
+  })
 }
 
 // Strays on most parts pass for a usual bias, and then the parts where people agree stand out. So

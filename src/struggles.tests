@@ -716,3 +716,34 @@ test "scatter is compared like any other cell just if it's clear of every collea
     expect found.map(it => (it.inspector, it.kind != :scatters)).is_sorted()
   }
 }
+
+test "scatter has to be more than twice its own range away" {
+  (readings, expected) = each(
+    ([202, 302], "0/0 disagrees, 0/1 scatters, 0/1 disagrees"),
+    ([201, 301], "0/1 scatters"),
+    ([-301, -201], "0/0 disagrees, 0/1 scatters, 0/1 disagrees"),
+    ([-300, -200], "0/1 scatters"),
+  )
+  var grid: Grid = List.filled(6, [[0, 1], [0, 1]])
+  grid[0][1] = readings
+  expect found_in(grid) == expected
+}
+
+test "someone with too few steady parts is never compared, and hides nobody who can be" {
+  var grid: Grid = List.filled(5, [[0, 1], [0, 1], [0, 1]])
+  for edit row in grid[..3] { row[2] = [9000, 9100] }
+  grid[0][1] = [500, 600]
+  grid[4][2] = [700, 701]
+  expect found_in(grid)
+    == "0/0 disagrees, 0/1 scatters, 0/1 disagrees, 0/2 scatters, 1/2 scatters, 2/2 scatters"
+}
+
+test "a stray on the only steady part gets nobody named where scattered readings agree" {
+  (first, second, expected) = each(
+    ([500, 501], [-50, 50], "1/1 scatters, 2/1 scatters"),
+
+    // Readings that really are apart are still compared.
+    ([0, 1], [450, 550], "1/0 disagrees, 1/1 scatters, 1/1 disagrees, 2/1 scatters"),
+  )
+  expect found_in([[[0, 1], first], [[0, 1], second], [[0, 1], [-50, 50]]]) == expected
+}
