@@ -992,3 +992,32 @@ test "a note of two lines with fewer separators than a row is still read" with s
     }
   })
 }
+
+test "a third round that has only begun is missing readings, and has none too many" with scenarios {
+  csv = csv_of(["100 101 102 | 100 101", "200 201 | 200 201"]) + "P1,Ben,\nP2,Ana,\nP2,Ben,\n"
+  with_tool(() => {
+    output = output_for(csv)
+    expect output.exit_code == 1
+    expect output.report == """
+      Where the variation comes from: 2 parts, 2 inspectors, 9 readings
+
+      Incomplete: this study can't judge the gauge yet.
+      Every inspector should measure every part 3 times. That isn't so for 3
+      combinations of 4.
+
+      Part  Inspector  Readings
+      P1    Ben        2 of 3    1 missing
+      P2    Ana        2 of 3    1 missing
+      P2    Ben        2 of 3    1 missing
+
+      """
+    expect output.picture.flags("incomplete") == ["P1 Ben 2/3", "P2 Ana 2/3", "P2 Ben 2/3"]
+  })
+}
+
+test "a third round that's blank for everyone still gets a verdict" with scenarios {
+  with_tool(() => {
+    output = output_for("{complete}P1,Ana,\nP1,Ben,\nP2,Ana,\nP2,Ben,\n")
+    expect output.exit_code == 0 and output == output_for(complete)
+  })
+}
