@@ -174,7 +174,8 @@ data Ragged {
   seed: u64,
 }
 
-fn Ragged.csv(self) -> Text {
+// Blank rows fill each combination up to the planned number.
+fn Ragged.csv(self, planned_rows: Int) -> Text {
   var text = "part,inspector,reading\n"
   for part in 1..=@last_part {
     for inspector in 0..=@last_inspector {
@@ -185,33 +186,40 @@ fn Ragged.csv(self) -> Text {
 
       // A reading that wasn't taken may be left blank, or have no row at all.
       if (part + inspector) % 2 == 0 { text.add("P{part},I{inspector},\n") }
+      for _ in max(readings, fewest)..planned_rows { text.add("P{part},I{inspector},\n") }
     }
   }
 
   shuffled(text, @seed)
 }
 
-data Combination { names: Text, found: Int }
+data Combination { names: Text, rows: Int, found: Int }
 
-// Counts the readings of each combination straight from the text.
+// Counts the rows and the readings of each combination straight from the text.
 fn combinations_in(csv: Str) -> List<List<Combination>> {
   rows = csv.lines()[1..].map(line => line.split(',').list())
   (parts, inspectors) = (Set.of(rows.map(row => row[0])), Set.of(rows.map(row => row[1])))
   parts.map(part => inspectors.map(inspector => {
-    found = rows.count(row => row[0] == part and row[1] == inspector and row[2] != "")
-    Combination { names: "{part} {inspector}", found }
+    own = rows.filter(row => row[0] == part and row[1] == inspector)
+    Combination {
+      names: "{part} {inspector}",
+      rows: own.size,
+      found: own.count(row => row[2] != ""),
+    }
   }))
 }
 
 test "the report and the chart show every gap once, and only a study with none is judged" (
   study: Ragged,
 ) with scenarios {
-  csv = study.csv()
+  csv = study.csv(each(0, 3, 5))
   grid = combinations_in(csv)
   combinations = grid.flat_map(row => row)
-  frequency = List.filled_by(5, size => combinations.count(cell => cell.found == size))
-  commonest = [1, 2, 3, 4].max_by(size => (frequency[size], size)) else panic("there are sizes")
-  wanted = max(commonest, 2)
+  frequency =
+    List.filled_by(6, size => combinations.count(cell => cell.found > 0 and cell.rows == size))
+  commonest = [1, 2, 3, 4, 5].max_by(size => (frequency[size], size)) else panic("there are sizes")
+  most = combinations.map(cell => cell.found).max() else panic("there's a combination")
+  wanted = max(min(commonest, most), 2)
   gaps = combinations.filter(cell => cell.found != wanted)
 
   with_tool(() => {

@@ -1,3 +1,4 @@
+import arrays
 import ./fixtures { study_of }
 
 test "readings find their cell, however the rows are ordered" {
@@ -25,3 +26,33 @@ expect study_of(["1 2 | 1 2", "1 2 | 1 2"]).is_complete()
 expect not study_of(["1 | 1", "2 | 2"]).is_complete()
 expect not study_of(["1 2 | 1 2"]).is_complete()
 expect not study_of(["1 2", "1 2"]).is_complete()
+
+type Few = Int where 0 <= it <= 4
+
+// Takes the numbers of readings and of blank rows for each combination of two parts and two
+// inspectors.
+fn study_with(readings: [Few; 4], blanks: [Few; 4]) -> Study {
+  var text = "part,inspector,reading\n"
+  for at, names in ["1,Ana", "1,Ben", "2,Ana", "2,Ben"] {
+    text.add("{names},1\n".repeat(readings[at]) + "{names},\n".repeat(blanks[at]))
+  }
+
+  Study.of(sheet.parse(text))
+}
+
+test "if every combination has the same number of rows, no reading is one too many" (
+  readings: [Few; 4],
+) {
+  if readings.sum() == 0 { return }
+  study = study_with(readings, arrays.map(readings, taken => Few(4 - taken)))
+  expect study.gaps(study.repeats()).all(gap => gap.found < study.repeats())
+}
+
+test "blank rows for combinations that have readings never change whether a study is complete" (
+  drawn: [Few; 4],
+  blanks: [Few; 4],
+) {
+  readings = each(drawn, [drawn[0]; 4])
+  if readings.has(0) { return }
+  expect study_with(readings, blanks).is_complete() == study_with(readings, [0; 4]).is_complete()
+}
