@@ -32,6 +32,7 @@ the colleague with no bias taken out. The ticket's words ask for that only with 
 14. A valid guard band changes no verdict, share, margin, struggle or exit code.
 15. No row with a cell for each heading is silently lost inside another row's cell.
 16. Scatter never gives anyone a usual bias. The cases under "Limits" in README.md are the exceptions.
+17. A blank row for a combination that has readings never changes whether the study is complete.
 
 ## Other rules
 - Shares are of the variance, by two-way random-effects ANOVA. A negative estimate counts as zero.
@@ -47,9 +48,10 @@ the colleague with no bias taken out. The ticket's words ask for that only with 
 - A blank reading wasn't taken. Any other reading that isn't a number stops the run.
 - With semicolons, a sheet is refused if only some readings have a point, and either all of its points
   or all of its commas could mark thousands, as in 998 and 1.002. Otherwise both are decimal marks.
-- Each combination should have the commonest number of readings among those that have any (the
-  larger in a tie, and at least two). One with too many also makes the study incomplete, since no
-  reading is ever dropped.
+- Each combination should have as many readings as the commonest number of rows, blank ones included,
+  among those that have any reading (the larger in a tie). That's never more than the most readings
+  that any has, except that it's at least two. One with too many also makes the study incomplete,
+  since no reading is ever dropped.
 - Names are trimmed, their case matters, and they're shown in order of first appearance.
 - An inspector struggles with a part if their repeats on it scatter far more than their colleagues'
   repeats do, or their average is far from the colleagues' once usual biases are taken out.

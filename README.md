@@ -105,6 +105,9 @@ least two, for each combination. Unless you give both limits, choose parts that 
 production, since the gauge is judged against their spread. NOTES.md has the rules for the verdict and
 for who struggles.
 
+A row with a blank reading is one that's planned. If most combinations have rows for a round that
+someone has begun, its blanks are listed as missing. A round that's blank for everyone is ignored.
+
 `--svg` replaces an earlier picture, and refuses to replace any other file that has something in it.
 
 The exit code is 0 for any verdict, 1 for an incomplete study, 2 for bad input or options, and 3 if
@@ -176,7 +179,7 @@ The rules are numbered as in NOTES.md, which has their full wording.
 |-|-|-|
 | 1. Every reading appears once | Each reading is filed once, under its own part and inspector. No part or inspector is listed twice. | That each reading gets one dot, at its value and above its names. |
 | 2. The shares total 100 | There are four shares, none is negative, and they total exactly 100. A complete study only has none if its total variance is zero. | That each is within a tenth of its source's exact share, and has a bar of that length. |
-| 3. An incomplete study gets no verdict | A study gets a verdict if it's complete, and never otherwise. The gaps are exactly the combinations that don't have the expected number of readings, each listed once. That number is the commonest one, and at least two. | The printed list, and the chart's marks. |
+| 3. An incomplete study gets no verdict | A study gets a verdict if it's complete, and never otherwise. The gaps are exactly the combinations that don't have the expected number of readings, each listed once. That number is the commonest number of rows, blank ones included, but no more than the most readings that any combination has, and at least two. | The printed list, and the chart's marks. |
 | 4. A coarse gauge isn't praised | The verdict is "too coarse" exactly when the repeats are identical in over half of the combinations. Any other verdict follows the thresholds exactly: 10% and 30% of the tolerance with both limits, and otherwise 1% and 9% of the variance. | That equal numbers count as identical however they're written (1.0 and 1.00). |
 | 5. Variation goes to its source | Only that no variance is negative, and that adding, subtracting, multiplying, dividing and comparing sizes are exact. | The rule itself. That the unit, the zero point and the order of the rows change no share or verdict, if no reading is rounded. |
 | 6. Whoever struggles is named | Nothing. | That faults are found when planted in studies of 2 to 10 parts and 2 to 5 inspectors and repeats. That a combination that scatters is compared just when it's clear of the colleagues. That the unit, the zero point, the order of the rows and a steady bias don't change who is named, where or by how much, unless scatter leaves the bias in doubt. |
@@ -190,6 +193,7 @@ The rules are numbered as in NOTES.md, which has their full wording.
 | 14. A guard band changes only the calls | With the same study and limits, any guard band or none gives the same verdict, variances, shares, margin and struggles. | That it doesn't change the exit code, or anything that's shown for a coarse gauge or an incomplete study. |
 | 15. No row is lost inside a cell | Nothing. | That with ditto marks in any columns, the headings included, every row is read or the sheet is refused. |
 | 16. Scatter gives nobody a usual bias | Nothing. | That with scatter and strays crowded into 3,000 small studies, only real differences are reported, at their real size. |
+| 17. A blank row doesn't change whether a study is complete | Given its parts and inspectors, whether a study is complete depends only on how many readings each combination has. | That a blank row is read as a blank, and changes nothing else. |
 
 Rules 6, 8 and 16 can fail as "Limits" says. And someone with no usual bias can be called "closer" on a
 part where they stray, if a colleague also scatters or strays there. REVIEWS.md has examples.

@@ -26,6 +26,7 @@ pub type Sheet {
   pub readonly parts: List<Text>,
   pub readonly inspectors: List<Text>,
   pub readonly readings: List<Reading>,
+  pub readonly blanks: List<(Text, Text)>,  // The part and inspector of each row with no reading.
 }
   claim @parts.all_distinct(name => name) and @inspectors.all_distinct(name => name)
   claim every reading in @readings {
@@ -100,6 +101,7 @@ fn read_rows(text: Str, separator: csv.Separator) -> Sheet {
   reading_at = find_column(headings, :reading)
 
   var parts = Set<Text>(), inspectors = Set<Text>(), readings = List<Reading>()
+  var blanks = List<(Text, Text)>()
   while reader.next() {
     invariant every reading in readings {
       parts.has(reading.part) and inspectors.has(reading.inspector)
@@ -115,13 +117,17 @@ fn read_rows(text: Str, separator: csv.Separator) -> Sheet {
     inspectors.add(inspector)
 
     written = unicode.trim(reader.row[reading_at])
-    if written.is_empty() { continue }
+    if written.is_empty() {
+      blanks.push((part, inspector))
+      continue
+    }
+
     value = parse_value(written, separator) else fail Problem.not_a_number(line, written)
     readings.push(Reading { line, part, inspector, value, written })
   }
 
   round_off_float_error(edit readings)
-  Sheet { parts: parts.keys(), inspectors: inspectors.keys(), readings }
+  Sheet { parts: parts.keys(), inspectors: inspectors.keys(), readings, blanks }
 }
 
 // A lone quote mark, such as a ditto mark, opens a cell that runs on to the next one. That's valid

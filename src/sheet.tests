@@ -165,6 +165,7 @@ test "each row with a value becomes one reading, and each name is listed once" (
   (separator, line_end) = (each(",", ";", "\t", "|"), each("\n", "\r\n"))
   var text = ["part", "inspector", "reading"].join(separator) + line_end
   var parts = List<Text>(), inspectors = List<Text>(), readings = List<Reading>()
+  var blanks = List<(Text, Text)>()
   for row in rows {
     (part, inspector) = (row.part.text, row.inspector.text)
     parts.push_unique(part)
@@ -173,6 +174,8 @@ test "each row with a value becomes one reading, and each name is listed once" (
     if row.tenths is some(tenths) {
       line = text.count("\n") + 1
       readings.push(Reading { line, part, inspector, value: fraction.ratio(tenths, 10), written })
+    } else {
+      blanks.push((part, inspector))
     }
 
     text.add([quote(row.part), quote(row.inspector), written].join(separator) + line_end)
@@ -181,7 +184,7 @@ test "each row with a value becomes one reading, and each name is listed once" (
   if readings.is_empty() {
     expect parse(text) fails :no_readings
   } else {
-    expect parse(text) == Sheet { parts, inspectors, readings }
+    expect parse(text) == Sheet { parts, inspectors, readings, blanks }
   }
 }
 

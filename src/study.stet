@@ -9,6 +9,7 @@ pub type Study {
   pub readonly parts: List<Text>,
   pub readonly inspectors: List<Text>,
   pub readonly reading_count: Size,
+  pub readonly blanks: List<(Text, Text)>,  // The part and inspector of each row with no reading.
   cells: Map<(Text, Text), List<Reading>>,
 }
   // Walking the two lists of names reaches every cell, and reaches it once.
@@ -22,7 +23,7 @@ pub data Gap { part: Size, inspector: Size, found: Size }
 
 pub fn Study.of(sheet: Sheet) -> Study {
   claim result.parts == sheet.parts and result.inspectors == sheet.inspectors
-  claim result.reading_count == sheet.readings.size
+  claim result.reading_count == sheet.readings.size and result.blanks == sheet.blanks
 
   // A cell holds each reading of its own part and inspector once, and no others.
   claim every part: Text {
@@ -58,6 +59,7 @@ pub fn Study.of(sheet: Sheet) -> Study {
     parts: sheet.parts,
     inspectors: sheet.inspectors,
     reading_count: sheet.readings.size,
+    blanks: sheet.blanks,
     cells,
   }
 }
@@ -121,39 +123,70 @@ pub spec fn Study.readings_at(self, part: Int, inspector: Int) -> [Reading] {
   @cells.get((@parts[part], @inspectors[inspector])) else []
 }
 
-// Empty cells aren't kept, so they aren't counted.
-spec fn Study.cells_of_size(self, size: Int) -> Int {
-  @cells.entry_list().count(entry => entry.value.size == size)
+spec fn Study.rows_of(self, names: (Text, Text), cell: [Reading]) -> Int {
+  cell.size + @blanks.count_of(names)
 }
 
-// True if no other size is commoner, or as common and larger.
-spec fn Study.is_commonest(self, size: Int) -> Bool {
-  every _, cell in @cells {
-    (@cells_of_size(cell.size), cell.size) <= (@cells_of_size(size), size)
+// Cells with no reading aren't kept, so they aren't counted.
+spec fn Study.cells_with_rows(self, rows: Int) -> Int {
+  @cells.entry_list().count(entry => @rows_of(entry.key, entry.value) == rows)
+}
+
+// True if no other number of rows is commoner, or as common and larger.
+spec fn Study.is_commonest(self, rows: Int) -> Bool {
+  every names, cell in @cells {
+    other = @rows_of(names, cell)
+    (@cells_with_rows(other), other) <= (@cells_with_rows(rows), rows)
   }
 }
 
-// Returns how many readings each cell should have. The sheet doesn't say, so this is the commonest
-// number, or the larger in a tie, since a reading is likelier to be skipped than added.
+// Returns how many readings each cell should have. The sheet doesn't say, so this goes by its rows,
+// blank ones included. A round that nobody has begun isn't asked for.
 pub fn Study.repeats(self) -> Size {
-  claim result >= 2
-  claim @is_commonest(result) or (result == 2 and @is_commonest(1))
+  claim result == max(2, min(@commonest_rows(), @most_readings()))
 
-  // A study that has the same number of readings everywhere is never asked for another number.
+  // A study that has the same number of readings everywhere is never asked for another number,
+  // whatever blank rows it has.
   claim if @is_balanced() { result == @size_of(0, 0) }
-
-  var cells_by_size = Map<Size, Int>()
-  for _, cell in @cells { cells_by_size.increment(cell.size) }
 
   // Every cell lies under one of the parts and one of the inspectors.
   prove if @is_balanced() {
     every _, cell in @cells { cell.size == @size_of(0, 0) }
   }
 
-  prove every size: Size { (cells_by_size.get(size) else 0) == @cells_of_size(size) }
-  commonest = cells_by_size.entry_list().max_by(entry => (entry.value, entry.key))
-    else return fewest_to_compare
-  max(commonest.key, fewest_to_compare)
+  max(min(@commonest_rows(), @most_readings()), fewest_to_compare)
+}
+
+// A tie goes to the larger number, since a reading is likelier to be skipped than added.
+fn Study.commonest_rows(self) -> Int {
+  claim @is_commonest(result)
+  claim @cells.is_empty() or @cells_with_rows(result) > 0
+
+  var blanks = Map<(Text, Text), Int>()
+  for names in @blanks { blanks.increment(names) }
+
+  prove every names: (Text, Text) { (blanks.get(names) else 0) == @blanks.count_of(names) }
+
+  var cells_by_rows = Map<Int, Int>()
+  for names, cell in @cells {
+    invariant every rows: Int {
+      (cells_by_rows.get(rows) else 0)
+          + _rest.entry_list().count(entry => @rows_of(entry.key, entry.value) == rows)
+        == @cells_with_rows(rows)
+    }
+
+    cells_by_rows.increment(cell.size + (blanks.get(names) else 0))
+  }
+
+  prove every rows: Int { (cells_by_rows.get(rows) else 0) == @cells_with_rows(rows) }
+  cells_by_rows.entry_list().max_by(entry => (entry.value, entry.key))?.key else 0
+}
+
+fn Study.most_readings(self) -> Size {
+  claim every _, cell in @cells { cell.size <= result }
+  claim @cells.is_empty() or @cells.any((_, cell) => cell.size == result)
+
+  @cells.map((_, cell) => cell.size).max() else 0
 }
 
 // Lists the cells that don't have this many readings.
