@@ -835,3 +835,72 @@ test "scatter that's near a colleague, once the usual bias is taken out, isn't c
 
     """
 }
+
+test "the headline doesn't ask for trust in calls by a guard band below the margin" {
+  rows: List<Text> = [
+    "4.1 4.2 4.0 | 4.1 4.0 5.1",
+    "3.0 3.1 3.2 | 3.1 3.2 3.0",
+    "6.4 6.5 6.6 | 6.5 6.6 6.4",
+    "3.6 3.7 3.5 | 3.5 3.6 3.7",
+  ]
+  expect report_against("2", "5", rows, guard: "0.5") == """
+    Where the variation comes from: 4 parts, 2 inspectors, 24 readings
+
+    Unacceptable: fix the measuring. The guard band doesn't cover its error.
+    Gauge R&R takes 47.0% of the tolerance. Up to 10% is acceptable, and up to 30%
+    is marginal. Measuring accounts for 2.4% of the variance (gauge R&R is 15.5% of
+    the standard deviation).
+
+    Source        Share  Std dev
+    Parts         97.6%    1.499  real differences between parts
+    Inspectors     0.0%    0.000  some read higher than others
+    Interaction    0.0%    0.000  disagreement on particular parts
+    Repetition     2.4%    0.235  noise in the gauge
+    Total        100.0%    1.517
+
+    Ben's repeats on part 1 scatter widely, over a range of 1.1.
+
+    Limits: 2 to 5. A reading can be off by 0.704. The calls use a guard band of
+    0.5.
+
+    Part  Average  Call
+    1       4.250  in doubt
+    2       3.100  good
+    3       6.500  too high
+    4       3.600  good
+
+    """
+
+  // The margin is 0.70356, and only rounds to 0.704.
+  expect report_against("2", "5", rows, guard: "0.7035").contains("doesn't cover its error")
+  expect report_against("2", "5", rows, guard: "0.7036").contains("trust only the clear calls")
+}
+
+test "a guard band of exactly the margin covers the error" {
+  rows: List<Text> = ["12 13 14 | 12 13 14", "17 18 19 | 17 18 19", "23 24 25 | 23 24 25"]
+  expect report_against("10", "20", rows, guard: "3") == """
+    Where the variation comes from: 3 parts, 2 inspectors, 18 readings
+
+    Unacceptable: fix the measuring, and trust only the clear calls.
+    Gauge R&R takes 60.0% of the tolerance. Up to 10% is acceptable, and up to 30%
+    is marginal. Measuring accounts for 3.2% of the variance (gauge R&R is 17.9% of
+    the standard deviation).
+
+    Source        Share  Std dev
+    Parts         96.8%    5.508  real differences between parts
+    Inspectors     0.0%    0.000  some read higher than others
+    Interaction    0.0%    0.000  disagreement on particular parts
+    Repetition     3.2%    1.000  noise in the gauge
+    Total        100.0%    5.598
+
+    No inspector stands out on any particular part.
+
+    Limits: 10 to 20. A reading can be off by 3.00. The calls use a guard band of 3.
+
+    Part  Average  Call
+    1       13.00  good
+    2       18.00  in doubt
+    3       24.00  too high
+
+    """
+}
