@@ -813,7 +813,7 @@ test "each part gets the call that its readings call for, unless the gauge is to
 
 type GuardWidth = Int where 0 <= it <= 60
 
-test "a guard band takes the margin's place in the calls, and changes nothing else" (
+test "a guard band takes the margin's place in the calls, and changes nothing else but the advice" (
   mix: Mix,
   bounds: Bounds,
   guard: GuardWidth,
@@ -842,7 +842,22 @@ test "a guard band takes the margin's place in the calls, and changes nothing el
 
     expect output.exit_code == plain.exit_code and output.picture.bars() == plain.picture.bars()
     expect output.picture.flags("struggle") == plain.picture.flags("struggle")
-    for at in 0..4 { expect output.section(at) == plain.section(at) }
+    for at in [0, 2, 3] { expect output.section(at) == plain.section(at) }
+    expect output.section(1)[1..] == plain.section(1)[1..]
+
+    (square, scale) = squared_margin(grid)
+    if plain.section(1)[0].starts_with("Unacceptable") and guard * guard * scale < square {
+      expect output.headline("unacceptable")
+        == "Unacceptable: fix the measuring. The guard band doesn't cover its error."
+    } else {
+      expect output.section(1)[0] == plain.section(1)[0]
+    }
+
+    // A call that's to be trusted is one that the margin would give too.
+    if output.report.contains("trust") or output.picture.words().contains("trust") {
+      expect output.calls().all(call => call.ends_with("in doubt") or plain.calls().has(call))
+    }
+
     for at, row in plain.section(5) {
       expect output.section(5)[at].words().get(1) == row.words().get(1)
     }

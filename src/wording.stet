@@ -20,15 +20,23 @@ pub fn size(study: Study) -> Text {
   "{parts}, {inspectors}, {readings}"
 }
 
+const trust_clear_calls = "Unacceptable: fix the measuring, and trust only the clear calls."
+
 pub fn headline(analysis: Analysis?) -> Str {
+  // Nobody is told to trust calls that go by less than a reading can be off.
+  claim if result == trust_clear_calls
+      and analysis?.calls is some(calls)
+      and analysis?.limits.guard_band is some(band) {
+    calls.margin.is_cleared_by(band.width.exact())
+  }
+
   found = analysis else return "Incomplete: this study can't judge the gauge yet."
   match found.verdict {
     :acceptable if found.limits.tolerance() is not none =>
       "Acceptable: the measuring can tell good parts from bad."
     :acceptable => "Acceptable: the measuring can tell these parts apart."
     :marginal => "Marginal: don't rely on the measuring for close calls."
-    :unacceptable if not found.limits.is_empty() =>
-      "Unacceptable: fix the measuring, and trust only the clear calls."
+    :unacceptable if not found.limits.is_empty() => trust_clear_calls
     :unacceptable => "Unacceptable: fix the measuring before rejecting any parts."
     :too_coarse => "Too coarse: the gauge's repeatability is unknown."
   }
