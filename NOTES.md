@@ -1,11 +1,6 @@
 # Notes
 
 ## Open questions
-Should a guard band overrule rule 11? Its ticket calls a part by the average alone, and doesn't name
-that rule, so the rule is kept: a part with readings on both sides of a limit is in doubt, even if its
-average clears the guard band. With `--upper 5 --guard 0.5`, readings of 4.0, 4.1, 4.2 and 5.1 are in
-doubt, where the ticket's words would make them good. The smaller the band, the more parts this affects.
-
 Is one steady part enough for a usual bias? If two inspectors are both steady on just one part, a stray
 there passes for a bias, and would get them both named on every part where scattered readings agree.
 Rules 6 and 16 forbid that, so there a combination that scatters is compared only if it's also clear of
@@ -25,7 +20,7 @@ the colleague with no bias taken out. The ticket's words ask for that only with 
 9. Nobody is blamed for ordinary scatter just because a colleague is unvarying.
 10. Nobody is said to read a part higher or lower when all the inspectors' averages on it are equal.
 11. No part is called good if any of its readings is outside the limits, or too low or too high
-    unless all are beyond that limit. A long reading counts as it's rounded.
+    unless all are beyond that limit. A long reading counts as it's rounded. No guard band overrules this.
 12. A coarse gauge or an incomplete study never gets a part called.
 13. Changing the unit or zero point of readings and limits alike changes no call or verdict, unless a
     long reading is rounded. Any guard band has to change its unit with them.
@@ -89,6 +84,8 @@ the colleague with no bias taken out. The ticket's words ask for that only with 
   all its readings are beyond it. Any other part is in doubt.
 - A guard band takes the margin's place in the calls, whether it's smaller or larger. It's read and
   shown like a limit, and is zero or more (-0 is zero).
+- If the verdict is unacceptable and the guard band is smaller than the unrounded margin, the headline
+  says that the band doesn't cover the error, in place of "trust only the clear calls".
 - A guard band that isn't a number, is negative or comes without a limit is a bad option, whatever the
   study. A valid one changes nothing in the report or picture of a coarse gauge or an incomplete study.
 - The margin is shown to three significant digits (0.09996 as 0.100), or whole if it has more before

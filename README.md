@@ -65,7 +65,10 @@ The calls then go by it in place of the margin, whether it's smaller or larger, 
     2     24.9687  good
 
 A part with readings on both sides of a limit is still in doubt, even with `--guard 0`. The verdict
-and the margin stay as they were.
+and the margin stay as they were. But if the verdict is unacceptable and the guard band is smaller than
+the margin, as it is here, even the clear calls could be wrong, and the headline is
+
+    Unacceptable: fix the measuring. The guard band doesn't cover its error.
 
 ## Unvarying inspectors
 An inspector is unvarying if their repeats are identical on every part, while the repeats vary in
@@ -134,8 +137,8 @@ the output couldn't be written.
 - The picture needs a file of its own. With `--svg /dev/stdout`, the report follows it and spoils it.
 - The margin only covers the error that the study shows. If the gauge reads everything too high, so
   that it needs calibrating, the calls can be wrong.
-- A guard band below the margin calls parts that the measuring can't be sure of, even if the verdict
-  is unacceptable.
+- A guard band below the margin calls parts that the measuring can't be sure of, whatever the verdict.
+  The headline only warns of that if it's unacceptable.
 - Long readings are rounded and limits aren't, so 10.299999999999999 is within a lower limit of 10.3.
   Give the limits as the drawing has them, with no float error of their own.
 
@@ -171,7 +174,7 @@ tested, for every rule:
   of 5.0000000000001 can count as within an upper limit of 5.
 - The formulas for the four variances and for each part's average. The variances are checked against
   the hand method and a textbook example. The shares, the verdict and the calls rest on these figures.
-- Everything that's printed or drawn, and the exit code.
+- Everything that's printed or drawn, and the exit code, apart from the choice of headline in rule 14.
 
 The rules are numbered as in NOTES.md, which has their full wording.
 
@@ -190,7 +193,7 @@ The rules are numbered as in NOTES.md, which has their full wording.
 | 11. No call goes against a reading | Whatever the guard band, a good part has no reading outside the limits, and one that's too low or too high has all of them beyond that limit. Each part gets exactly the call that NOTES.md defines, by the margin or the guard band. | That each call is shown by the right part, and the chart's lines, shading and scale. |
 | 12. A coarse or incomplete study gets no calls | Every part is called if the study is complete, there's a limit and the gauge isn't too coarse. Otherwise none is. | That none is shown otherwise. |
 | 13. The unit changes no call | Nothing. | That moving readings and limits to another unit and zero point changes no call or verdict, with or without a guard band in that unit. |
-| 14. A guard band changes only the calls | With the same study and limits, any guard band or none gives the same verdict, variances, shares, margin and struggles. | That it doesn't change the exit code, or anything that's shown for a coarse gauge or an incomplete study. |
+| 14. A guard band changes no verdict | With the same study and limits, any guard band or none gives the same verdict, variances, shares, margin and struggles. The headline that's chosen is never "trust only the clear calls" if the band is below the margin. | That the headline is otherwise the right one. That the band doesn't change the exit code, or anything that's shown for a coarse gauge or an incomplete study. |
 | 15. No row is lost inside a cell | Nothing. | That with ditto marks in any columns, the headings included, every row is read or the sheet is refused. |
 | 16. Scatter gives nobody a usual bias | Nothing. | That with scatter and strays crowded into 3,000 small studies, only real differences are reported, at their real size. |
 | 17. A blank row doesn't change whether a study is complete | Given its parts and inspectors, whether a study is complete depends only on how many readings each combination has. | That a blank row is read as a blank, and changes nothing else. |

@@ -36,10 +36,18 @@ pub fn headline(analysis: Analysis?) -> Str {
       "Acceptable: the measuring can tell good parts from bad."
     :acceptable => "Acceptable: the measuring can tell these parts apart."
     :marginal => "Marginal: don't rely on the measuring for close calls."
+    :unacceptable if is_guard_band_below_margin(found) =>
+      "Unacceptable: fix the measuring. The guard band doesn't cover its error."
     :unacceptable if not found.limits.is_empty() => trust_clear_calls
     :unacceptable => "Unacceptable: fix the measuring before rejecting any parts."
     :too_coarse => "Too coarse: the gauge's repeatability is unknown."
   }
+}
+
+fn is_guard_band_below_margin(analysis: Analysis) -> Bool {
+  analysis.limits.guard_band is some(band)
+    and analysis.calls is some(calls)
+    and not calls.margin.fits_between(fraction.zero, band.width)
 }
 
 pub fn explanation(study: Study, analysis: Analysis?) -> Text {
