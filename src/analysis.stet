@@ -237,7 +237,6 @@ fn measuring_exceeds(variances: Variances, percent: Int) -> Bool {
   limit = total.mul(share)
   spec exact_share = Ratio { numerator: percent, denominator: 100 }
   spec exact_limit = variances.exact_total().times(exact_share)
-  proof exact.products_are_equal(total.exact(), share.exact(), variances.exact_total(), exact_share)
   proof exact.equals_chains(limit.exact(), total.exact().times(share.exact()), exact_limit)
   measuring.exceeds(limit)
 }
