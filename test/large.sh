@@ -53,3 +53,22 @@ awk 'BEGIN {
 test "$(grep -c -e 'reads ' -e scatter report)" = 1
 grep -q "^Ann's repeats are identical on every part" report
 grep -q "^Ben's repeats on part 77 scatter" report
+
+# The first study again, with scatter that's far off on one part, and a fifth round that's all blank.
+awk -F, -v OFS=, '
+  $1 == 88 && $2 == "I5" { $3 += 5000 + 100 * (NR % 4) }
+  { print }
+  NR > 1 && NR % 4 == 1 { print $1, $2, "" }
+' large.csv > planned.csv
+
+"$PROGRAM" planned.csv > report
+test "$(grep -c -e 'reads ' -e scatter report)" = 3
+grep -A1 "^I5's repeats on part 88 scatter" report | grep -q '^I5 reads part 88 higher'
+
+# Once that round has begun, the rest of it is missing.
+sed '6s/$/3/' planned.csv > begun.csv
+code=0
+"$PROGRAM" begun.csv > report || code=$?
+test "$code" = 1
+test "$(grep -c '4 of 5 *1 missing$' report)" = 49999
+test "$(grep -c 'too many' report)" = 0
