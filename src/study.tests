@@ -1,4 +1,3 @@
-import arrays
 import ./fixtures { study_of }
 
 test "readings find their cell, however the rows are ordered" {
@@ -31,7 +30,7 @@ type Few = Int where 0 <= it <= 4
 
 // Takes the numbers of readings and of blank rows for each combination of two parts and two
 // inspectors.
-fn study_with(readings: [Few; 4], blanks: [Few; 4]) -> Study {
+fn study_with(readings: [Few; 4], blanks: [Few]) -> Study {
   var text = "part,inspector,reading\n"
   for at, names in ["1,Ana", "1,Ben", "2,Ana", "2,Ben"] {
     text.add("{names},1\n".repeat(readings[at]) + "{names},\n".repeat(blanks[at]))
@@ -44,7 +43,7 @@ test "if every combination has the same number of rows, no reading is one too ma
   readings: [Few; 4],
 ) {
   if readings.sum() == 0 { return }
-  study = study_with(readings, arrays.map(readings, taken => Few(4 - taken)))
+  study = study_with(readings, readings.map(taken => Few(4 - taken)))
   expect study.gaps(study.repeats()).all(gap => gap.found < study.repeats())
 }
 
