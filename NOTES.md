@@ -6,6 +6,10 @@ there passes for a bias, and would get them both named on every part where scatt
 Rules 6 and 16 forbid that, so there a combination that scatters is compared only if it's also clear of
 the colleague with no bias taken out. The ticket's words ask for that only with biases taken out.
 
+May a steady bias change who is named, where scatter leaves a tie? If Ben is level with a colleague on
+two steady parts and 20 higher on the other two, either pair could show his bias. Rule 16 picks the pair
+where they agree. If he really does read 20 high, the wrong two parts are named.
+
 ## Rules that must always hold
 1. Every reading appears once, under its own part and inspector.
 2. The printed shares total one hundred, and none is negative.
@@ -20,7 +24,8 @@ the colleague with no bias taken out. The ticket's words ask for that only with 
 9. Nobody is blamed for ordinary scatter just because a colleague is unvarying.
 10. Nobody is said to read a part higher or lower when all the inspectors' averages on it are equal.
 11. No part is called good if any of its readings is outside the limits, or too low or too high
-    unless all are beyond that limit. A long reading counts as it's rounded. No guard band overrules this.
+    unless all are beyond that limit. A long reading counts as it's rounded. No guard band overrules
+    this.
 12. A coarse gauge or an incomplete study never gets a part called.
 13. Changing the unit or zero point of readings and limits alike changes no call or verdict, unless a
     long reading is rounded. Any guard band has to change its unit with them.
@@ -64,8 +69,9 @@ the colleague with no bias taken out. The ticket's words ask for that only with 
 - A combination whose repeats scatter never counts towards a usual bias. It's compared only if, with
   usual biases taken out, its readings are all above or all below every colleague's on that part by more
   than twice its own range. It can then get two sentences, scatter first, and its flag has both numbers.
-- One who scatters has no usual bias unless they and the steadiest inspector are both steady on three
-  parts, or on one if there are two inspectors. They're then neither compared nor compared with.
+- One who scatters has a usual bias only if they and the steadiest inspector are both steady on three
+  parts, or on one if there are two inspectors. Without one, they aren't compared on any part, and a
+  colleague who scatters needn't be clear of their readings.
 - An inspector's usual bias is their median difference from one colleague, on the parts where both
   are steady. Of the first three by name who can be compared, it's whichever leaves the least
   disagreement. Two who have too few such parts are each measured against the steadiest inspector.

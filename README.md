@@ -120,6 +120,8 @@ the output couldn't be written.
 - A cell can't hold both a line break and as many separators as divide the headings, or more. A lone
   `"`, typed as a ditto mark, joins rows into just such a cell, so the sheet is refused, with the line
   where that row starts. If it really is a note, put it on one line or take out some separators.
+  A row with a ditto mark needs all of its cells: if it's short, it can still take in the next row
+  unnoticed, since that looks just like a note of two lines.
 - If every reading is the same, there are no shares, since there's no variation to divide. The gauge
   is called too coarse.
 - An incomplete study gets no shares either, since the formulas assume equal numbers of readings. It
@@ -194,12 +196,12 @@ The rules are numbered as in NOTES.md, which has their full wording.
 | 12. A coarse or incomplete study gets no calls | Every part is called if the study is complete, there's a limit and the gauge isn't too coarse. Otherwise none is. | That none is shown otherwise. |
 | 13. The unit changes no call | Nothing. | That moving readings and limits to another unit and zero point changes no call or verdict, with or without a guard band in that unit. |
 | 14. A guard band changes no verdict | With the same study and limits, any guard band or none gives the same verdict, variances, shares, margin and struggles. The headline that's chosen is never "trust only the clear calls" if the band is below the margin. | That the headline is otherwise the right one. That the band doesn't change the exit code, or anything that's shown for a coarse gauge or an incomplete study. |
-| 15. No row is lost inside a cell | Nothing. | That with ditto marks in any columns, the headings included, every row is read or the sheet is refused. |
+| 15. No row is lost inside a cell | Nothing. | That if every row has all of its cells, then with ditto marks in any of them, the headings included, every row is read or the sheet is refused. |
 | 16. Scatter gives nobody a usual bias | Nothing. | That with scatter and strays crowded into 3,000 small studies, only real differences are reported, at their real size. |
 | 17. A blank row doesn't change whether a study is complete | Given its parts and inspectors, whether a study is complete depends only on how many readings each combination has. | That a blank row is read as a blank, and changes nothing else. |
 
-Rules 6, 8 and 16 can fail as "Limits" says. And someone with no usual bias can be called "closer" on a
-part where they stray, if a colleague also scatters or strays there. REVIEWS.md has examples.
+Rules 6, 8, 15 and 16 can fail as "Limits" says. And someone with no usual bias can be called "closer" on
+a part where they stray, if a colleague also scatters or strays there. REVIEWS.md has examples.
 
 Numbers are kept as fractions, and reduced by a library's greatest common divisor, which isn't proved.
 That it divides exactly is checked on every call. That it's the greatest, which is what makes equal
