@@ -243,3 +243,12 @@ test "a note is refused just if it has a line break, and a row's worth of the sh
 // The joined row would otherwise be skipped as blank, or be said to have too many cells.
 expect parse("part\tinspector\treading\n1\tAna\t2\n\t\t\"\n\t\t\"\n") fails :joined_rows(3)
 expect parse("part,inspector,reading,note\n1,Ana,1,\"\n1,Ana,2,\n\",Ana,3,\n") fails :joined_rows(2)
+
+// Each pair of lines makes one row of seven cells, and no cell has more than two separators.
+test "a ditto mark in the headings can't raise their number, and so get joined rows read" {
+  expect parse(
+    "part,inspector,reading,,\"\n1,Ana,\",,\n1,Ana,2,\",\n1,\",3,,\n"
+  ) fails :joined_rows(1)
+}
+
+expect parse("part,inspector,reading,\"note,\nif any\n\"\n1,Ana,2,ok\n").readings.size == 1
