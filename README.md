@@ -120,8 +120,9 @@ the output couldn't be written.
 - A cell can't hold both a line break and as many separators as divide the headings, or more. A lone
   `"`, typed as a ditto mark, joins rows into just such a cell, so the sheet is refused, with the line
   where that row starts. If it really is a note, put it on one line or take out some separators.
-  A row with a ditto mark needs all of its cells: if it's short, it can still take in the next row
-  unnoticed, since that looks just like a note of two lines.
+  A heading that runs from one lone `"` to another on a later line is refused whatever it holds. A row
+  with a ditto mark needs all of its cells: if it's short, it can still take in the next row unnoticed,
+  since that looks just like a note of two lines.
 - If every reading is the same, there are no shares, since there's no variation to divide. The gauge
   is called too coarse.
 - An incomplete study gets no shares either, since the formulas assume equal numbers of readings. It

@@ -96,6 +96,12 @@ fn read_rows(text: Str, separator: csv.Separator) -> Sheet {
   if not reader.next() { fail Problem.no_readings }
   headings = copy reader.row
   check_not_joined(reader, headings.size, separator)
+
+  // Headings that have taken in part of a row would set the bar too high for that check.
+  if headings.any(heading => is_between_ditto_marks(heading, separator)) {
+    fail Problem.joined_rows(reader.line)
+  }
+
   part_at = find_column(headings, :part)
   inspector_at = find_column(headings, :inspector)
   reading_at = find_column(headings, :reading)
@@ -139,6 +145,12 @@ fn check_not_joined(reader: csv.Reader, columns: Size, separator: csv.Separator)
       fail Problem.joined_rows(reader.line)
     }
   }
+}
+
+// True if the cell has several lines, and each of its quote marks stood alone in a cell of one.
+fn is_between_ditto_marks(cell: Str, separator: csv.Separator) -> Bool {
+  cell.has('\n')
+    and [cell[0], cell[cell.size - 1]].all(byte => byte == separator or byte is '\r' | '\n')
 }
 
 fn find_column(headings: [Text], column: Column) -> Size {
