@@ -747,3 +747,10 @@ test "a stray on the only steady part gets nobody named where scattered readings
   )
   expect found_in([[[0, 1], first], [[0, 1], second], [[0, 1], [-50, 50]]]) == expected
 }
+
+test "a copied reading in the middle doesn't get the colleague who measures named" {
+  shape = Shape { parts: 3, inspectors: 3, repeats: 5, seed: 13 }
+  var grid = with_copiers(shape.calm_grid(), 1)
+  for edit value in grid[1][1] { value += 5000 }
+  expect found_in(grid) == "1/1 strays"
+}
