@@ -754,3 +754,18 @@ test "a copied reading in the middle doesn't get the colleague who measures name
   for edit value in grid[1][1] { value += 5000 }
   expect found_in(grid) == "1/1 strays"
 }
+
+// The limit is the one for fair studies.
+test "a stray beside a colleague who copies raises no more alarms against those who measure" {
+  set_time_limit(120s)
+  (inspectors, repeats) = each((3, 6), (3, 10), (4, 10))
+  var alarms = 0
+  for seed in 0..1000 {
+    var grid = with_copiers(fair_grid(seed, inspectors, parts: 5, repeats: repeats), 1)
+    for edit value in grid[2][1] { value += 5000 }
+    found = find(study_of(rows_of(grid, value => "{value}")))
+    if found.any(it => it.kind != :scatters and it.inspector > 1) { alarms += 1 }
+  }
+
+  expect alarms <= 17
+}
