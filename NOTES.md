@@ -63,7 +63,8 @@ where they agree. If he really does read 20 high, the wrong two parts are named.
 - An inspector is judged against their own other parts also when some colleagues are unvarying and
   all of the rest scatter on every part.
 - An unvarying inspector's average counts as a single reading, so it has to be further off to be far.
-  So does everyone's on a part where at least half of those compared are unvarying.
+  So does everyone's on a part where at least half of those compared are unvarying, or where a middle
+  average is an unvarying inspector's alone.
 - When the inspectors on a part split evenly, as two who disagree do, all are named, and either side
   may be right. If most of them stray the same way, it's the rest who are named.
 - A combination whose repeats scatter never counts towards a usual bias. It's compared only if, with

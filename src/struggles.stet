@@ -186,9 +186,7 @@ fn find_strays(
     compared = steady_averages.compared_on(study, part, biases)
     if compared.size < 2 { continue }
     averages = compared.filter_map(at => row[at].sub(try biases[at]))
-
-    // If half of the inspectors copy, the middle average may be one of theirs.
-    is_middle_copied = 2 * compared.count(inspector => copiers.has(inspector)) >= compared.size
+    is_middle_copied = may_have_copied_middle(averages, compared.map(at => copiers.has(at)))
     consensus = yardstick.consensus(averages, noise, is_middle_copied)
     var colleagues = List<Fraction>()  // Most parts have no stray, and never need these.
     for at, inspector in compared {
@@ -211,6 +209,15 @@ fn find_strays(
   }
 
   found
+}
+
+// The middle average is often a copied one if half of the inspectors copy. But even if just one
+// does, a colleague's stray can leave theirs in the middle.
+fn may_have_copied_middle(averages: [Fraction], is_copied: [Bool]) -> Bool {
+  if not is_copied.has(true) { return false }
+  measured = positions(averages.size).filter(at => not is_copied[at]).map(at => averages[at])
+  (low, high) = statistics.middles(averages)
+  2 * measured.size <= averages.size or not measured.has(low) or not measured.has(high)
 }
 
 // Returns the inspectors whose averages on this part can be compared. Repeats that scatter only say
