@@ -1,15 +1,5 @@
 # Notes
 
-## Open questions
-Is one steady part enough for a usual bias? If two inspectors are both steady on just one part, a stray
-there passes for a bias, and would get them both named on every part where scattered readings agree.
-Rules 6 and 16 forbid that, so there a combination that scatters is compared only if it's also clear of
-the colleague with no bias taken out. The ticket's words ask for that only with biases taken out.
-
-May a steady bias change who is named, where scatter leaves a tie? If Ben is level with a colleague on
-two steady parts and 20 higher on the other two, either pair could show his bias. Rule 16 picks the pair
-where they agree. If he really does read 20 high, the wrong two parts are named.
-
 ## Rules that must always hold
 1. Every reading appears once, under its own part and inspector.
 2. The printed shares total one hundred, and none is negative.
@@ -70,14 +60,15 @@ where they agree. If he really does read 20 high, the wrong two parts are named.
 - A combination whose repeats scatter never counts towards a usual bias. It's compared only if, with
   usual biases taken out, its readings are all above or all below every colleague's on that part by more
   than twice its own range. It can then get two sentences, scatter first, and its flag has both numbers.
+  If two inspectors are both steady on just one part, it has to be that clear with the biases left in too.
 - One who scatters has a usual bias only if they and the steadiest inspector are both steady on three
   parts, or on one if there are two inspectors. Without one, they aren't compared on any part, and a
   colleague who scatters needn't be clear of their readings.
 - An inspector's usual bias is their median difference from one colleague, on the parts where both
   are steady. Of the first three by name who can be compared, it's whichever leaves the least
   disagreement. Two who have too few such parts are each measured against the steadiest inspector.
-- If scatter leaves a pair's two middle differences far apart, and one of them isn't far from zero,
-  that one is the bias. Otherwise the parts where nobody scatters decide, if there are three or more.
+- If scatter leaves a pair's two middle differences far apart, the tie goes to the side where the pair
+  agree, which is the one that isn't far from zero. Otherwise the parts where nobody scatters decide, if there are three or more.
 - A steady bias doesn't change who is named, where or by how much, as long as the gauge's step comes
   out the same, except where scatter leaves the bias in doubt and agreement settles it. It can change
   whether they're said to be closer than usual.
