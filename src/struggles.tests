@@ -1,4 +1,5 @@
 import random
+import ./chance { gauge_step }
 import ./fixtures { Count, Grid, csv_of, rows_of, shuffled, study_of }
 import ./sheet
 
@@ -469,7 +470,7 @@ test "of equally steady inspectors, the same one is the reference in any order o
   seed: u64,
 ) {
   study = Study.of(sheet.parse(shuffled(csv_of(["1 2 | 1 2 | 1 2", "1 2 | 1 2 | 1 2"]), seed)))
-  steady: List<List<Fraction?>> = study.map_cells(values => some(variance(values)))
+  steady: List<List<Fraction?>> = study.map_cells(values => some(mean(values)))
   expect study.inspectors[steadiest_inspector(study, steady)] == "Ana"
 }
 
