@@ -4,30 +4,46 @@ import ./chance { Noise, Pool, Yardstick }
 import ./fraction { Fraction }
 import ./statistics { range, variance }
 import ./study { Study }
+import ./unvarying
 
 data Cell { variance: Fraction, is_steady: Bool = true }
 
 pub type Scatter {
   rows: List<List<Cell>>,  // There's one for each part.
   yardstick: Yardstick,
-  pub readonly unvarying: Set<Size>,  // These inspectors' repeats would understate the noise.
+  unvarying: Set<Size>,  // These inspectors' repeats would understate the noise.
+  pub readonly cells: List<(Size, Size)> = [],  // The part and inspector of each that scatters.
 }
 
-pub fn find(study: Study, take unvarying: Set<Size>) -> Scatter {
-  rows = study.map_cells(values => Cell { variance: variance(values) })
-  var scatter = Scatter { rows, yardstick: Yardstick.of(study), unvarying }
+pub fn Scatter.of(study: Study) -> Scatter {
+  var scatter = Scatter {
+    rows: study.map_cells(values => Cell { variance: variance(values) }),
+    yardstick: Yardstick.of(study),
+    unvarying: Set.of(unvarying.find(study)),
+  }
 
   // One wild cell can hide a milder one, so look again until there are no more.
   loop {
     found = scatter.wide_cells(study)
     if found.is_empty() { return scatter }
     for (part, inspector) in found { scatter.rows[part][inspector].is_steady = false }
+    scatter.cells.append(found)
   }
 }
 
 pub fn Scatter.is_steady(self, part: Size, inspector: Size) -> Bool {
   @rows[part][inspector].is_steady
 }
+
+// True if nobody scatters on this part.
+pub fn Scatter.is_calm(self, part: Size) -> Bool { @rows[part].all(cell => cell.is_steady) }
+
+// Returns on how many parts this inspector scatters.
+pub fn Scatter.count_for(self, inspector: Size) -> Int {
+  @rows.count(row => not row[inspector].is_steady)
+}
+
+pub fn Scatter.is_unvarying(self, inspector: Size) -> Bool { @unvarying.has(inspector) }
 
 pub fn Scatter.noise(self) -> Noise {
   Noise { yardstick: @yardstick, pool: Pool.of(@noise_variances()) }
@@ -38,7 +54,7 @@ fn Scatter.noise_variances(self) -> List<Fraction> {
   var variances = List<Fraction>()
   for row in @rows {
     for inspector, cell in row {
-      if cell.is_steady and not @unvarying.has(inspector) { variances.push(cell.variance) }
+      if cell.is_steady and not @is_unvarying(inspector) { variances.push(cell.variance) }
     }
   }
 
@@ -58,7 +74,7 @@ fn Scatter.wide_cells(self, study: Study) -> List<(Size, Size)> {
   everyone = if wild is none { all } else { pool_below(wild, variances) }
   var found = List<(Size, Size)>()
   for inspector in 0..study.inspectors.size {
-    if @unvarying.has(inspector) { continue }
+    if @is_unvarying(inspector) { continue }
     own = pool_below(wild, @steady_variances_of(inspector))
     colleagues = everyone.without(own)
 

@@ -2,6 +2,7 @@ import random
 import ./chance { gauge_step }
 import ./fixtures { Count, Grid, csv_of, rows_of, shuffled, study_of }
 import ./sheet
+import ./study { positions }
 
 // Nobody struggles here. The noise has a standard deviation of 10, and the biases are far larger.
 fn fair_grid(seed: Int, inspectors: Size = 3, parts: Size = 6, repeats: Size = 3) -> Grid {
@@ -117,9 +118,9 @@ test "noise and steady bias raise each kind of alarm in about 1% of studies" {
 }
 
 // The first few inspectors write down their first reading for every repeat.
-fn with_copiers(take grid: Grid, copiers: Size) -> Grid {
+fn with_unvarying(take grid: Grid, unvarying_count: Size) -> Grid {
   for edit row in grid {
-    for edit cell in row[..copiers] { cell = List.filled(cell.size, cell[0]) }
+    for edit cell in row[..unvarying_count] { cell = List.filled(cell.size, cell[0]) }
   }
 
   grid
@@ -129,7 +130,7 @@ fn with_copiers(take grid: Grid, copiers: Size) -> Grid {
 // count against anyone either.
 test "inspectors who copy raise no more alarms, against their colleagues or themselves" {
   set_time_limit(120s)
-  (copiers, inspectors, parts, repeats) = each(
+  (unvarying_count, inspectors, parts, repeats) = each(
     (1, 2, 3, 3),
     (1, 2, 10, 3),
     (1, 2, 5, 2),
@@ -140,7 +141,7 @@ test "inspectors who copy raise no more alarms, against their colleagues or them
   )
   var scatters = 0, strays = 0
   for seed in 0..2000 {
-    grid = with_copiers(fair_grid(seed, inspectors, parts, repeats), copiers)
+    grid = with_unvarying(fair_grid(seed, inspectors, parts, repeats), unvarying_count)
     found = find(study_of(rows_of(grid, value => "{value}")))
     if found.any(it => it.kind == :scatters) { scatters += 1 }
     if found.any(it => it.kind != :scatters) { strays += 1 }
@@ -175,7 +176,8 @@ test "a moderate struggle is nearly always found beside a colleague who copies" 
   inspectors = each(2, 3)
   var strays = 0, scatters = 0
   for seed in 0..500 {
-    var strayed = with_copiers(fair_grid(seed, inspectors, parts: 10), 1), scattered = copy strayed
+    var strayed = with_unvarying(fair_grid(seed, inspectors, parts: 10), 1)
+    var scattered = copy strayed
     for edit value in strayed[4][1] { value += 90 }
     scattered[4][1][0] += 110
     if found_in(strayed).contains(if inspectors == 2 { "4/1 disagrees" } else { "4/1 strays" }) {
@@ -348,19 +350,20 @@ test "wild readings on any of an inspector's parts get nobody else named" (
   expect found_in(grid) == expected.join(", ")
 }
 
-// More copiers than this would be most of the colleagues, and a sign of a coarse gauge.
-fn Shape.copiers(self, drawn: u8) -> Size { 1 + Int(drawn) % (@inspectors / 2) }
+// More unvarying inspectors than this would be most of the colleagues, and a sign of a coarse
+// gauge.
+fn Shape.unvarying_count(self, drawn: u8) -> Size { 1 + Int(drawn) % (@inspectors / 2) }
 
 test "beside colleagues who copy, just the wild readings are named for scatter" (
   shape: Shape,
   drawn: u8,
   faults: WildReadings,
 ) {
-  copiers = shape.copiers(drawn)
-  measurers = shape.inspectors - copiers
-  var grid = with_copiers(shape.calm_grid(), copiers), wild = Set<(Size, Size)>()
+  unvarying_count = shape.unvarying_count(drawn)
+  measurers = shape.inspectors - unvarying_count
+  var grid = with_unvarying(shape.calm_grid(), unvarying_count), wild = Set<(Size, Size)>()
   for fault in faults.first_items(shape.parts * measurers / 2) {
-    (part, inspector) = (fault.cell(shape).0, copiers + Int(fault.inspector) % measurers)
+    (part, inspector) = (fault.cell(shape).0, unvarying_count + Int(fault.inspector) % measurers)
     if wild.add((part, inspector)) { grid[part][inspector][0] += 10 * fault.amount() }
   }
 
@@ -378,7 +381,7 @@ test "a copied reading that's within the colleagues' spread isn't a stray" {
 }
 
 test "a wild reading is found when one colleague copies, and the other scatters everywhere" {
-  var grid = with_copiers(fair_grid(1), 1)
+  var grid = with_unvarying(fair_grid(1), 1)
   for edit row in grid { row[1][0] += 9000 }
   grid[2][2][0] += 200
   expect found_in(grid).count("/1 scatters") == 6 and found_in(grid).count("/2 scatters") == 1
@@ -391,7 +394,7 @@ test "beside colleagues who copy, a stray is found, whoever made it" (
   fault: Fault,
 ) {
   if shape.parts == 2 { return }
-  var grid = with_copiers(shape.calm_grid(), shape.copiers(drawn))
+  var grid = with_unvarying(shape.calm_grid(), shape.unvarying_count(drawn))
   (part, inspector) = fault.cell(shape)
   for edit value in grid[part][inspector] { value += fault.amount() }
   expect found_in(grid) == shape.report_of_stray(part, inspector)
@@ -464,14 +467,6 @@ test "whatever else is wild, a stray is named, and nobody else is singled out" (
   found = find(study_of(rows_of(grid, value => "{value}"))).filter(it => it.kind != :scatters)
   expect found.any(it => it.inspector == strayer) and found.all(it => it.part == part)
   expect found.all(it => it.inspector == strayer or it.kind == :disagrees)
-}
-
-test "of equally steady inspectors, the same one is the reference in any order of the rows" (
-  seed: u64,
-) {
-  study = Study.of(sheet.parse(shuffled(csv_of(["1 2 | 1 2 | 1 2", "1 2 | 1 2 | 1 2"]), seed)))
-  steady: List<List<Fraction?>> = study.map_cells(values => some(mean(values)))
-  expect study.inspectors[steadiest_inspector(study, steady)] == "Ana"
 }
 
 // Gives each struggle under its names, with its amount in the unit of the original readings.
@@ -751,7 +746,7 @@ test "a stray on the only steady part gets nobody named where scattered readings
 
 test "a copied reading in the middle doesn't get the colleague who measures named" {
   shape = Shape { parts: 3, inspectors: 3, repeats: 5, seed: 13 }
-  var grid = with_copiers(shape.calm_grid(), 1)
+  var grid = with_unvarying(shape.calm_grid(), 1)
   for edit value in grid[1][1] { value += 5000 }
   expect found_in(grid) == "1/1 strays"
 }
@@ -762,7 +757,7 @@ test "a stray beside a colleague who copies raises no more alarms against those 
   (inspectors, repeats) = each((3, 6), (3, 10), (4, 10))
   var alarms = 0
   for seed in 0..1000 {
-    var grid = with_copiers(fair_grid(seed, inspectors, parts: 5, repeats: repeats), 1)
+    var grid = with_unvarying(fair_grid(seed, inspectors, parts: 5, repeats: repeats), 1)
     for edit value in grid[2][1] { value += 5000 }
     found = find(study_of(rows_of(grid, value => "{value}")))
     if found.any(it => it.kind != :scatters and it.inspector > 1) { alarms += 1 }

@@ -74,6 +74,9 @@ pub fn Study.cell(self, part: Size, inspector: Size) -> [Reading] {
   @readings_of(@parts[part], @inspectors[inspector])
 }
 
+// Lists the positions of this many parts or inspectors.
+pub fn positions(count: Size) -> List<Size> { List.filled_by(count, at => at) }
+
 pub fn Study.cell_count(self) -> Int { @parts.size * @inspectors.size }
 
 pub fn Study.values(self, part: Size, inspector: Size) -> List<Fraction> {
