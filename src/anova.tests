@@ -1,4 +1,4 @@
-import ./fixtures { Design, rows_of, study_of }
+import ./fixtures { Mix, rows_of, study_of, study_of_grid }
 import ./fraction { whole }
 
 const nothing = Variances { parts: zero, inspectors: zero, interaction: zero, repetition: zero }
@@ -24,12 +24,12 @@ test "the textbook example" {
     == "1.0887 0.0521 0.0000 0.0460"
 }
 
-test "agrees with the hand method, which squares totals" (design: Design) {
-  grid = design.grid()
-  (p, o, r) = (F64(design.parts), F64(design.inspectors), F64(design.repeats))
+test "agrees with the hand method, which squares totals" (mix: Mix, spread: u8) {
+  grid = mix.grid(2 * Int(spread), spread)
+  (p, o, r) = (F64(mix.parts), F64(mix.inspectors), F64(mix.repeats))
   cells = grid.flat_map(row => row)
   correction = F64(cells.sum(cell => cell.sum()).pow(2)) / (p * o * r)
-  inspector_totals = List.filled_by(design.inspectors, at => grid.sum(row => row[at].sum()))
+  inspector_totals = List.filled_by(mix.inspectors, at => grid.sum(row => row[at].sum()))
 
   parts = F64(grid.sum(row => row.sum(cell => cell.sum()).pow(2))) / (o * r) - correction
   inspectors = F64(inspector_totals.sum(total => total * total)) / (p * r) - correction
@@ -44,15 +44,16 @@ test "agrees with the hand method, which squares totals" (design: Design) {
     noise,
   ]
 
-  variances = divide(study_of(rows_of(grid, value => "{value}")))
+  variances = divide(study_of_grid(grid))
   for at, source in Source.all {
     expect variances.of(source).to_float() is some(found)
       and (found - max(expected[at], 0.0)).abs() < 1e-6
   }
 }
 
-test "the zero point doesn't matter, and the unit scales each source alike" (design: Design) {
-  plain = divide(study_of(rows_of(design.grid(), value => "{value}")))
-  moved = divide(study_of(rows_of(design.grid(), value => "{value + 10.pow(18)}e-3")))
+test "the zero point doesn't matter, and the unit scales each source alike" (mix: Mix, spread: u8) {
+  grid = mix.grid(2 * Int(spread), spread)
+  plain = divide(study_of_grid(grid))
+  moved = divide(study_of(rows_of(grid, value => "{value + 10.pow(18)}e-3")))
   for source in Source.all { expect moved.of(source).times(1_000_000) == plain.of(source) }
 }

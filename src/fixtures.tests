@@ -40,24 +40,48 @@ pub const textbook: List<Text> = [
   "-1.36 -1.25 -1.31 | -1.68 -1.62 -1.50 | -1.49 -1.77 -2.16",
 ]
 
-pub type Count = Int where 2 <= it <= 5
-
-// The shape of a complete study of random whole numbers, for tests with generated input.
-pub data Design { parts: Count, inspectors: Count, repeats: Count, spread: u8, seed: u64 }
-
 // Indexed by part, inspector and repeat.
 pub type Grid = List<List<List<Int>>>
-
-pub fn Design.grid(self) -> Grid {
-  var rng = random.new(@seed)
-  limit = Int(@spread) + 1
-  biases = List.filled_by(@inspectors, _ => rng.below(limit))
-  List.filled_by(@parts, _ => {
-    size = rng.below(limit) * 4
-    biases.map(bias => List.filled_by(@repeats, _ => size - bias + rng.below(limit)))
-  })
-}
 
 pub fn rows_of(grid: Grid, write: fn(Int) -> Text) -> List<Text> {
   grid.map(row => row.map(cell => cell.map(value => write(value)).join(" ")).join("|"))
 }
+
+pub fn plain_rows_of(grid: Grid) -> List<Text> { rows_of(grid, value => "{value}") }
+
+pub fn csv_of_grid(grid: Grid) -> Text { csv_of(plain_rows_of(grid)) }
+
+pub fn study_of_grid(grid: Grid) -> Study { study_of(plain_rows_of(grid)) }
+
+pub type Count = Int where 2 <= it <= 5
+pub type Few = Int where 0 <= it <= 4
+
+const widest_spread = 6
+pub type Spread = Int where 0 <= it <= widest_spread
+
+// A complete study in which each source has its own spread. Repeats that spread by 0 are identical,
+// and those that spread by 1 often are.
+pub data Mix {
+  parts: Count,
+  inspectors: Count,
+  repeats: Count,
+  bias: Spread,
+  interaction: Spread,
+  noise: Spread,
+  seed: u64,
+}
+
+// The spreads are stretched, so that the widest that can be drawn becomes `widest`.
+pub fn Mix.grid(self, part_spread: Int, widest: Int = widest_spread) -> Grid {
+  var rng = random.new(@seed)
+  biases = List.filled_by(@inspectors, _ => rng.between(0, stretched(@bias, widest)))
+  List.filled_by(@parts, _ => {
+    size = rng.between(-part_spread, part_spread)
+    biases.map(bias => {
+      level = size + bias + rng.between(0, stretched(@interaction, widest))
+      List.filled_by(@repeats, _ => level + rng.between(0, stretched(@noise, widest)))
+    })
+  })
+}
+
+fn stretched(spread: Spread, widest: Int) -> Int { spread * widest / widest_spread }

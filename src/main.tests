@@ -3,7 +3,7 @@ import random
 import tasks
 import server/scenarios { CommandResult, read_file, run_command, start_command, write_file }
 import ./drawing { Drawing }
-import ./fixtures { Count, Grid, csv_of, rows_of, shuffled }
+import ./fixtures { Count, Few, Grid, Mix, csv_of, csv_of_grid, rows_of, shuffled, study_of_grid }
 import ./svg
 
 const complete = csv_of(["10 11 | 10 11", "90.5 91 | 91 9e1"])
@@ -160,7 +160,6 @@ fn Output.headline(self, tone: Str) -> Text {
   headline
 }
 
-type Few = Int where 0 <= it <= 4
 type PartNumber = Int where 1 <= it <= 9
 data Exception { part: PartNumber, inspector: Few, readings: Few }
 type Exceptions = List<Exception> where it.size <= 8
@@ -248,32 +247,6 @@ test "the report and the chart show every gap once, and only a study with none i
   })
 }
 
-type Spread = Int where 0 <= it <= 6
-
-// A complete study in which each source has its own spread. Repeats that spread by 0 are identical,
-// and those that spread by 1 often are.
-data Mix {
-  parts: Count,
-  inspectors: Count,
-  repeats: Count,
-  bias: Spread,
-  interaction: Spread,
-  noise: Spread,
-  seed: u64,
-}
-
-fn Mix.grid(self, part_spread: Int) -> Grid {
-  var rng = random.new(@seed)
-  biases = List.filled_by(@inspectors, _ => rng.between(0, @bias))
-  List.filled_by(@parts, _ => {
-    size = rng.between(-part_spread, part_spread)
-    biases.map(bias => {
-      level = size + bias + rng.between(0, @interaction)
-      List.filled_by(@repeats, _ => level + rng.between(0, @noise))
-    })
-  })
-}
-
 // The hand method in whole numbers. Returns the four variances, all times the same factor.
 fn scaled_variances(grid: Grid) -> List<Int> {
   (p, o, r) = (grid.size, grid[0].size, grid[0][0].size)
@@ -296,8 +269,6 @@ fn scaled_variances(grid: Grid) -> List<Int> {
     noise * p * o * r,
   ]
 }
-
-fn csv_of_grid(grid: Grid) -> Text { csv_of(rows_of(grid, value => "{value}")) }
 
 fn tenths_in(share: Str) -> Int {
   share.trim_suffix("%").replace(".", "").to_int() else panic("not a share")
@@ -494,7 +465,7 @@ test "each sentence about an average fits the plain difference from the colleagu
 ) with scenarios {
   var grid = offset_grid(parts + 2, inspectors, seed)
   grid[0][0][0] += each(0, 9000)  // An inspector with a wild reading isn't compared on that part.
-  study = Study.of(sheet.parse(csv_of_grid(grid)))
+  study = study_of_grid(grid)
   found = analyze(study)?.struggles else panic("the study is complete")
 
   with_tool(() => {

@@ -1,11 +1,11 @@
 import ./analysis { analyze }
-import ./fixtures { Design, rows_of, study_of }
+import ./fixtures { Mix, plain_rows_of, study_of }
 import ./limits { Limits }
 import ./sheet
 
-fn report_on(rows: [Text]) -> Text {
+fn report_on(rows: [Text], lower: Text? = none, upper: Text? = none, guard: Text? = none) -> Text {
   study = study_of(rows)
-  write(study, analyze(study))
+  write(study, analyze(study, Limits.parse(lower, upper, guard)))
 }
 
 test "a complete study" {
@@ -28,9 +28,10 @@ test "a complete study" {
     """
 }
 
-test "the shares total one hundred as they're printed" (design: Design) {
-  text = report_on(rows_of(design.grid(), value => "{value}"))
-  values = design.grid().flat_map(row => row.flat_map(cell => cell))
+test "the shares total one hundred as they're printed" (mix: Mix, spread: u8) {
+  grid = mix.grid(2 * Int(spread), spread)
+  text = report_on(plain_rows_of(grid))
+  values = grid.flat_map(row => row.flat_map(cell => cell))
   if values.min() == values.max() {
     expect not text.contains("%") and text.contains("Too coarse")
     return
@@ -250,20 +251,15 @@ test "an inspector is only closer if the plain difference is less than half of t
   ]) == [sentence]
 }
 
-// The parts are named 1, 2 and so on.
-fn report_against(lower: Text?, upper: Text?, rows: [Text], guard: Text? = none) -> Text {
-  study = Study.of(sheet.parse(fixtures.csv_of(rows).replace("\nP", "\n")))
-  write(study, analyze(study, Limits.parse(lower, upper, guard)))
-}
-
 test "a gauge that takes half of the tolerance is unacceptable, however the parts spread" {
-  text = report_against("24.95", "25.05", [
+  rows: List<Text> = [
     "24.801 24.812 | 24.795 24.809",
     "24.953 24.941 | 24.948 24.960",
     "25.004 24.992 | 25.001 25.011",
     "25.031 25.042 | 25.044 25.033",
     "25.195 25.207 | 25.210 25.198",
-  ])
+  ]
+  text = report_on(rows, lower: "24.95", upper: "25.05")
   expect text == """
     Where the variation comes from: 5 parts, 2 inspectors, 20 readings
 
@@ -284,21 +280,22 @@ test "a gauge that takes half of the tolerance is unacceptable, however the part
     Limits: 24.95 to 25.05. A reading can be off by 0.0253.
 
     Part  Average  Call
-    1     24.8043  too low
-    2     24.9505  in doubt
-    3     25.0020  good
-    4     25.0375  in doubt
-    5     25.2025  too high
+    P1    24.8043  too low
+    P2    24.9505  in doubt
+    P3    25.0020  good
+    P4    25.0375  in doubt
+    P5    25.2025  too high
 
     """
 }
 
 test "a fine gauge is acceptable on a uniform lot" {
-  text = report_against("-0.050", "0.050", [
+  rows: List<Text> = [
     "-0.002 -0.001 | -0.003 -0.001",
     "0.001 0.002 | 0.000 0.002",
     "0.003 0.005 | 0.004 0.003",
-  ])
+  ]
+  text = report_on(rows, lower: "-0.050", upper: "0.050")
   expect text == """
     Where the variation comes from: 3 parts, 2 inspectors, 12 readings
 
@@ -319,21 +316,22 @@ test "a fine gauge is acceptable on a uniform lot" {
     Limits: -0.050 to 0.050. A reading can be off by 0.00352.
 
     Part   Average  Call
-    1     -0.00175  good
-    2      0.00125  good
-    3      0.00375  good
+    P1    -0.00175  good
+    P2     0.00125  good
+    P3     0.00375  good
 
     """
 }
 
 test "exactly 30% is marginal, and exactly a margin away is a clear call" {
-  text = report_against("100", "120", [
+  rows: List<Text> = [
     "102 103 104 | 104 103 102",
     "122 123 124 | 123 124 122",
     "117 118 119 | 118 117 119",
     "96 97 98 | 97 96 98",
     "97 98 99 | 99 98 97",
-  ])
+  ]
+  text = report_on(rows, lower: "100", upper: "120")
   expect text == """
     Where the variation comes from: 5 parts, 2 inspectors, 30 readings
 
@@ -354,22 +352,23 @@ test "exactly 30% is marginal, and exactly a margin away is a clear call" {
     Limits: 100 to 120. A reading can be off by 3.00.
 
     Part  Average  Call
-    1      103.00  good
-    2      123.00  too high
-    3      118.00  in doubt
-    4       97.00  too low
-    5       98.00  in doubt
+    P1     103.00  good
+    P2     123.00  too high
+    P3     118.00  in doubt
+    P4      97.00  too low
+    P5      98.00  in doubt
 
     """
 }
 
 test "one reading over the limit puts a part in doubt" {
-  text = report_against(none, "5", [
+  rows: List<Text> = [
     "4.1 4.2 4.0 | 4.1 4.0 5.1",
     "3.0 3.1 3.2 | 3.1 3.2 3.0",
     "6.4 6.5 6.6 | 6.5 6.6 6.4",
     "3.6 3.7 3.5 | 3.5 3.6 3.7",
-  ])
+  ]
+  text = report_on(rows, upper: "5")
   expect text == """
     Where the variation comes from: 4 parts, 2 inspectors, 24 readings
 
@@ -384,26 +383,27 @@ test "one reading over the limit puts a part in doubt" {
     Repetition     2.4%    0.235  noise in the gauge
     Total        100.0%    1.517
 
-    Ben's repeats on part 1 scatter widely, over a range of 1.1.
+    Ben's repeats on part P1 scatter widely, over a range of 1.1.
 
     Limit: at most 5. A reading can be off by 0.704.
 
     Part  Average  Call
-    1       4.250  in doubt
-    2       3.100  good
-    3       6.500  too high
-    4       3.600  good
+    P1      4.250  in doubt
+    P2      3.100  good
+    P3      6.500  too high
+    P4      3.600  good
 
     """
 }
 
 test "float error doesn't put a reading outside a limit that it's on" {
-  text = report_against("10.3", none, [
+  rows: List<Text> = [
     "11.3 11.4 11.2 | 11.3 11.4 10.299999999999999",
     "12.0 12.1 12.2 | 12.1 12.2 12.0",
     "11.6 11.7 11.5 | 11.5 11.6 11.7",
     "11.8 11.9 12.0 | 12.0 11.9 11.8",
-  ])
+  ]
+  text = report_on(rows, lower: "10.3")
   expect text == """
     Where the variation comes from: 4 parts, 2 inspectors, 24 readings
 
@@ -418,25 +418,26 @@ test "float error doesn't put a reading outside a limit that it's on" {
     Repetition    25.0%   0.2345  noise in the gauge
     Total        100.0%   0.4690
 
-    Ben's repeats on part 1 scatter widely, over a range of 1.1.
+    Ben's repeats on part P1 scatter widely, over a range of 1.1.
 
     Limit: at least 10.3. A reading can be off by 0.704.
 
     Part  Average  Call
-    1      11.150  good
-    2      12.100  good
-    3      11.600  good
-    4      11.900  good
+    P1     11.150  good
+    P2     12.100  good
+    P3     11.600  good
+    P4     11.900  good
 
     """
 }
 
 test "a coarse gauge calls no part" {
-  text = report_against("18", "22", [
+  rows: List<Text> = [
     "10 10 | 10 10",
     "20 20 | 20 21",
     "30 30 | 30 30",
-  ])
+  ]
+  text = report_on(rows, lower: "18", upper: "22")
   expect text == """
     Where the variation comes from: 3 parts, 2 inspectors, 12 readings
 
@@ -465,22 +466,25 @@ test "parts are called before the average and the margin are rounded" {
     "-0.995 0.005 1.005 | -0.995 0.005 1.005",
     "-11.005 -10.005 -9.005 | -11.005 -10.005 -9.005",
   ]
-  expect report_against("-7.005", "3.005", rows)
-    .ends_with("1        0.01  good\n2      -10.01  too low\n")
-  expect report_against("-7.00500000000000000000000001", "3.00499999999999999999999999", rows)
-    .ends_with("1        0.01  in doubt\n2      -10.01  in doubt\n")
+  expect report_on(rows, lower: "-7.005", upper: "3.005")
+    .ends_with("P1       0.01  good\nP2     -10.01  too low\n")
+  expect report_on(
+    rows,
+    lower: "-7.00500000000000000000000001",
+    upper: "3.00499999999999999999999999",
+  ).ends_with("P1       0.01  in doubt\nP2     -10.01  in doubt\n")
 }
 
 test "a reading on a limit is within it, however far off the average is" {
   var rows: List<Text> = List.filled(20, "0 1 | 0 1")
   rows.push("100 150 | 150 150")
-  expect report_against(none, "100", rows).ends_with("137.5  in doubt\n")
-  expect report_against(none, "99.9", rows).ends_with("137.5  too high\n")
-  expect report_against("100", none, rows).ends_with("137.5  good\n")
-  expect report_against("100.1", none, rows).ends_with("137.5  in doubt\n")
+  expect report_on(rows, upper: "100").ends_with("137.5  in doubt\n")
+  expect report_on(rows, upper: "99.9").ends_with("137.5  too high\n")
+  expect report_on(rows, lower: "100").ends_with("137.5  good\n")
+  expect report_on(rows, lower: "100.1").ends_with("137.5  in doubt\n")
 }
 
-expect report_against(" +.50", "1E1", ["5 5 | 5 5", "5 5 | 5 5"])
+expect report_on(["5 5 | 5 5", "5 5 | 5 5"], lower: " +.50", upper: "1E1")
   .ends_with("\n\nLimits: +.50 to 1E1. The gauge is too coarse to call any part.\n")
 
 test "a part's name can't forge a call" {
@@ -498,7 +502,7 @@ const near_the_limits: List<Text> = [
 ]
 
 test "a guard band below the margin settles more parts" {
-  text = report_against("24.95", "25.05", near_the_limits, guard: "0.005")
+  text = report_on(near_the_limits, lower: "24.95", upper: "25.05", guard: "0.005")
   expect text == """
     Where the variation comes from: 6 parts, 2 inspectors, 24 readings
 
@@ -520,18 +524,18 @@ test "a guard band below the margin settles more parts" {
     band of 0.005.
 
     Part  Average  Call
-    1     24.9400  too low
-    2     24.9595  good
-    3     25.0020  good
-    4     25.0460  in doubt
-    5     25.0605  too high
-    6     25.0535  in doubt
+    P1    24.9400  too low
+    P2    24.9595  good
+    P3    25.0020  good
+    P4    25.0460  in doubt
+    P5    25.0605  too high
+    P6    25.0535  in doubt
 
     """
 }
 
 test "a guard band above the margin leaves more parts in doubt" {
-  text = report_against("24.9", "25.1", near_the_limits, guard: "0.05")
+  text = report_on(near_the_limits, lower: "24.9", upper: "25.1", guard: "0.05")
   expect text == """
     Where the variation comes from: 6 parts, 2 inspectors, 24 readings
 
@@ -553,30 +557,26 @@ test "a guard band above the margin leaves more parts in doubt" {
     of 0.05.
 
     Part  Average  Call
-    1     24.9400  in doubt
-    2     24.9595  good
-    3     25.0020  good
-    4     25.0460  good
-    5     25.0605  in doubt
-    6     25.0535  in doubt
+    P1    24.9400  in doubt
+    P2    24.9595  good
+    P3    25.0020  good
+    P4    25.0460  good
+    P5    25.0605  in doubt
+    P6    25.0535  in doubt
 
     """
 }
 
 test "exactly a guard band away is a clear call, and the band is shown as written" {
-  text = report_against(
-    "-2",
-    "2",
-    [
-      "-2.15 -2.05 | -2.12 -2.08",
-      "-1.95 -1.85 | -1.92 -1.88",
-      "-1.95 -1.85 | -1.92 -1.89",
-      "1.85 1.95 | 1.88 1.92",
-      "2.05 2.15 | 2.08 2.12",
-      "2.05 2.15 | 2.08 2.11",
-    ],
-    guard: "0.10",
-  )
+  rows: List<Text> = [
+    "-2.15 -2.05 | -2.12 -2.08",
+    "-1.95 -1.85 | -1.92 -1.88",
+    "-1.95 -1.85 | -1.92 -1.89",
+    "1.85 1.95 | 1.88 1.92",
+    "2.05 2.15 | 2.08 2.12",
+    "2.05 2.15 | 2.08 2.11",
+  ]
+  text = report_on(rows, lower: "-2", upper: "2", guard: "0.10")
   expect text == """
     Where the variation comes from: 6 parts, 2 inspectors, 24 readings
 
@@ -598,28 +598,24 @@ test "exactly a guard band away is a clear call, and the band is shown as writte
     0.10.
 
     Part  Average  Call
-    1      -2.100  too low
-    2      -1.900  good
-    3      -1.903  in doubt
-    4       1.900  good
-    5       2.100  too high
-    6       2.098  in doubt
+    P1     -2.100  too low
+    P2     -1.900  good
+    P3     -1.903  in doubt
+    P4      1.900  good
+    P5      2.100  too high
+    P6      2.098  in doubt
 
     """
 }
 
 test "with a guard band of zero, a part on the limit is good" {
-  text = report_against(
-    "10.3",
-    none,
-    [
-      "10.3 10.3 | 10.3 10.3",
-      "10.1 10.2 | 10.2 10.1",
-      "10.4 10.5 | 10.3 10.4",
-      "12.0 12.1 | 12.2 12.1",
-    ],
-    guard: "0",
-  )
+  rows: List<Text> = [
+    "10.3 10.3 | 10.3 10.3",
+    "10.1 10.2 | 10.2 10.1",
+    "10.4 10.5 | 10.3 10.4",
+    "12.0 12.1 | 12.2 12.1",
+  ]
+  text = report_on(rows, lower: "10.3", guard: "0")
   expect text == """
     Where the variation comes from: 4 parts, 2 inspectors, 16 readings
 
@@ -640,19 +636,19 @@ test "with a guard band of zero, a part on the limit is good" {
     of 0.
 
     Part  Average  Call
-    1      10.300  good
-    2      10.150  too low
-    3      10.400  good
-    4      12.100  good
+    P1     10.300  good
+    P2     10.150  too low
+    P3     10.400  good
+    P4     12.100  good
 
     """
 }
 
 test "a guard band gets no part called by a coarse gauge" {
-  text = report_against(
-    "24.95",
-    "25.05",
+  text = report_on(
     ["24.9 24.9 | 24.9 24.9", "25.0 25.0 | 25.0 25.0", "25.1 25.1 | 25.1 25.1"],
+    lower: "24.95",
+    upper: "25.05",
     guard: "0.01",
   )
   expect text == """
@@ -677,10 +673,9 @@ test "a guard band gets no part called by a coarse gauge" {
 }
 
 test "a guard band isn't mentioned for an incomplete study" {
-  text = report_against(
-    none,
-    "15",
+  text = report_on(
     ["10.1 10.2 | 10.1 10.3", "12.0 12.1 | 12.1", "14.2 14.1 | 14.3 14.2"],
+    upper: "15",
     guard: "0.5",
   )
   expect text == """
@@ -691,7 +686,7 @@ test "a guard band isn't mentioned for an incomplete study" {
     combination of 6.
 
     Part  Inspector  Readings
-    2     Ben        1 of 2    1 missing
+    P2    Ben        1 of 2    1 missing
 
     """
 }
@@ -699,22 +694,22 @@ test "a guard band isn't mentioned for an incomplete study" {
 test "a guard band never gets a part called against one of its readings" {
   rows: List<Text> = ["4.0 4.1 | 4.2 5.1", "6.0 5.9 | 5.8 4.9", "3.0 3.1 | 3.1 3.0"]
   guard = each("0", "0.5")
-  expect report_against(none, "5", rows, guard)
-    .ends_with("1        4.35  in doubt\n2        5.65  in doubt\n3        3.05  good\n")
-  expect report_against("5", none, rows, guard)
-    .ends_with("1        4.35  in doubt\n2        5.65  in doubt\n3        3.05  too low\n")
+  expect report_on(rows, upper: "5", guard: guard)
+    .ends_with("P1       4.35  in doubt\nP2       5.65  in doubt\nP3       3.05  good\n")
+  expect report_on(rows, lower: "5", guard: guard)
+    .ends_with("P1       4.35  in doubt\nP2       5.65  in doubt\nP3       3.05  too low\n")
 }
 
 test "a guard band is never rounded" {
   rows: List<Text> = ["-1 0 1 | -1 0 1", "9 10 11 | 9 10 11"]
-  expect report_against(none, "5", rows, "5").ends_with("0.00  good\n2       10.00  too high\n")
-  expect report_against(none, "5", rows, "5.00000000000000000000000001")
-    .ends_with("0.00  in doubt\n2       10.00  in doubt\n")
+  expect report_on(rows, upper: "5", guard: "5").ends_with("0.00  good\nP2      10.00  too high\n")
+  expect report_on(rows, upper: "5", guard: "5.00000000000000000000000001")
+    .ends_with("0.00  in doubt\nP2      10.00  in doubt\n")
 }
 
 test "a guard band is shown as written, less the spaces around it" {
   guard = each("+.50", "5E-3", "-0.0")
-  expect report_against("0", none, near_the_limits, " {guard} ").contains("band of\n{guard}.\n")
+  expect report_on(near_the_limits, lower: "0", guard: " {guard} ").contains("band of\n{guard}.\n")
 }
 
 // Adds parts up to this count, on which everyone reads part p as 100p and 100p + 1.
@@ -737,7 +732,7 @@ const strays_beside_scatter: List<Text> = [
 ]
 
 test "a stray beside a colleague's scatter gets nobody named where everyone agrees" {
-  expect report_against(none, none, agreeing_up_to(6, strays_beside_scatter)) == """
+  expect report_on(agreeing_up_to(6, strays_beside_scatter)) == """
     Where the variation comes from: 6 parts, 3 inspectors, 36 readings
 
     Acceptable: the measuring can tell these parts apart.
@@ -751,17 +746,17 @@ test "a stray beside a colleague's scatter gets nobody named where everyone agre
     Repetition     0.6%     14.4  noise in the gauge
     Total        100.0%    190.1
 
-    Ana reads part 1 lower than a colleague, by 20 beyond any usual bias. Either may
-    be right.
-    Ben reads part 1 higher than a colleague, by 20 beyond any usual bias. Either
+    Ana reads part P1 lower than a colleague, by 20 beyond any usual bias. Either
     may be right.
-    Cy's repeats on part 1 scatter widely, over a range of 61.
-    Ana's repeats on part 2 scatter widely, over a range of 61.
-    Ben reads part 2 higher than a colleague, by 20 beyond any usual bias. Either
+    Ben reads part P1 higher than a colleague, by 20 beyond any usual bias. Either
     may be right.
-    Cy reads part 2 lower than a colleague, by 20 beyond any usual bias. Either may
+    Cy's repeats on part P1 scatter widely, over a range of 61.
+    Ana's repeats on part P2 scatter widely, over a range of 61.
+    Ben reads part P2 higher than a colleague, by 20 beyond any usual bias. Either
+    may be right.
+    Cy reads part P2 lower than a colleague, by 20 beyond any usual bias. Either may
     be right.
-    Ben reads part 3 higher than the others, by 20 beyond any usual bias.
+    Ben reads part P3 higher than the others, by 20 beyond any usual bias.
 
     """
 }
@@ -786,7 +781,7 @@ test "one combination that scatters doesn't give its inspector a usual bias" {
 
 test "a little scatter doesn't hide a huge disagreement" {
   rows = agreeing_up_to(6, ["100 101 | 100 101", "200 201 | 200 201", "800 801 | 295 306"])
-  expect report_against(none, none, rows) == """
+  expect report_on(rows) == """
     Where the variation comes from: 6 parts, 2 inspectors, 24 readings
 
     Unacceptable: fix the measuring before rejecting any parts.
@@ -800,17 +795,17 @@ test "a little scatter doesn't hide a huge disagreement" {
     Repetition     0.0%      2.3  noise in the gauge
     Total        100.0%    225.5
 
-    Ana reads part 3 higher than a colleague, by 500 beyond any usual bias. Either
+    Ana reads part P3 higher than a colleague, by 500 beyond any usual bias. Either
     may be right.
-    Ben's repeats on part 3 scatter widely, over a range of 11.
-    Ben reads part 3 lower than a colleague, by 500 beyond any usual bias. Either
+    Ben's repeats on part P3 scatter widely, over a range of 11.
+    Ben reads part P3 lower than a colleague, by 500 beyond any usual bias. Either
     may be right.
 
     """
 }
 
 test "scatter that's near a colleague, once the usual bias is taken out, isn't compared" {
-  expect report_against(none, none, [
+  expect report_on([
     "100 101 | 140 141",
     "200 201 | 240 241",
     "328 329 | 335 346",
@@ -831,7 +826,7 @@ test "scatter that's near a colleague, once the usual bias is taken out, isn't c
     Repetition     0.0%      2.3  noise in the gauge
     Total        100.0%    188.2
 
-    Ben's repeats on part 3 scatter widely, over a range of 11.
+    Ben's repeats on part P3 scatter widely, over a range of 11.
 
     """
 }
@@ -843,7 +838,7 @@ test "the headline doesn't ask for trust in calls by a guard band below the marg
     "6.4 6.5 6.6 | 6.5 6.6 6.4",
     "3.6 3.7 3.5 | 3.5 3.6 3.7",
   ]
-  expect report_against("2", "5", rows, guard: "0.5") == """
+  expect report_on(rows, lower: "2", upper: "5", guard: "0.5") == """
     Where the variation comes from: 4 parts, 2 inspectors, 24 readings
 
     Unacceptable: fix the measuring. The guard band doesn't cover its error.
@@ -858,27 +853,29 @@ test "the headline doesn't ask for trust in calls by a guard band below the marg
     Repetition     2.4%    0.235  noise in the gauge
     Total        100.0%    1.517
 
-    Ben's repeats on part 1 scatter widely, over a range of 1.1.
+    Ben's repeats on part P1 scatter widely, over a range of 1.1.
 
     Limits: 2 to 5. A reading can be off by 0.704. The calls use a guard band of
     0.5.
 
     Part  Average  Call
-    1       4.250  in doubt
-    2       3.100  good
-    3       6.500  too high
-    4       3.600  good
+    P1      4.250  in doubt
+    P2      3.100  good
+    P3      6.500  too high
+    P4      3.600  good
 
     """
 
   // The margin is 0.70356, and only rounds to 0.704.
-  expect report_against("2", "5", rows, guard: "0.7035").contains("doesn't cover its error")
-  expect report_against("2", "5", rows, guard: "0.7036").contains("trust only the clear calls")
+  expect report_on(rows, lower: "2", upper: "5", guard: "0.7035")
+    .contains("doesn't cover its error")
+  expect report_on(rows, lower: "2", upper: "5", guard: "0.7036")
+    .contains("trust only the clear calls")
 }
 
 test "a guard band of exactly the margin covers the error" {
   rows: List<Text> = ["12 13 14 | 12 13 14", "17 18 19 | 17 18 19", "23 24 25 | 23 24 25"]
-  expect report_against("10", "20", rows, guard: "3") == """
+  expect report_on(rows, lower: "10", upper: "20", guard: "3") == """
     Where the variation comes from: 3 parts, 2 inspectors, 18 readings
 
     Unacceptable: fix the measuring, and trust only the clear calls.
@@ -898,9 +895,9 @@ test "a guard band of exactly the margin covers the error" {
     Limits: 10 to 20. A reading can be off by 3.00. The calls use a guard band of 3.
 
     Part  Average  Call
-    1       13.00  good
-    2       18.00  in doubt
-    3       24.00  too high
+    P1      13.00  good
+    P2      18.00  in doubt
+    P3      24.00  too high
 
     """
 }

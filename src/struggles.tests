@@ -1,6 +1,6 @@
 import random
 import ./chance { gauge_step }
-import ./fixtures { Count, Grid, csv_of, rows_of, shuffled, study_of }
+import ./fixtures { Count, Grid, csv_of, rows_of, shuffled, study_of, study_of_grid }
 import ./sheet
 import ./study { positions }
 
@@ -17,7 +17,7 @@ fn fair_grid(seed: Int, inspectors: Size = 3, parts: Size = 6, repeats: Size = 3
 }
 
 fn found_in(grid: Grid) -> Text {
-  found = find(study_of(rows_of(grid, value => "{value}")))
+  found = find(study_of_grid(grid))
   found.map(struggle => "{struggle.part}/{struggle.inspector} {struggle.kind.name}").join(", ")
 }
 
@@ -142,7 +142,7 @@ test "inspectors who copy raise no more alarms, against their colleagues or them
   var scatters = 0, strays = 0
   for seed in 0..2000 {
     grid = with_unvarying(fair_grid(seed, inspectors, parts, repeats), unvarying_count)
-    found = find(study_of(rows_of(grid, value => "{value}")))
+    found = find(study_of_grid(grid))
     if found.any(it => it.kind == :scatters) { scatters += 1 }
     if found.any(it => it.kind != :scatters) { strays += 1 }
   }
@@ -299,7 +299,7 @@ test "if at least half of the inspectors agree on a part, none of them is single
   }
 
   is_even_split = off.all(own => 2 * off.count(other => other == own) == off.size)
-  found = find(study_of(rows_of(grid, value => "{value}")))
+  found = find(study_of_grid(grid))
   expect found.all(struggle => struggle.part == 0)
   expect found.map(struggle => struggle.inspector)
     == positions(off.size).filter(at => is_even_split or off[at] != 0)
@@ -317,7 +317,7 @@ test "a stray's amount is how far it is off" (shape: Shape, fault: Fault) {
   (part, inspector) = fault.cell(shape)
   for edit value in grid[part][inspector] { value += fault.amount() }
 
-  for struggle in find(study_of(rows_of(grid, value => "{value}"))) {
+  for struggle in find(study_of_grid(grid)) {
     planted = if struggle.inspector == inspector { fault.amount() } else { -fault.amount() }
     expect fraction.whole(10).exceeds(struggle.amount.sub(fraction.whole(planted)).abs())
   }
@@ -464,7 +464,7 @@ test "whatever else is wild, a stray is named, and nobody else is singled out" (
     if is_wild[at] { row[scatterer][0] += wild.amount() }
   }
 
-  found = find(study_of(rows_of(grid, value => "{value}"))).filter(it => it.kind != :scatters)
+  found = find(study_of_grid(grid)).filter(it => it.kind != :scatters)
   expect found.any(it => it.inspector == strayer) and found.all(it => it.part == part)
   expect found.all(it => it.inspector == strayer or it.kind == :disagrees)
 }
@@ -516,8 +516,8 @@ test "the inspectors' usual biases change no struggle" (
     grid = with_biases(grid, List.filled_by(shape.inspectors, at => 100_000 * at))
   }
 
-  before = study_of(rows_of(grid, value => "{value}"))
-  after = study_of(rows_of(with_biases(grid, biases.map(bias => Int(bias))), value => "{value}"))
+  before = study_of_grid(grid)
+  after = study_of_grid(with_biases(grid, biases.map(bias => Int(bias))))
 
   // A bias that isn't a whole number of steps is a sign of a finer gauge.
   if gauge_step(before) == gauge_step(after) {
@@ -563,7 +563,7 @@ test "through noise too, strays beside scatter get nobody named where everyone a
       grid[part][inspector][1] += 600
     }
 
-    alarms = find(study_of(rows_of(grid, value => "{value}"))).filter(it => it.part > 2)
+    alarms = find(study_of_grid(grid)).filter(it => it.part > 2)
     if alarms.any(it => it.kind == :scatters) { scatters += 1 }
     if alarms.any(it => it.kind != :scatters) { strays += 1 }
   }
@@ -625,7 +625,7 @@ test "whatever scatters, only real differences are reported, and at their real s
     if not is_within_limits { continue }
     tried += 1
     biases = List.filled_by(inspectors, _ => rng.between(-bias_limit, bias_limit))
-    found = find(study_of(rows_of(plan.grid(biases, edit rng), value => "{value}")))
+    found = find(study_of_grid(plan.grid(biases, edit rng)))
     for part, row in plan.offsets {
       on_part = found.filter(it => it.part == part)
       expect on_part.filter(it => it.kind == :scatters).map(it => it.inspector)
@@ -682,7 +682,7 @@ fn Placed.is_clear_of(self, others: [Placed]) -> Bool {
 fn struggles_with(first_part: [Placed], biases: [Int]) -> List<Struggle> {
   row = first_part.map(cell => [cell.level - cell.reach, cell.level + cell.reach].map(it => it))
   grid: Grid = [row] + List.filled(4, List.filled(row.size, [-1, 1]))
-  find(study_of(rows_of(with_biases(grid, biases), value => "{value}")))
+  find(study_of_grid(with_biases(grid, biases)))
 }
 
 test "scatter is compared like any other cell just if it's clear of every colleague's readings" {
@@ -759,7 +759,7 @@ test "a stray beside a colleague who copies raises no more alarms against those 
   for seed in 0..1000 {
     var grid = with_unvarying(fair_grid(seed, inspectors, parts: 5, repeats: repeats), 1)
     for edit value in grid[2][1] { value += 5000 }
-    found = find(study_of(rows_of(grid, value => "{value}")))
+    found = find(study_of_grid(grid))
     if found.any(it => it.kind != :scatters and it.inspector > 1) { alarms += 1 }
   }
 

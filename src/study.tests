@@ -1,4 +1,4 @@
-import ./fixtures { study_of }
+import ./fixtures { Few, study_of }
 
 test "readings find their cell, however the rows are ordered" {
   study = Study.of(sheet.parse("part,inspector,reading\nx,Ana,1\ny,Ben,2\nx,Ben,3\nx,Ana,1\n"))
@@ -25,8 +25,6 @@ expect study_of(["1 2 | 1 2", "1 2 | 1 2"]).is_complete()
 expect not study_of(["1 | 1", "2 | 2"]).is_complete()
 expect not study_of(["1 2 | 1 2"]).is_complete()
 expect not study_of(["1 2", "1 2"]).is_complete()
-
-type Few = Int where 0 <= it <= 4
 
 // Takes the numbers of readings and of blank rows for each combination of two parts and two
 // inspectors.
