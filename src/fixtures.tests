@@ -1,16 +1,18 @@
-// Studies for the other tests to use.
+// Studies and limits for the other tests to use.
 import random
 import ./sheet
 import ./study { Study }
 
-const inspectors: [Str] = ["Ana", "Ben", "Cy", "Dee", "Eli"]
+const inspector_names: [Str] = ["Ana", "Ben", "Cy", "Dee", "Eli"]
 
 // Each row is a part, with bars between inspectors and spaces between repeats, as in "1 2 | 1 3".
 pub fn csv_of(rows: [Text]) -> Text {
   var text = "part,inspector,reading\n"
   for part, row in rows {
     for inspector, cell in row.split('|').list() {
-      for value in cell.words() { text.add("P{part + 1},{inspectors[inspector]},{value}\n") }
+      for value in cell.words() {
+        text.add("P{part + 1},{inspector_names[inspector]},{value}\n")
+      }
     }
   }
 
@@ -85,3 +87,51 @@ pub fn Mix.grid(self, part_spread: Int, widest: Int = widest_spread) -> Grid {
 }
 
 fn stretched(spread: Spread, widest: Int) -> Int { spread * widest / widest_spread }
+
+// A small study that gets the best verdict.
+pub const fine_csv = csv_of(["10 11 | 10 11", "90.5 91 | 91 9e1"])
+
+// Ana wrote down her first reading three times.
+pub const copied_by_ana: List<Text> = [
+  "10.02 10.02 10.02 |  9.97 10.01 10.05",
+  "11.50 11.50 11.50 | 11.46 11.51 11.55",
+  "12.98 12.98 12.98 | 12.95 13.00 13.02",
+  "14.01 14.01 14.01 | 13.96 14.00 14.05",
+  "15.50 15.50 15.50 | 15.47 15.49 15.54",
+]
+
+// Adds parts up to this count, on which everyone reads part p as 100p and 100p + 1.
+pub fn agreeing_up_to(parts: Size, first_rows: [Text]) -> List<Text> {
+  inspectors = first_rows[0].count("|") + 1
+  List.filled_by(parts, at => {
+    agreed = "{100 * (at + 1)} {100 * (at + 1) + 1}"
+    if at < first_rows.size {
+      copy first_rows[at]
+    } else {
+      List.filled(inspectors, agreed).join("|")
+    }
+  })
+}
+
+pub type Width = Int where 1 <= it <= 300
+
+pub type Given = both | only_lower | only_upper
+
+// A drawing's limits, in whole numbers. It has at least one.
+pub data Bounds { start: i8, width: Width, given: Given }
+
+pub fn Bounds.lower(self) -> Int? {
+  if @given == :only_upper { none } else { Int(@start) }
+}
+
+pub fn Bounds.upper(self) -> Int? {
+  if @given == :only_lower { none } else { @start + @width }
+}
+
+pub fn options_for(lower: Text?, upper: Text?) -> Text {
+  (lower.map(limit => "--lower {limit} ") else "") + (upper.map(limit => "--upper {limit}") else "")
+}
+
+pub fn Bounds.options(self) -> Text {
+  options_for(@lower().map(limit => "{limit}"), @upper().map(limit => "{limit}"))
+}

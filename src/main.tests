@@ -2,32 +2,26 @@
 import random
 import tasks
 import server/scenarios { CommandResult, read_file, run_command, start_command, write_file }
-import ./drawing { Drawing }
-import ./fixtures { Count, Few, Grid, Mix, csv_of, csv_of_grid, rows_of, shuffled, study_of_grid }
+import ./by_hand { call_by_hand, is_too_coarse, scaled_variances, squared_margin }
+import ./fixtures {
+  Bounds, Count, Few, Grid, Mix, Width, csv_of, csv_of_grid, fine_csv, options_for, rows_of,
+  shuffled, study_of_grid,
+}
+import ./running { output_for, refusal, tenths_in, with_tool }
 import ./svg
-
-const complete = csv_of(["10 11 | 10 11", "90.5 91 | 91 9e1"])
-
-fn with_tool(scene: fn()) {
-  scenarios.run(main, autostart: false, files: [("in.csv", complete)], scene)
-}
-
-fn refusal(message: Str) -> CommandResult {
-  CommandResult { exit_code: 2, stderr: "variation: {message}\n" }
-}
 
 test "a study comes from a file or from standard input" with scenarios {
   with_tool(() => {
     from_file = run_command("in.csv")
     expect from_file.exit_code == 0 and from_file.stdout.contains("Acceptable")
-    expect run_command("", input: complete) == from_file
-    expect run_command("-", input: complete) == from_file
+    expect run_command("", input: fine_csv) == from_file
+    expect run_command("-", input: fine_csv) == from_file
   })
 }
 
 test "an incomplete study exits with 1" with scenarios {
   with_tool(() => {
-    ran = run_command("", input: "{complete}P3,Ana,\n")
+    ran = run_command("", input: "{fine_csv}P3,Ana,\n")
     expect ran.exit_code == 1
     expect ran.stdout.ends_with(
       "P3    Ana        0 of 2    2 missing\nP3    Ben        0 of 2    2 missing\n"
@@ -39,7 +33,7 @@ test "input that can't be used exits with 2" with scenarios {
   with_tool(() => {
     expect run_command("x") == refusal("\"x\": no such file or folder")
     expect run_command("", input: "") == refusal("there are no readings")
-    expect run_command("", input: "{complete}P1,Ana,n/a\n")
+    expect run_command("", input: "{fine_csv}P1,Ana,n/a\n")
       == refusal("line 10: can't use \"n/a\" as a reading")
     expect run_command("", input: "a,b\n") == refusal("the first row needs a column named part")
     write_file("latin1.csv", [u8(0xe9)])
@@ -57,14 +51,14 @@ test "--svg saves the picture as well as printing the report" with scenarios {
 test "the picture never replaces the readings" with scenarios {
   with_tool(() => {
     expect run_command("in.csv --svg ./in.csv") == refusal("--svg would overwrite the readings")
-    expect read_file("in.csv") == complete
+    expect read_file("in.csv") == fine_csv
   })
 }
 
 test "the picture doesn't replace readings that come through a pipe" with scenarios {
   with_tool(() => {
-    expect run_command("--svg in.csv", input: complete).exit_code == 2
-    expect read_file("in.csv") == complete
+    expect run_command("--svg in.csv", input: fine_csv).exit_code == 2
+    expect read_file("in.csv") == fine_csv
   })
 }
 
@@ -75,15 +69,15 @@ test "whatever is being read, a file that isn't a picture is left as it was" (
 ) with scenarios {
   if first == '<' and rest.contains("</svg>") { return }  // This may really be a picture.
   contents = each(
-    concat([complete]),
-    concat(["<part>,<svg>\n", complete]),
-    concat(["<?xml version='1.0'?>\n<Workbook>", complete, "</Workbook>\n"]),
+    concat([fine_csv]),
+    concat(["<part>,<svg>\n", fine_csv]),
+    concat(["<?xml version='1.0'?>\n<Workbook>", fine_csv, "</Workbook>\n"]),
     concat([[first], rest]),
   )
 
   with_tool(() => {
     write_file("kept", contents)
-    ran = run_command("{each("", "-", "in.csv")} --svg kept", input: complete)
+    ran = run_command("{each("", "-", "in.csv")} --svg kept", input: fine_csv)
     expect ran.exit_code == 2 and ran.stdout == ""
     expect scenarios.read_file_bytes("kept") == contents
   })
@@ -91,7 +85,7 @@ test "whatever is being read, a file that isn't a picture is left as it was" (
 
 test "readings with a picture after them aren't taken for a picture" with scenarios {
   with_tool(() => {
-    contents = each("{complete}<svg></svg>\n", "\u{0}</svg>")
+    contents = each("{fine_csv}<svg></svg>\n", "\u{0}</svg>")
     write_file("kept", contents)
     expect run_command("in.csv --svg kept").exit_code == 2 and read_file("kept") == contents
   })
@@ -118,7 +112,7 @@ test "a picture that can't be saved exits with 3" with scenarios {
 
 // Changes one byte of a valid input, or truncates the input there.
 test "damaged input doesn't hang or crash the program" (position: u16, new_byte: u8?) {
-  var input = copy complete.bytes
+  var input = copy fine_csv.bytes
   index = Int(position) % input.size
   if new_byte is some(byte) { input[index] = byte } else { input.truncate(index) }
   _ = tasks.isolated(limits: tasks.Limits { cpu: :total(1s), memory: 1 << 28 }, () => {
@@ -134,30 +128,6 @@ test "a reader that goes away ends the tool with 141" with scenarios {
     process.close_output()
     expect process.wait_for_exit(1m) == 141
   })
-}
-
-// All that one run gives its user.
-data Output { exit_code: Int, report: Text, picture: Drawing }
-
-fn output_for(csv: Str, options: Str = "") -> Output {
-  ran = run_command("--svg out.svg {options}", input: csv)
-  expect ran.stderr == ""
-  source = read_file("out.svg") else panic("there's no picture")
-  Output { exit_code: ran.exit_code, report: ran.stdout, picture: Drawing { source } }
-}
-
-// The report's sections are its title, its verdict, its table and who struggles.
-fn Output.section(self, at: Size) -> List<Text> {
-  text = @report.split_text("\n\n").get(at) else return []
-  text.lines().map(line => line.words().list().join(" "))
-}
-
-// Returns the headline, which the picture has to have too, in the color for this tone.
-fn Output.headline(self, tone: Str) -> Text {
-  headline = @section(1)[0]
-  drawn = @picture.elements("heading {tone}'").map(text => text.label())
-  expect drawn == [headline]
-  headline
 }
 
 type PartNumber = Int where 1 <= it <= 9
@@ -245,33 +215,6 @@ test "the report and the chart show every gap once, and only a study with none i
       "{gap.names} {gap.found} of {wanted} {problem}"
     })
   })
-}
-
-// The hand method in whole numbers. Returns the four variances, all times the same factor.
-fn scaled_variances(grid: Grid) -> List<Int> {
-  (p, o, r) = (grid.size, grid[0].size, grid[0][0].size)
-  cells = grid.flat_map(row => row)
-  correction = cells.sum(cell => cell.sum()).pow(2)
-  inspector_totals = List.filled_by(o, at => grid.sum(row => row[at].sum()))
-
-  parts = p * grid.sum(row => row.sum(cell => cell.sum()).pow(2)) - correction
-  inspectors = o * inspector_totals.sum(total => total * total) - correction
-  between = p * o * cells.sum(cell => cell.sum().pow(2)) - correction
-  overall = p * o * r * cells.sum(cell => cell.sum(value => value * value)) - correction
-
-  factor = (p - 1) * (o - 1) * p * o * (r - 1)
-  interaction = (between - parts - inspectors) * factor / ((p - 1) * (o - 1))
-  noise = (overall - between) * factor / (p * o * (r - 1))
-  [
-    max(parts * factor / (p - 1) - interaction, 0) * p,
-    max(inspectors * factor / (o - 1) - interaction, 0) * o,
-    max(interaction - noise, 0) * p * o,
-    noise * p * o * r,
-  ]
-}
-
-fn tenths_in(share: Str) -> Int {
-  share.trim_suffix("%").replace(".", "").to_int() else panic("not a share")
 }
 
 fn deviation_in(row: Str) -> F64 { row.words().get(2)?.to_float() else panic("not a number") }
@@ -629,39 +572,6 @@ test "the tolerance is judged exactly, and its share is rounded up" with scenari
   })
 }
 
-type Width = Int where 1 <= it <= 300
-
-// A drawing's limits, in whole numbers. It has at least one.
-data Bounds { start: i8, width: Width, given: Given }
-type Given = both | only_lower | only_upper
-
-fn Bounds.lower(self) -> Int? {
-  if @given == :only_upper { none } else { Int(@start) }
-}
-
-fn Bounds.upper(self) -> Int? {
-  if @given == :only_lower { none } else { @start + @width }
-}
-
-fn options_for(lower: Text?, upper: Text?) -> Text {
-  (lower.map(limit => "--lower {limit} ") else "") + (upper.map(limit => "--upper {limit}") else "")
-}
-
-fn Bounds.options(self) -> Text {
-  options_for(@lower().map(limit => "{limit}"), @upper().map(limit => "{limit}"))
-}
-
-// Returns the margin's square as a numerator and a denominator, by the hand method.
-fn squared_margin(grid: Grid) -> (Int, Int) {
-  (p, o, r) = (grid.size, grid[0].size, grid[0][0].size)
-  (9 * scaled_variances(grid)[1..].sum(), (p - 1) * (o - 1) * (r - 1) * (p * o).pow(3) * r * r)
-}
-
-fn is_too_coarse(grid: Grid) -> Bool {
-  cells = grid.flat_map(row => row)
-  2 * cells.count(cell => cell.min() == cell.max()) > cells.size
-}
-
 test "both limits set the verdict, one doesn't, and neither changes a share or a struggle" (
   mix: Mix,
   bounds: Bounds,
@@ -711,34 +621,6 @@ test "limits don't change an incomplete study's report" (bounds: Bounds) with sc
   with_tool(() => {
     ran = run_command(each("--lower 9 --upper 15", bounds.options()), input: csv)
     expect ran.exit_code == 1 and ran == run_command("", input: csv)
-  })
-}
-
-// Calls a part by the ticket's words, in whole numbers. A distance is from the average, times the
-// number of readings.
-fn call_by_hand(readings: [Int], bounds: Bounds, grid: Grid, guard: Int? = none) -> Str {
-  (square, scale) = squared_margin(grid)
-  (count, total) = (readings.size, readings.sum())
-  least = (square * count * count).ceil_div(scale)
-  by_margin = if least.isqrt().pow(2) == least { least.isqrt() } else { least.isqrt() + 1 }
-  clear = guard.map(width => width * count) else by_margin
-  (lower, upper) = (bounds.lower() else -1_000_000, bounds.upper() else 1_000_000)
-  if total - lower * count >= clear
-      and upper * count - total >= clear
-      and readings.all(it => lower <= it <= upper) {
-    return "good"
-  }
-
-  if lower * count - total >= clear and readings.all(it => it < lower) { return "too low" }
-  if total - upper * count >= clear and readings.all(it => it > upper) { return "too high" }
-  "in doubt"
-}
-
-// Returns each part's name and call from the report, as in "P3 too low".
-fn Output.calls(self) -> List<Text> {
-  @section(5).filter(row => row != "Part Average Call").map(row => {
-    words = row.words().list()
-    "{words[0]} {words[2..].join(" ")}"
   })
 }
 
@@ -917,7 +799,7 @@ test "the key says what's shaded, and is left out if nothing is" with scenarios 
   )
 
   with_tool(() => {
-    picture = output_for(complete, options).picture
+    picture = output_for(fine_csv, options).picture
     expect picture.words().contains("overall average {key}0 ")
     expect picture.elements("key").is_empty() == key.is_empty()
     expect picture.elements("margin'").is_empty() == key.is_empty()
@@ -1011,7 +893,7 @@ test "a third round that has only begun is missing readings, and has none too ma
 
 test "a third round that's blank for everyone still gets a verdict" with scenarios {
   with_tool(() => {
-    output = output_for("{complete}P1,Ana,\nP1,Ben,\nP2,Ana,\nP2,Ben,\n")
-    expect output.exit_code == 0 and output == output_for(complete)
+    output = output_for("{fine_csv}P1,Ana,\nP1,Ben,\nP2,Ana,\nP2,Ben,\n")
+    expect output.exit_code == 0 and output == output_for(fine_csv)
   })
 }

@@ -1,12 +1,8 @@
 import ./analysis { analyze }
-import ./fixtures { Mix, plain_rows_of, study_of }
+import ./fixtures { Mix, agreeing_up_to, copied_by_ana, plain_rows_of }
 import ./limits { Limits }
+import ./running { findings_on, report_on, tenths_in }
 import ./sheet
-
-fn report_on(rows: [Text], lower: Text? = none, upper: Text? = none, guard: Text? = none) -> Text {
-  study = study_of(rows)
-  write(study, analyze(study, Limits.parse(lower, upper, guard)))
-}
 
 test "a complete study" {
   expect report_on(["10 11 | 11 12", "20 21 | 21 22"]) == """
@@ -40,7 +36,7 @@ test "the shares total one hundred as they're printed" (mix: Mix, spread: u8) {
   var tenths = 0
   for line in text.lines() {
     if line.words().list() is ["Parts" | "Inspectors" | "Interaction" | "Repetition", share, ..] {
-      tenths += share.trim_suffix("%").replace(".", "").to_int() else panic("not a share")
+      tenths += tenths_in(share)
     }
   }
 
@@ -151,17 +147,8 @@ test "readings that really are long keep their digits" {
     """
 }
 
-// Ana wrote down her first reading three times.
-const copied: List<Text> = [
-  "10.02 10.02 10.02 |  9.97 10.01 10.05",
-  "11.50 11.50 11.50 | 11.46 11.51 11.55",
-  "12.98 12.98 12.98 | 12.95 13.00 13.02",
-  "14.01 14.01 14.01 | 13.96 14.00 14.05",
-  "15.50 15.50 15.50 | 15.47 15.49 15.54",
-]
-
 test "the inspector who copies is pointed out, and not the one who measures" {
-  expect report_on(copied) == """
+  expect report_on(copied_by_ana) == """
     Where the variation comes from: 5 parts, 2 inspectors, 30 readings
 
     Acceptable: the measuring can tell these parts apart.
@@ -182,7 +169,7 @@ test "the inspector who copies is pointed out, and not the one who measures" {
 }
 
 test "with no colleague who varies, scatter is judged against one's own other parts" {
-  var rows = copy copied
+  var rows = copy copied_by_ana
   rows[2] = "12.98 12.98 12.98 | 12.10 13.00 13.90"
   expect report_on(rows) == """
     Where the variation comes from: 5 parts, 2 inspectors, 30 readings
@@ -205,13 +192,8 @@ test "with no colleague who varies, scatter is judged against one's own other pa
 }
 
 test "an unvarying inspector's name can't forge a line of the report" {
-  study = Study.of(sheet.parse(fixtures.csv_of(copied).replace("Ana", "\"A\nForged\"")))
+  study = Study.of(sheet.parse(fixtures.csv_of(copied_by_ana).replace("Ana", "\"A\nForged\"")))
   expect write(study, analyze(study)).contains("\nA\u{fffd}Forged's repeats are identical")
-}
-
-// Returns the sentences about particular parts.
-fn findings_on(rows: [Text]) -> List<Text> {
-  report_on(rows).split_text("\n\n").last()?.lines().map(line => "{line}") else []
 }
 
 test "an inspector who is off on most parts isn't said to differ on the rest" {
@@ -488,7 +470,7 @@ expect report_on(["5 5 | 5 5", "5 5 | 5 5"], lower: " +.50", upper: "1E1")
   .ends_with("\n\nLimits: +.50 to 1E1. The gauge is too coarse to call any part.\n")
 
 test "a part's name can't forge a call" {
-  study = Study.of(sheet.parse(fixtures.csv_of(copied).replace("P5", "\"5\nForged\"")))
+  study = Study.of(sheet.parse(fixtures.csv_of(copied_by_ana).replace("P5", "\"5\nForged\"")))
   expect write(study, analyze(study, Limits.parse("0", none))).contains("\n5\u{fffd}Forged  ")
 }
 
@@ -710,19 +692,6 @@ test "a guard band is never rounded" {
 test "a guard band is shown as written, less the spaces around it" {
   guard = each("+.50", "5E-3", "-0.0")
   expect report_on(near_the_limits, lower: "0", guard: " {guard} ").contains("band of\n{guard}.\n")
-}
-
-// Adds parts up to this count, on which everyone reads part p as 100p and 100p + 1.
-fn agreeing_up_to(parts: Size, first_rows: [Text]) -> List<Text> {
-  inspectors = first_rows[0].count("|") + 1
-  List.filled_by(parts, at => {
-    agreed = "{100 * (at + 1)} {100 * (at + 1) + 1}"
-    if at < first_rows.size {
-      copy first_rows[at]
-    } else {
-      List.filled(inspectors, agreed).join("|")
-    }
-  })
 }
 
 const strays_beside_scatter: List<Text> = [

@@ -1,25 +1,11 @@
 import random
 import ./chance { gauge_step }
-import ./fixtures { Count, Grid, csv_of, rows_of, shuffled, study_of, study_of_grid }
+import ./fixtures { Grid, csv_of, rows_of, shuffled, study_of, study_of_grid }
+import ./planted {
+  Fault, Faults, Shape, WildReadings, fair_grid, found_in, with_biases, with_unvarying,
+}
 import ./sheet
 import ./study { positions }
-
-// Nobody struggles here. The noise has a standard deviation of 10, and the biases are far larger.
-fn fair_grid(seed: Int, inspectors: Size = 3, parts: Size = 6, repeats: Size = 3) -> Grid {
-  var rng = random.new(u64(seed))
-  List.filled_by(
-    parts,
-    part => List.filled_by(inspectors, inspector => List.filled_by(repeats, _ => {
-      noise = (rng.normal() * 10.0).round().to_int() else panic("the noise is small")
-      part * 1000 + inspector * 150 + noise
-    })),
-  )
-}
-
-fn found_in(grid: Grid) -> Text {
-  found = find(study_of_grid(grid))
-  found.map(struggle => "{struggle.part}/{struggle.inspector} {struggle.kind.name}").join(", ")
-}
 
 test "only the inspector who strays is named" {
   var grid = fair_grid(1, each(3, 4, 5))
@@ -117,15 +103,6 @@ test "noise and steady bias raise each kind of alarm in about 1% of studies" {
   expect found.count(text => text.contains("strays") or text.contains("disagrees")) <= 35
 }
 
-// The first few inspectors write down their first reading for every repeat.
-fn with_unvarying(take grid: Grid, unvarying_count: Size) -> Grid {
-  for edit row in grid {
-    for edit cell in row[..unvarying_count] { cell = List.filled(cell.size, cell[0]) }
-  }
-
-  grid
-}
-
 // The limit is the one above. A copied reading is further off than an average, and that mustn't
 // count against anyone either.
 test "inspectors who copy raise no more alarms, against their colleagues or themselves" {
@@ -193,41 +170,6 @@ test "a moderate struggle is nearly always found beside a colleague who copies" 
 test "the textbook's one range that's out of control is found" {
   expect find(study_of(fixtures.textbook))
     == [Struggle { part: 3, inspector: 1, kind: :scatters, amount: fraction.ratio(102, 100) }]
-}
-
-type PartCount = Int where 2 <= it <= 10
-
-data Shape { parts: PartCount, inspectors: Count, repeats: Count, seed: u64 }
-
-// The repeats are about 10 apart in every cell, so not even chance can make anyone struggle.
-fn Shape.calm_grid(self) -> Grid {
-  var rng = random.new(@seed)
-  biases = List.filled_by(@inspectors, _ => rng.between(-500, 500))
-  List.filled_by(@parts, _ => {
-    size = rng.between(-5000, 5000)
-    biases.map(bias => {
-      var cell = List.filled_by(@repeats, at => size + bias + 10 * at + rng.between(-1, 1))
-      rng.shuffle(edit cell)
-      cell
-    })
-  })
-}
-
-data Fault { part: u8, inspector: u8, size: i8 }
-
-fn Fault.cell(self, shape: Shape) -> (Size, Size) {
-  (Int(@part) % shape.parts, Int(@inspector) % shape.inspectors)
-}
-
-// It's large enough to show in the smallest study.
-fn Fault.amount(self) -> Int { 10_000 * Int(@size) + 5000 }
-
-fn Shape.report_of_stray(self, part: Size, inspector: Size) -> Text {
-  if @inspectors == 2 {
-    "{part}/0 disagrees, {part}/1 disagrees"
-  } else {
-    "{part}/{inspector} strays"
-  }
 }
 
 test "nobody is named in a calm study of any shape" (shape: Shape) {
@@ -413,8 +355,6 @@ test "ten wild readings don't hide each other" {
   expect found_in(grid) == List.filled_by(10, part => "{part}/{part % 2} scatters").join(", ")
 }
 
-type WildReadings = List<Fault> where it.size <= 10
-
 test "wild readings are all found, whoever took them, in up to half of the cells" (
   shape: Shape,
   faults: WildReadings,
@@ -479,28 +419,9 @@ fn named_struggles(csv: Str, unit: Fraction) -> Map<(Text, Text), (Kind, Fractio
   })
 }
 
-type Faults = List<(Fault, Bool)> where it.size <= 6
-
-// These faults are mild, so that many of them are close calls.
-fn Shape.troubled_grid(self, faults: Faults) -> Grid {
-  var grid = fair_grid(Int(@seed >> 1), @inspectors, @parts, @repeats)
-  for (fault, is_stray) in faults {
-    (part, inspector) = fault.cell(self)
-    for at, edit value in grid[part][inspector] {
-      if is_stray or at == 0 { value += 3 * Int(fault.size) }
-    }
-  }
-
-  grid
-}
-
 // Being closer than usual depends on the usual bias, by definition.
 fn apart_from_closeness(found: [Struggle]) -> List<Struggle> {
   found.map(struggle => Struggle { ..struggle, is_closer: false })
-}
-
-fn with_biases(grid: Grid, biases: [Int]) -> Grid {
-  grid.map(row => List.filled_by(row.size, at => row[at].map(value => value + biases[at])))
 }
 
 test "the inspectors' usual biases change no struggle" (
