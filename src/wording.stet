@@ -1,15 +1,16 @@
 // The sentences that describe a study, wherever they're shown.
 import printf
-import ./analysis {
-  Analysis, acceptable_percent, acceptable_tolerance_percent, judge_error, marginal_percent,
-  marginal_tolerance_percent,
-}
+import ./analysis { Analysis }
 import ./anova { Source }
 import ./fraction
 import ./margin { Margin }
 import ./shares
 import ./struggles { Struggle }
 import ./study { Study, fewest_to_compare }
+import ./verdict {
+  acceptable_percent, acceptable_tolerance_percent, judge_error, marginal_percent,
+  marginal_tolerance_percent,
+}
 
 pub const title = "Where the variation comes from"
 

@@ -1,4 +1,6 @@
+import ./analysis { analyze }
 import ./fixtures { study_of }
+import ./limits { no_limits }
 
 fn verdict_on(rows: [Text]) -> Verdict? { analyze(study_of(rows))?.verdict }
 
@@ -26,7 +28,7 @@ fn verdict_at(millionths: Int) -> Verdict {
     repetition: fraction.whole(millionths - 2),
   }
 
-  judge(variances, 0, 30)
+  judge(variances, 0, 30, no_limits)
 }
 
 test "a share that's exactly at a limit meets it" {
