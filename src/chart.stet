@@ -2,7 +2,7 @@
 import markup
 import ./calls { Call, Calls }
 import ./fraction { Fraction }
-import ./limits { Limit, Limits, no_limits }
+import ./limits { Limit, Limits }
 import ./scale { Scale }
 import ./statistics { extremes, mean }
 import ./study { Study }
@@ -56,13 +56,7 @@ type Chart {
 
 // Parts that don't fit in `width` go on further rows, on the same scale. The chart is only wider
 // than that if a single part is.
-pub fn draw(
-  study: Study,
-  flags: Flags,
-  width: F64,
-  limits: Limits = no_limits,
-  calls: Calls? = none,
-) -> Block {
+pub fn draw(study: Study, flags: Flags, width: F64, limits: Limits, calls: Calls?) -> Block {
   chart = lay_out(study, flags, width, limits, calls)
   var rows = List<Block>()
   for first in 0..study.parts.size by chart.parts_per_row {

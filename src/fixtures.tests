@@ -1,5 +1,6 @@
 // Studies and limits for the other tests to use.
 import random
+import ./limits { Limits }
 import ./sheet
 import ./study { Study }
 
@@ -112,6 +113,8 @@ pub fn agreeing_up_to(parts: Size, first_rows: [Text]) -> List<Text> {
     }
   })
 }
+
+pub fn no_limits() -> Limits { Limits.parse(none, none, none) }
 
 pub type Width = Int where 1 <= it <= 300
 

@@ -19,8 +19,6 @@ pub type Limits {
   }
   claim if @guard_band is some(band) { not band.width.is_negative() }
 
-pub const no_limits = Limits { lower: none, upper: none, guard_band: none }
-
 pub type Problem =
   | not_a_number(option: Text, written: Text)
   | out_of_order
@@ -36,7 +34,7 @@ pub fn Problem.message(self) -> Text {
   }
 }
 
-pub fn Limits.parse(lower_text: Text?, upper_text: Text?, guard_text: Text? = none) -> Limits {
+pub fn Limits.parse(lower_text: Text?, upper_text: Text?, guard_text: Text?) -> Limits {
   (lower, upper) = (parse_limit("--lower", lower_text), parse_limit("--upper", upper_text))
   if lower is some(low) and upper is some(high) and not high.value.exceeds(low.value) {
     fail Problem.out_of_order

@@ -88,12 +88,12 @@ fn run(options: Options) -> Outcome {
   study = read_study(input)
   analysis = analyze(study, limits)
   if options.svg is some(out) {
-    image = picture.draw(study, analysis, limits)
+    image = picture.draw(study, analysis)
     io.save_or_print(out.path(), add => add(image)) catch e { fail output_lost(e) }
   }
 
   io.with_stdout(add => add(report.write(study, analysis))) catch e { fail output_lost(e) }
-  if analysis is none { :incomplete } else { :analyzed }
+  if analysis is :incomplete(_) { :incomplete } else { :analyzed }
 }
 
 fn main() -> u8 {

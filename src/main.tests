@@ -4,8 +4,8 @@ import tasks
 import server/scenarios { CommandResult, read_file, run_command, start_command, write_file }
 import ./by_hand { call_by_hand, is_too_coarse, scaled_variances, squared_margin }
 import ./fixtures {
-  Bounds, Count, Few, Grid, Mix, Width, csv_of, csv_of_grid, fine_csv, options_for, rows_of,
-  shuffled, study_of_grid,
+  Bounds, Count, Few, Grid, Mix, Width, csv_of, csv_of_grid, fine_csv, no_limits, options_for,
+  rows_of, shuffled, study_of_grid,
 }
 import ./running { output_for, refusal, tenths_in, with_tool }
 import ./svg
@@ -117,7 +117,7 @@ test "damaged input doesn't hang or crash the program" (position: u16, new_byte:
   if new_byte is some(byte) { input[index] = byte } else { input.truncate(index) }
   _ = tasks.isolated(limits: tasks.Limits { cpu: :total(1s), memory: 1 << 28 }, () => {
     study = Study.of(sheet.parse(input.utf8_lossy())) catch _ { return 0 }
-    analysis = analyze(study)
+    analysis = analyze(study, no_limits())
     report.write(study, analysis).size + picture.draw(study, analysis).size
   })
 }
@@ -409,7 +409,7 @@ test "each sentence about an average fits the plain difference from the colleagu
   var grid = offset_grid(parts + 2, inspectors, seed)
   grid[0][0][0] += each(0, 9000)  // An inspector with a wild reading isn't compared on that part.
   study = study_of_grid(grid)
-  found = analyze(study)?.struggles else panic("the study is complete")
+  found = analyze(study, no_limits()).findings()?.struggles else panic("the study is complete")
 
   with_tool(() => {
     output = output_for(csv_of_grid(grid))

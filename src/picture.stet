@@ -1,10 +1,10 @@
 // The whole SVG: the verdict, the chart, and a bar for each source's share.
 import markup
 import unicode/wrapping
-import ./analysis { Analysis }
+import ./analysis { Analysis, Findings, Shortfall }
 import ./anova { Source }
 import ./chart { Flag, Flags }
-import ./limits { Limits, no_limits }
+import ./limits { Limits }
 import ./shares { Percent }
 import ./study { Study }
 import ./svg { Block, Rect }
@@ -14,17 +14,21 @@ const width = 1120.0
 const margin = 32.0
 const line_height = 20.0
 
-// An incomplete study has no analysis to hold the limits, and its chart shows them too.
-pub fn draw(study: Study, analysis: Analysis?, limits: Limits = no_limits) -> Text {
-  flags = if analysis is some(found) { struggle_flags(found) } else { gap_flags(study) }
+pub fn draw(study: Study, analysis: Analysis) -> Text {
+  flags = match analysis {
+    :complete(found) => struggle_flags(found)
+    :incomplete(shortfall) => gap_flags(shortfall)
+  }
+
+  (limits, calls) = (analysis.limits(), analysis.findings()?.calls)
   var blocks: List<Block> = [heading(study), banner(study, analysis)]
-  if analysis is some(found) and wording.limits_line(found) is some(line) {
+  if analysis is :complete(found) and wording.limits_line(found) is some(line) {
     blocks.push(paragraph(line, 0.0, line_height / 2.0))
   }
 
-  blocks.push(legend(limits, chart.has_shading(study, limits, analysis?.calls)))
-  blocks.push(chart.draw(study, flags, width, limits, analysis?.calls))
-  if analysis is some(found) {
+  blocks.push(legend(limits, chart.has_shading(study, limits, calls)))
+  blocks.push(chart.draw(study, flags, width, limits, calls))
+  if analysis is :complete(found) {
     if found.shares is some(percents) { blocks.push(bars(found, percents)) }
     blocks.push(struggle_list(study, found))
   }
@@ -33,9 +37,9 @@ pub fn draw(study: Study, analysis: Analysis?, limits: Limits = no_limits) -> Te
 }
 
 // The numbers refer to the list below the chart, where a cell can have two sentences.
-fn struggle_flags(analysis: Analysis) -> Flags {
+fn struggle_flags(found: Findings) -> Flags {
   var flags: Flags = Map()
-  for at, struggle in analysis.struggles {
+  for at, struggle in found.struggles {
     cell = (struggle.part, struggle.inspector)
     label = if flags.get(cell) is some(first) { "{first.label}, {at + 1}" } else { "{at + 1}" }
     flags[cell] = Flag { class: "struggle", label }
@@ -44,10 +48,10 @@ fn struggle_flags(analysis: Analysis) -> Flags {
   flags
 }
 
-fn gap_flags(study: Study) -> Flags {
-  repeats = study.repeats()
-  Map.of(study.gaps(repeats), gap => {
-    ((gap.part, gap.inspector), Flag { class: "incomplete", label: "{gap.found}/{repeats}" })
+fn gap_flags(shortfall: Shortfall) -> Flags {
+  Map.of(shortfall.gaps, gap => {
+    label = "{gap.found}/{shortfall.repeats}"
+    ((gap.part, gap.inspector), Flag { class: "incomplete", label })
   })
 }
 
@@ -59,9 +63,9 @@ fn heading(study: Study) -> Block {
   Block { width, height: line_height, shapes }
 }
 
-fn banner(study: Study, analysis: Analysis?) -> Block {
+fn banner(study: Study, analysis: Analysis) -> Block {
   inset = 18.0
-  tone = analysis?.verdict.name else "incomplete"
+  tone = analysis.findings()?.verdict.name else "incomplete"
   explanation = paragraph(wording.explanation(study, analysis), inset, 42.0)
   area = Rect { left: 0.0, top: 0.0, width, height: 42.0 + explanation.height }
   shapes: List<Html> = [
@@ -108,7 +112,7 @@ fn legend(limits: Limits, has_shading: Bool) -> Block {
   Block { width, height: 24.0, shapes }
 }
 
-fn bars(analysis: Analysis, percents: [Percent]) -> Block {
+fn bars(found: Findings, percents: [Percent]) -> Block {
   (left, full_width, row_height) = (340.0, 700.0, 28.0)
   var shapes: List<Html> = [svg.text("heading", 0.0, 18.0, "Each source's share of the variance")]
   var top = 38.0
@@ -118,7 +122,7 @@ fn bars(analysis: Analysis, percents: [Percent]) -> Block {
     y = track.middle().y
     shapes.append([
       svg.text("prose strong", 0.0, y, source.label),
-      svg.text("prose muted", 96.0, y, wording.meaning(source, analysis)),
+      svg.text("prose muted", 96.0, y, wording.meaning(source, found)),
       svg.rect("track", track),
       svg.rect("bar {source.name}", Rect { ..track, width: length }),
       svg.text("prose strong flush-right", width, y, "{percents[at]}%"),
@@ -129,18 +133,18 @@ fn bars(analysis: Analysis, percents: [Percent]) -> Block {
   Block { width, height: top, shapes }
 }
 
-fn struggle_list(study: Study, analysis: Analysis) -> Block {
+fn struggle_list(study: Study, found: Findings) -> Block {
   y = line_height / 2.0
   title = svg.text("heading", 0.0, y, "Who struggles with which parts")
   var blocks: List<Block> = [Block { width, height: line_height, shapes: [title] }]
-  for inspector in analysis.unvarying {
+  for inspector in found.unvarying {
     blocks.push(paragraph(wording.unvarying_sentence(study, inspector), 0.0, y))
   }
 
-  if analysis.struggles.is_empty() { blocks.push(paragraph(wording.no_struggles, 0.0, y)) }
+  if found.struggles.is_empty() { blocks.push(paragraph(wording.no_struggles, 0.0, y)) }
 
   badge = Rect { left: 0.0, top: 2.0, width: 28.0, height: 16.0 }
-  for at, struggle in analysis.struggles {
+  for at, struggle in found.struggles {
     var entry = paragraph(wording.struggle_sentence(study, struggle), badge.right() + 10.0, y)
     entry.shapes.push(svg.rect("struggle", badge))
     entry.shapes.push(svg.text("flag centered", badge.middle().x, y, "{at + 1}"))

@@ -1,9 +1,9 @@
 import ./analysis { analyze }
-import ./fixtures { study_of }
+import ./fixtures { no_limits, study_of }
 
 fn picture_of(rows: [Text]) -> Text {
   study = study_of(rows)
-  draw(study, analyze(study))
+  draw(study, analyze(study, no_limits()))
 }
 
 test "each bar is as long as the share beside it" {

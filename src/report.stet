@@ -1,7 +1,7 @@
 // The printed report.
 import unicode
 import unicode/wrapping
-import ./analysis { Analysis }
+import ./analysis { Analysis, Findings, Shortfall }
 import ./anova { Source }
 import ./calls { Calls }
 import ./shares { Percent }
@@ -10,16 +10,19 @@ import ./wording
 
 const columns = 80.0
 
-pub fn write(study: Study, analysis: Analysis?) -> Text {
+pub fn write(study: Study, analysis: Analysis) -> Text {
   var sections: List<Text> = [paragraph("{wording.title}: {wording.size(study)}")]
   sections.push(paragraph("{wording.headline(analysis)}\n{wording.explanation(study, analysis)}"))
-  if analysis is some(found) {
-    if found.shares is some(percents) { sections.push(share_table(found, percents)) }
-    sections.push(struggle_list(study, found))
-    if wording.limits_line(found) is some(line) { sections.push(paragraph(line)) }
-    if found.calls is some(calls) { sections.push(call_table(study, calls)) }
-  } else if gap_table(study) is some(gaps) {
-    sections.push(gaps)
+  match analysis {
+    :complete(found) => {
+      if found.shares is some(percents) { sections.push(share_table(found, percents)) }
+      sections.push(struggle_list(study, found))
+      if wording.limits_line(found) is some(line) { sections.push(paragraph(line)) }
+      if found.calls is some(calls) { sections.push(call_table(study, calls)) }
+    }
+    :incomplete(shortfall) => if not shortfall.gaps.is_empty() {
+      sections.push(gap_table(study, shortfall))
+    }
   }
 
   sections.join("\n")
@@ -30,23 +33,23 @@ fn paragraph(text: Str) -> Text {
   lines.map(line => "{line}\n").join("")
 }
 
-fn share_table(analysis: Analysis, percents: [Percent]) -> Text {
-  total_deviation = analysis.variances.total().sqrt()
+fn share_table(found: Findings, percents: [Percent]) -> Text {
+  total_deviation = found.variances.total().sqrt()
   places = total_deviation.places_for(4)
   var rows: List<List<Text>> = [["Source", "Share", "Std dev"]]
   for at, source in Source.all {
-    deviation = analysis.variances.of(source).sqrt().to_fixed(places)
-    rows.push([source.label, "{percents[at]}%", deviation, wording.meaning(source, analysis)])
+    deviation = found.variances.of(source).sqrt().to_fixed(places)
+    rows.push([source.label, "{percents[at]}%", deviation, wording.meaning(source, found)])
   }
 
   rows.push(["Total", "{percents.sum(percent => percent)}%", total_deviation.to_fixed(places)])
   unicode.format_table(rows, [:left, :right, :right])
 }
 
-fn struggle_list(study: Study, analysis: Analysis) -> Text {
-  var sentences = analysis.unvarying.map(inspector => wording.unvarying_sentence(study, inspector))
-  if analysis.struggles.is_empty() { sentences.push(wording.no_struggles) }
-  sentences.append(analysis.struggles.map(struggle => wording.struggle_sentence(study, struggle)))
+fn struggle_list(study: Study, found: Findings) -> Text {
+  var sentences = found.unvarying.map(inspector => wording.unvarying_sentence(study, inspector))
+  if found.struggles.is_empty() { sentences.push(wording.no_struggles) }
+  sentences.append(found.struggles.map(struggle => wording.struggle_sentence(study, struggle)))
   sentences.map(sentence => paragraph(sentence)).join("")
 }
 
@@ -60,13 +63,10 @@ fn call_table(study: Study, calls: Calls) -> Text {
   unicode.format_table(rows, [:left, :right])
 }
 
-fn gap_table(study: Study) -> Text? {
-  repeats = study.repeats()
-  gaps = study.gaps(repeats)
-  if gaps.is_empty() { return none }
-
+fn gap_table(study: Study, shortfall: Shortfall) -> Text {
+  repeats = shortfall.repeats
   var rows: List<List<Text>> = [["Part", "Inspector", "Readings"]]
-  for gap in gaps {
+  for gap in shortfall.gaps {
     problem = if gap.found < repeats { "missing" } else { "too many" }
     rows.push([
       study.parts[gap.part],

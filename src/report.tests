@@ -1,5 +1,5 @@
 import ./analysis { analyze }
-import ./fixtures { Mix, agreeing_up_to, copied_by_ana, plain_rows_of }
+import ./fixtures { Mix, agreeing_up_to, copied_by_ana, no_limits, plain_rows_of }
 import ./limits { Limits }
 import ./running { findings_on, report_on, tenths_in }
 import ./sheet
@@ -83,7 +83,7 @@ test "a name can't forge a line of the report" {
   text = fixtures.csv_of(fixtures.textbook).replace("Ben", "\"\u{1b}\nForged\"")
     + each("", "P11,Ana,1\n")
   study = Study.of(sheet.parse(text))
-  printed = write(study, analyze(study))
+  printed = write(study, analyze(study, no_limits()))
   expect printed.contains("\u{fffd}\u{fffd}Forged") and not printed.contains("\nForged")
 }
 
@@ -193,7 +193,8 @@ test "with no colleague who varies, scatter is judged against one's own other pa
 
 test "an unvarying inspector's name can't forge a line of the report" {
   study = Study.of(sheet.parse(fixtures.csv_of(copied_by_ana).replace("Ana", "\"A\nForged\"")))
-  expect write(study, analyze(study)).contains("\nA\u{fffd}Forged's repeats are identical")
+  expect write(study, analyze(study, no_limits()))
+    .contains("\nA\u{fffd}Forged's repeats are identical")
 }
 
 test "an inspector who is off on most parts isn't said to differ on the rest" {
@@ -471,7 +472,7 @@ expect report_on(["5 5 | 5 5", "5 5 | 5 5"], lower: " +.50", upper: "1E1")
 
 test "a part's name can't forge a call" {
   study = Study.of(sheet.parse(fixtures.csv_of(copied_by_ana).replace("P5", "\"5\nForged\"")))
-  expect write(study, analyze(study, Limits.parse("0", none))).contains("\n5\u{fffd}Forged  ")
+  expect write(study, analyze(study, Limits.parse("0", none, none))).contains("\n5\u{fffd}Forged  ")
 }
 
 const near_the_limits: List<Text> = [

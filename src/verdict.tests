@@ -1,8 +1,7 @@
 import ./analysis { analyze }
-import ./fixtures { study_of }
-import ./limits { no_limits }
+import ./fixtures { no_limits, study_of }
 
-fn verdict_on(rows: [Text]) -> Verdict? { analyze(study_of(rows))?.verdict }
+fn verdict_on(rows: [Text]) -> Verdict? { analyze(study_of(rows), no_limits()).findings()?.verdict }
 
 expect verdict_on(["10 11 | 10 11", "90 91 | 91 90"]) == :acceptable
 expect verdict_on(fixtures.textbook) == :marginal
@@ -28,7 +27,7 @@ fn verdict_at(millionths: Int) -> Verdict {
     repetition: fraction.whole(millionths - 2),
   }
 
-  judge(variances, 0, 30, no_limits)
+  judge(variances, 0, 30, no_limits())
 }
 
 test "a share that's exactly at a limit meets it" {

@@ -1,6 +1,6 @@
 // The sentences that describe a study, wherever they're shown.
 import printf
-import ./analysis { Analysis }
+import ./analysis { Analysis, Findings, Shortfall }
 import ./anova { Source }
 import ./fraction
 import ./margin { Margin }
@@ -23,15 +23,16 @@ pub fn size(study: Study) -> Text {
 
 const trust_clear_calls = "Unacceptable: fix the measuring, and trust only the clear calls."
 
-pub fn headline(analysis: Analysis?) -> Str {
+pub fn headline(analysis: Analysis) -> Str {
   // Nobody is told to trust calls that go by less than a reading can be off.
   claim if result == trust_clear_calls
-      and analysis?.calls is some(calls)
-      and analysis?.limits.guard_band is some(band) {
+      and analysis is :complete(found)
+      and found.calls is some(calls)
+      and found.limits.guard_band is some(band) {
     calls.margin.is_cleared_by(band.width.exact())
   }
 
-  found = analysis else return "Incomplete: this study can't judge the gauge yet."
+  :complete(found) = analysis else return "Incomplete: this study can't judge the gauge yet."
   match found.verdict {
     :acceptable if found.limits.tolerance() is not none =>
       "Acceptable: the measuring can tell good parts from bad."
@@ -45,14 +46,20 @@ pub fn headline(analysis: Analysis?) -> Str {
   }
 }
 
-fn is_guard_band_below_margin(analysis: Analysis) -> Bool {
-  analysis.limits.guard_band is some(band)
-    and analysis.calls is some(calls)
+fn is_guard_band_below_margin(found: Findings) -> Bool {
+  found.limits.guard_band is some(band)
+    and found.calls is some(calls)
     and not calls.margin.fits_between(fraction.zero, band.width)
 }
 
-pub fn explanation(study: Study, analysis: Analysis?) -> Text {
-  found = analysis else return what_is_lacking(study)
+pub fn explanation(study: Study, analysis: Analysis) -> Text {
+  match analysis {
+    :complete(found) => reason_for_verdict(study, found)
+    :incomplete(shortfall) => what_is_lacking(study, shortfall)
+  }
+}
+
+fn reason_for_verdict(study: Study, found: Findings) -> Text {
   percents = found.shares
     else return "Every reading is the same, so there is no variation to divide. Use a finer gauge."
   if found.verdict == :too_coarse { return why_too_coarse(study, found) }
@@ -73,23 +80,23 @@ pub fn explanation(study: Study, analysis: Analysis?) -> Text {
 }
 
 // Returns none if there are no limits.
-pub fn limits_line(analysis: Analysis) -> Text? {
-  limits = match (analysis.limits.lower, analysis.limits.upper) {
+pub fn limits_line(found: Findings) -> Text? {
+  limits = match (found.limits.lower, found.limits.upper) {
     (some(lower), some(upper)) => "Limits: {lower.written} to {upper.written}."
     (some(lower), none) => "Limit: at least {lower.written}."
     (none, some(upper)) => "Limit: at most {upper.written}."
     (none, none) => return none
   }
 
-  calls = analysis.calls else return "{limits} The gauge is too coarse to call any part."
+  calls = found.calls else return "{limits} The gauge is too coarse to call any part."
   line = "{limits} A reading can be off by {calls.margin.shown()}."
-  band = analysis.limits.guard_band else return line
+  band = found.limits.guard_band else return line
   "{line} The calls use a guard band of {band.written}."
 }
 
 // A coarse gauge's share for repetition is near zero, and mustn't be left to speak for itself.
-pub fn meaning(source: Source, analysis: Analysis) -> Str {
-  is_hidden = source == :repetition and analysis.verdict == :too_coarse
+pub fn meaning(source: Source, found: Findings) -> Str {
+  is_hidden = source == :repetition and found.verdict == :too_coarse
   if is_hidden { "hidden by the coarse gauge" } else { source.meaning }
 }
 
@@ -124,26 +131,25 @@ pub fn struggle_sentence(study: Study, struggle: Struggle) -> Text {
   }
 }
 
-fn why_too_coarse(study: Study, analysis: Analysis) -> Text {
-  var text = "The repeats are identical in {analysis.flat_cells} of {study.cell_count()} "
+fn why_too_coarse(study: Study, found: Findings) -> Text {
+  var text = "The repeats are identical in {found.flat_cells} of {study.cell_count()} "
     + "combinations of part and inspector, so the gauge's steps hide its noise. Use a finer gauge, "
     + "or record more digits."
-  if judge_error(analysis.variances, analysis.limits) == :unacceptable {
+  if judge_error(found.variances, found.limits) == :unacceptable {
     text.add(" The measuring error that does show is already unacceptable.")
   }
 
   text
 }
 
-fn what_is_lacking(study: Study) -> Text {
+fn what_is_lacking(study: Study, shortfall: Shortfall) -> Text {
   var sentences = List<Text>()
   if study.parts.size < fewest_to_compare { sentences.push("It needs a second part.") }
   if study.inspectors.size < fewest_to_compare { sentences.push("It needs a second inspector.") }
 
-  repeats = study.repeats()
-  gaps = study.gaps(repeats).size
+  gaps = shortfall.gaps.size
   if gaps > 0 {
-    sentences.push("Every inspector should measure every part {repeats} times.")
+    sentences.push("Every inspector should measure every part {shortfall.repeats} times.")
     sentences.push(
       "That isn't so for {gaps.with_noun("combination", "combinations")} of {study.cell_count()}."
     )
