@@ -52,7 +52,7 @@ spec fn allows(value: Fraction, call: Call, limits: Limits) -> Bool {
 // True if the distance is at least the guard band, or if there's none, the margin.
 spec fn is_enough(distance: Ratio, limits: Limits, margin: Margin) -> Bool {
   if limits.guard_band is some(band) {
-    not band.width.exact().exceeds(distance)
+    not band.value.exact().exceeds(distance)
   } else {
     margin.is_cleared_by(distance)
   }
@@ -153,5 +153,5 @@ fn are_apart(low: Fraction, high: Fraction, limits: Limits, margin: Margin) -> B
   claim result == is_enough(high.exact().minus(low.exact()), limits, margin)
 
   band = limits.guard_band else return margin.fits_between(low, high)
-  not band.width.exceeds(high.sub(low))
+  not band.value.exceeds(high.sub(low))
 }

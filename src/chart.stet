@@ -2,7 +2,7 @@
 import markup
 import ./calls { Call, Calls }
 import ./fraction { Fraction }
-import ./limits { Limit, Limits }
+import ./limits { GivenNumber, Limits }
 import ./scale { Scale }
 import ./statistics { extremes, mean }
 import ./study { Study }
@@ -37,7 +37,7 @@ table Side | title: Str    | label_drop: F64 {
 }
 
 type Place = on_scale | far_above | far_below
-type LimitMark { side: Side, limit: Limit, place: Place }
+type LimitMark { side: Side, limit: GivenNumber, place: Place }
 
 type Chart {
   study: read Study,
@@ -129,7 +129,7 @@ fn mark_limits(limits: Limits, lowest: Fraction, highest: Fraction) -> List<Limi
 fn shaded_distance(limits: Limits, calls: Calls?) -> Fraction? {
   margin = try calls?.margin
   band = limits.guard_band else return margin.size()
-  if band.width == fraction.zero { none } else { band.width }
+  if band.value == fraction.zero { none } else { band.value }
 }
 
 pub fn has_shading(study: Study, limits: Limits, calls: Calls?) -> Bool {

@@ -29,7 +29,7 @@ pub fn headline(analysis: Analysis) -> Str {
       and analysis is :complete(found)
       and found.calls is some(calls)
       and found.limits.guard_band is some(band) {
-    calls.margin.is_cleared_by(band.width.exact())
+    calls.margin.is_cleared_by(band.value.exact())
   }
 
   :complete(found) = analysis else return "Incomplete: this study can't judge the gauge yet."
@@ -49,7 +49,7 @@ pub fn headline(analysis: Analysis) -> Str {
 fn is_guard_band_below_margin(found: Findings) -> Bool {
   found.limits.guard_band is some(band)
     and found.calls is some(calls)
-    and not calls.margin.fits_between(fraction.zero, band.width)
+    and not calls.margin.fits_between(fraction.zero, band.value)
 }
 
 pub fn explanation(study: Study, analysis: Analysis) -> Text {
