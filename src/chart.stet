@@ -23,6 +23,9 @@ const color_count = 6
 // Only a chart with limits carries these styles.
 const limit_style: Html = embed "limit_style.html"
 
+// A guard band is shaded in the margin's style.
+pub const shading_class = "margin"
+
 // Shades a cell's column, and puts a short label on top of it.
 pub data Flag { class: Text, label: Text }
 
@@ -39,13 +42,22 @@ table Side | title: Str    | label_drop: F64 {
 type Place = on_scale | far_above | far_below
 type LimitMark { side: Side, limit: GivenNumber, place: Place }
 
-type Chart {
+// What the shading around a limit stands for. Its key in the legend needs room for its label.
+pub table Shaded | label: Str                     | key_width: F64 {
+  margin         | "how far a reading can be off" | 260.0
+  guard_band     | "guard band"                   | 170.0
+}
+
+// `reach` is how far it goes on each side of a limit.
+pub data Shading { shows: Shaded, reach: Fraction }
+
+pub type Chart {
   study: read Study,
   flags: read Flags,
   calls: Calls?,
   scale: Scale,
   limits: List<LimitMark>,
-  shaded_distance: Fraction?,
+  pub readonly shading: Shading?,
   overall_average: Fraction,
   axis_width: F64,
   gutter_width: F64,  // The room on the right for the limits' labels, where they can't cover a dot.
@@ -56,19 +68,7 @@ type Chart {
 
 // Parts that don't fit in `width` go on further rows, on the same scale. The chart is only wider
 // than that if a single part is.
-pub fn draw(study: Study, flags: Flags, width: F64, limits: Limits, calls: Calls?) -> Block {
-  chart = lay_out(study, flags, width, limits, calls)
-  var rows = List<Block>()
-  for first in 0..study.parts.size by chart.parts_per_row {
-    rows.push(chart.row(first, min(first + chart.parts_per_row, study.parts.size)))
-  }
-
-  var block = svg.stack(rows, 2.0 * flag_height)
-  if not limits.is_empty() { block.shapes.push(limit_style) }
-  block
-}
-
-fn lay_out(study: Study, flags: Flags, width: F64, limits: Limits, calls: Calls?) -> Chart {
+pub fn lay_out(study: Study, flags: Flags, width: F64, limits: Limits, calls: Calls?) -> Chart {
   values = study.all_values()
   (lowest, highest) = extremes(values)
   marks = mark_limits(limits, lowest, highest)
@@ -94,7 +94,7 @@ fn lay_out(study: Study, flags: Flags, width: F64, limits: Limits, calls: Calls?
     calls,
     scale,
     limits: marks,
-    shaded_distance: shaded_distance(limits, calls),
+    shading: if on_scale.is_empty() { none } else { shading_for(limits, calls) },
     overall_average: mean(values),
     axis_width,
     gutter_width,
@@ -125,17 +125,13 @@ fn mark_limits(limits: Limits, lowest: Fraction, highest: Fraction) -> List<Limi
   marks
 }
 
-// Returns how far the shading reaches from a limit, or none if there's nothing to shade.
-fn shaded_distance(limits: Limits, calls: Calls?) -> Fraction? {
+// What's shaded is the distance that the calls go by. Returns none if there are no calls, or it's a
+// guard band of zero.
+fn shading_for(limits: Limits, calls: Calls?) -> Shading? {
   margin = try calls?.margin
-  band = limits.guard_band else return margin.size()
-  if band.value == fraction.zero { none } else { band.value }
-}
-
-pub fn has_shading(study: Study, limits: Limits, calls: Calls?) -> Bool {
-  if shaded_distance(limits, calls) is none { return false }
-  (lowest, highest) = extremes(study.all_values())
-  mark_limits(limits, lowest, highest).any(mark => mark.place == :on_scale)
+  band = limits.guard_band else return Shading { shows: :margin, reach: margin.size() }
+  if band.value == fraction.zero { return none }
+  Shading { shows: :guard_band, reach: band.value }
 }
 
 fn LimitMark.label(self) -> Text {
@@ -151,6 +147,18 @@ fn room_for(labels: [Text]) -> F64 {
   var widest = 0.0
   for label in labels { widest = max(widest, svg.text_width(label)) }
   widest + padding
+}
+
+pub fn Chart.draw(self) -> Block {
+  parts = @study.parts.size
+  var rows = List<Block>()
+  for first in 0..parts by @parts_per_row {
+    rows.push(@row(first, min(first + @parts_per_row, parts)))
+  }
+
+  var block = svg.stack(rows, 2.0 * flag_height)
+  if not @limits.is_empty() { block.shapes.push(limit_style) }
+  block
 }
 
 fn Chart.y(self, value: Fraction) -> F64 { (1.0 - @scale.position(value)) * plot_height }
@@ -172,7 +180,7 @@ fn Chart.row_height(self) -> F64 {
 fn Chart.row(self, first_part: Size, end_part: Size) -> Block {
   panel_width = @column_width * F64(@study.inspectors.size)
   right = @axis_width + panel_width * F64(end_part - first_part)
-  var shapes = @margins(right) + @axis(right)
+  var shapes = @shades(right) + @axis(right)
   for part in first_part..end_part {
     left = @axis_width + panel_width * F64(part - first_part)
     shapes.append(@panel(part, Rect { left, top: 0.0, width: panel_width, height: plot_height }))
@@ -184,12 +192,12 @@ fn Chart.row(self, first_part: Size, end_part: Size) -> Block {
 
 // Shades both sides of each limit that's drawn, as far as the plot's edge. A guard band can be too
 // wide for a float, so it's cut off there first.
-fn Chart.margins(self, right: F64) -> List<Html> {
-  size = @shaded_distance else return []
+fn Chart.shades(self, right: F64) -> List<Html> {
+  reach = @shading?.reach else return []
   @limits.filter(mark => mark.place == :on_scale).map(mark => {
-    top = @y(@scale.nearest(mark.limit.value.add(size)))
-    bottom = @y(@scale.nearest(mark.limit.value.sub(size)))
-    svg.rect("margin", Rect {
+    top = @y(@scale.nearest(mark.limit.value.add(reach)))
+    bottom = @y(@scale.nearest(mark.limit.value.sub(reach)))
+    svg.rect(shading_class, Rect {
       left: @axis_width,
       top,
       width: right - @axis_width,

@@ -1,6 +1,16 @@
 import ./drawing { Drawing }
-import ./fixtures { no_limits }
+import ./fixtures
 import ./sheet
+
+fn chart_of(
+  study: Study,
+  flags: Flags,
+  width: F64,
+  lower: Text? = none,
+  upper: Text? = none,
+) -> Block {
+  lay_out(study, flags, width, Limits.parse(lower, upper, none), none).draw()
+}
 
 fn drawing_of(block: Block) -> Drawing { Drawing { source: svg.document("", block, 0.0) } }
 
@@ -25,7 +35,7 @@ test "every reading is drawn once, at its value, above its own names" (
   width = each(0.0, 300.0, 400.0 + 70.0 * F64(rows.size))
 
   var lines_drawn = List<Int>()
-  for chart in drawing_of(draw(study, Map(), width, no_limits(), none)).chart_rows() {
+  for chart in drawing_of(chart_of(study, Map(), width)).chart_rows() {
     dots = chart.elements("reading")
     for dot in dots {
       line = dot.between("(line ", ")").to_int() else panic("not a line number")
@@ -42,7 +52,7 @@ test "every reading is drawn once, at its value, above its own names" (
 
 test "the lines pass through the averages" {
   study = fixtures.study_of(["0 0 30 | 20 30 40", "50 60 70 | 80 80 80"])
-  chart = drawing_of(draw(study, Map(), 600.0, no_limits(), none))
+  chart = drawing_of(chart_of(study, Map(), 600.0))
   expect line_values(chart, "link") == [[10.0, 30.0], [60.0, 80.0]]
   expect line_values(chart, "cell-average").map(line => line[0]) == [10.0, 30.0, 60.0, 80.0]
   expect line_values(chart, "part-average") == [[20.0, 20.0], [70.0, 70.0]]
@@ -50,7 +60,7 @@ test "the lines pass through the averages" {
 }
 
 test "a long study wraps, and each row has its own axes" {
-  block = draw(fixtures.study_of(List.filled(25, "1 2 | 3 4")), Map(), 600.0, no_limits(), none)
+  block = chart_of(fixtures.study_of(List.filled(25, "1 2 | 3 4")), Map(), 600.0)
   expect block.width < 600.1 and block.shapes.size == 3
   expect drawing_of(block).elements("reading").size == 100
   for shape in block.shapes {
@@ -66,9 +76,7 @@ test "a long study wraps, and each row has its own axes" {
 test "a flag stands over its own cell" {
   var flags: Flags = Map()
   flags[(2, 1)] = Flag { class: "struggle", label: "1" }
-  chart = drawing_of(
-    draw(fixtures.study_of(List.filled(4, "1 2 | 3 4 | 5 6")), flags, 600.0, no_limits(), none)
-  )
+  chart = drawing_of(chart_of(fixtures.study_of(List.filled(4, "1 2 | 3 4 | 5 6")), flags, 600.0))
   [label] = chart.elements("flag") else panic("not drawn once")
   expect chart.name_under("part", label.number("x")) == "P3"
   expect chart.name_under("inspector", label.number("x")) == "Ben"
@@ -81,7 +89,7 @@ test "a limit is a labeled line across every row, or if it's far off, a note at 
   // The readings run from 0 to 40, and the last row is short.
   study = fixtures.study_of(List.filled(13, "0 10 | 30 40"))
   (lower, upper) = each((Int(start), Int(start) + gap + 1), (-40, 80), (-41, 81), (80, 81))
-  block = draw(study, Map(), 600.0, Limits.parse("{lower}", "{upper}.0", none), none)
+  block = chart_of(study, Map(), 600.0, "{lower}", "{upper}.0")
   rows = drawing_of(block).chart_rows()
   expect block.width < 600.1 and rows.size > 1
   for row in rows {
@@ -115,7 +123,7 @@ test "a limit is a labeled line across every row, or if it's far off, a note at 
     }
 
     if near.is_empty() {
-      plain = drawing_of(draw(study, Map(), 600.0, no_limits(), none)).chart_rows()[0]
+      plain = drawing_of(chart_of(study, Map(), 600.0)).chart_rows()[0]
       expect row.elements("tick") == plain.elements("tick")
     }
   }
@@ -123,7 +131,7 @@ test "a limit is a labeled line across every row, or if it's far off, a note at 
 
 test "if every reading is the same, only a limit at that value is drawn" {
   study = fixtures.study_of(["5 5 | 5 5", "5 5 | 5 5"])
-  chart = drawing_of(draw(study, Map(), 600.0, Limits.parse("5", each("5.1", "1e324"), none), none))
+  chart = drawing_of(chart_of(study, Map(), 600.0, "5", each("5.1", "1e324")))
   expect line_values(chart, "limit'") == [[5.0, 5.0]]
   expect chart.elements("limit-label")[1].label().ends_with(", far above")
 }

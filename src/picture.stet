@@ -3,15 +3,14 @@ import markup
 import unicode/wrapping
 import ./analysis { Analysis, Findings, Shortfall }
 import ./anova { Source }
-import ./chart { Flag, Flags }
-import ./limits { Limits }
+import ./chart { Flag, Flags, Shaded }
 import ./shares { Percent }
 import ./study { Study }
 import ./svg { Block, Rect }
 import ./wording
 
 const width = 1120.0
-const margin = 32.0
+const border = 32.0
 const line_height = 20.0
 
 pub fn draw(study: Study, analysis: Analysis) -> Text {
@@ -20,20 +19,20 @@ pub fn draw(study: Study, analysis: Analysis) -> Text {
     :incomplete(shortfall) => gap_flags(shortfall)
   }
 
-  (limits, calls) = (analysis.limits(), analysis.findings()?.calls)
+  dot_chart = chart.lay_out(study, flags, width, analysis.limits(), analysis.findings()?.calls)
   var blocks: List<Block> = [heading(study), banner(study, analysis)]
   if analysis is :complete(found) and wording.limits_line(found) is some(line) {
     blocks.push(paragraph(line, 0.0, line_height / 2.0))
   }
 
-  blocks.push(legend(limits, chart.has_shading(study, limits, calls)))
-  blocks.push(chart.draw(study, flags, width, limits, calls))
+  blocks.push(legend(dot_chart.shading?.shows))
+  blocks.push(dot_chart.draw())
   if analysis is :complete(found) {
     if found.shares is some(percents) { blocks.push(bars(found, percents)) }
     blocks.push(struggle_list(study, found))
   }
 
-  svg.document(wording.title, svg.stack(blocks, line_height), margin)
+  svg.document(wording.title, svg.stack(blocks, line_height), border)
 }
 
 // The numbers refer to the list below the chart, where a cell can have two sentences.
@@ -83,7 +82,7 @@ fn paragraph(text: Str, x: F64, y: F64) -> Block {
   Block { width, height: line_height * F64(lines.size), shapes }
 }
 
-fn legend(limits: Limits, has_shading: Bool) -> Block {
+fn legend(shading: Shaded?) -> Block {
   (y, key_width) = (10.0, 170.0)
   keys = [
     ("cell-average", "inspector's average"),
@@ -97,16 +96,11 @@ fn legend(limits: Limits, has_shading: Bool) -> Block {
     shapes.push(svg.text("muted", x + 32.0, y, label))
   }
 
-  if has_shading {
-    (label, extra_width) = if limits.guard_band is none {
-      ("how far a reading can be off", 90.0)
-    } else {
-      ("guard band", 0.0)
-    }
-
-    x = width - key_width * F64(keys.size + 1) - extra_width
-    shapes.push(svg.rect("key margin", Rect { left: x, top: y - 6.0, width: 24.0, height: 12.0 }))
-    shapes.push(svg.text("muted", x + 32.0, y, label))
+  if shading is some(shaded) {
+    x = width - key_width * F64(keys.size) - shaded.key_width
+    swatch = Rect { left: x, top: y - 6.0, width: 24.0, height: 12.0 }
+    shapes.push(svg.rect("key {chart.shading_class}", swatch))
+    shapes.push(svg.text("muted", x + 32.0, y, shaded.label))
   }
 
   Block { width, height: 24.0, shapes }

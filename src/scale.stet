@@ -13,10 +13,10 @@ pub fn Scale.around(values: [Fraction]) -> Scale {
   (lowest, highest) = statistics.extremes(values)
   span = if lowest == highest { fraction.whole(1) } else { highest.sub(lowest) }
   interval = round_up(span.over(most_intervals))
-  margin = span.over(25)
+  headroom = span.over(25)
   Scale {
-    bottom: lowest.sub(margin).div(interval).floor().mul(interval),
-    top: highest.add(margin).div(interval).floor().mul(interval).add(interval),
+    bottom: lowest.sub(headroom).div(interval).floor().mul(interval),
+    top: highest.add(headroom).div(interval).floor().mul(interval).add(interval),
     interval,
   }
 }

@@ -64,13 +64,13 @@ pub fn stack(blocks: [Block], gap: F64) -> Block {
   stacked
 }
 
-pub fn document(title: Str, content: Block, margin: F64) -> Text {
-  (width, height) = (number(content.width + 2.0 * margin), number(content.height + 2.0 * margin))
+pub fn document(title: Str, content: Block, border: F64) -> Text {
+  (width, height) = (number(content.width + 2.0 * border), number(content.height + 2.0 * border))
   page: Html = """
     <svg xmlns='http://www.w3.org/2000/svg' width='{width}' height='{height}' viewBox='0 0 {width} {height}'>
     <title>{title}</title>
     {style}<rect class='paper' width='100%' height='100%'/>
-    <g transform='translate({number(margin)} {number(margin)})'>
+    <g transform='translate({number(border)} {number(border)})'>
     {content.shapes}</g>
     </svg>
 

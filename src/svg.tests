@@ -5,7 +5,7 @@ test "names can't break out of the markup" {
   expect image.contains("<title>&lt;/title&gt;</title>")
 }
 
-test "a document has room for its stacked blocks and its margin" {
+test "a document has room for its stacked blocks and its border" {
   blocks = [
     Block { width: 30.0, height: 10.0, shapes: [] },
     Block { width: 20.0, height: 5.0, shapes: [] },
