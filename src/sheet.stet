@@ -1,25 +1,9 @@
 // Reads the CSV sheet that the readings were written down in.
 import csv
-import decimal
 import unicode
-import ./fraction { Fraction }
-import ./statistics
+import ./reading { DecimalMarks, Reading, round_off_float_error }
 
 const separators: [csv.Separator] = [',', ';', '\t', '|']
-
-// A reading with more significant digits than this may end in float error.
-const most_trusted_digits = 12
-
-// Such a reading is rounded at the place of this significant digit of the study's range.
-const last_digit_of_range = 10
-
-pub data Reading {
-  line: Size,
-  part: Text,
-  inspector: Text,
-  value: Fraction,
-  written: Text,  // The value as the sheet has it, with any trailing zeros or float error.
-}
 
 // The names are in order of first appearance, and include those on rows whose reading is blank.
 pub type Sheet {
@@ -70,9 +54,20 @@ pub fn Problem.message(self) -> Text {
 pub fn parse(text: Str) -> Sheet {
   if text.is_blank() { fail Problem.no_readings }
   separator = find_separator(text)
-  sheet = read_rows(text, separator) catch csv.ParseError(reason) { fail Problem.not_csv(reason) }
+
+  // Spreadsheets separate by semicolons where people write a decimal comma. In any other file, a
+  // comma might mark thousands, so it's refused.
+  marks: DecimalMarks = if separator == ';' { :point_or_comma } else { :point }
+  var sheet = read_rows(text, separator, marks) catch csv.ParseError(reason) {
+    fail Problem.not_csv(reason)
+  }
+
   if sheet.readings.is_empty() { fail Problem.no_readings }
-  if separator == ';' { check_marks(sheet.readings) }
+  if marks.first_unclear(sheet.readings) is some(unclear) {
+    fail Problem.unclear_mark(unclear.line, unclear.written)
+  }
+
+  round_off_float_error(edit sheet.readings)
   sheet
 }
 
@@ -90,7 +85,7 @@ fn find_separator(text: Str) -> csv.Separator {
   csv.guess_separator(text)
 }
 
-fn read_rows(text: Str, separator: csv.Separator) -> Sheet {
+fn read_rows(text: Str, separator: csv.Separator, marks: DecimalMarks) -> Sheet {
   // A named reader would refuse a heading that's repeated, even among the columns that are ignored.
   var reader = csv.reader(text, separator)
   if not reader.next() { fail Problem.no_readings }
@@ -128,11 +123,17 @@ fn read_rows(text: Str, separator: csv.Separator) -> Sheet {
       continue
     }
 
-    value = parse_value(written, separator) else fail Problem.not_a_number(line, written)
-    readings.push(Reading { line, part, inspector, value, written })
+    number = marks.parse(written) else fail Problem.not_a_number(line, written)
+    readings.push(Reading {
+      line,
+      part,
+      inspector,
+      value: number.value,
+      written,
+      is_long: number.is_long,
+    })
   }
 
-  round_off_float_error(edit readings)
   Sheet { parts: parts.keys(), inspectors: inspectors.keys(), readings, blanks }
 }
 
@@ -162,58 +163,4 @@ fn find_column(headings: [Text], column: Column) -> Size {
 fn parse_name(cell: Str) -> Text? {
   name = unicode.trim(cell)
   if name.is_empty() { none } else { unicode.nfc(name) }
-}
-
-// Spreadsheets separate by semicolons where people write a decimal comma. In any other file, a
-// comma might mark thousands, so it's refused.
-fn parse_value(written: Str, separator: csv.Separator) -> Fraction? {
-  if separator == ';' { fraction.parse(written.replace(",", ".")) } else { fraction.parse(written) }
-}
-
-// Gross minus tare can give 10.299999999999999, which would pass for a different reading from 10.3.
-// The range sets the place, since a reading's own size says nothing about which digits are real:
-// 1.4210854715202004e-14 may be all error, and 10000000.0000123 may have none.
-fn round_off_float_error(edit readings: [Reading]) {
-  // Only values change, so every reading keeps its place, its names and what was written.
-  claim every at, reading in readings {
-    reading == Reading { ..(old readings)[at], value: reading.value }
-  }
-
-  if not readings.any(reading => reading.is_long()) { return }
-  range = statistics.range(readings.map(reading => reading.value))
-  if range == fraction.zero { return }
-  place = fraction.power_of_ten(range.order_of_magnitude() - (last_digit_of_range - 1))
-  for edit reading in readings {
-    if reading.is_long() { reading.value = reading.value.div(place).round().mul(place) }
-  }
-}
-
-fn Reading.is_long(self) -> Bool {
-  if @written.size <= most_trusted_digits { return false }
-  with_point = @written.replace(",", ".")
-  number = decimal.split(with_point) else panic("a reading is a number")
-  number.significant().0.size > most_trusted_digits
-}
-
-// Between semicolons, either mark is read as a decimal one, so 1.002 would be far from 998. If
-// every reading has the mark, mistaking it only changes the unit. A comma is doubted only beside a
-// point.
-fn check_marks(readings: [Reading]) {
-  points = readings.count(reading => reading.written.has('.'))
-  if points == 0 or points == readings.size { return }
-  for mark in [".", ","] {
-    first = readings.first_where(reading => reading.written.contains(mark)) else continue
-    if readings.all(it => not it.written.contains(mark) or may_mark_thousands(it.written, mark)) {
-      fail Problem.unclear_mark(first.line, first.written)
-    }
-  }
-}
-
-fn may_mark_thousands(written: Str, mark: Str) -> Bool {
-  (thousands, some(units)) =
-    written.trim_prefix("-").trim_prefix("+").cut_text(mark) else return false
-  1 <= thousands.size <= 3
-    and not thousands.starts_with("0")
-    and units.size == 3
-    and units.bytes.all(byte => byte.is_digit())
 }

@@ -1,6 +1,7 @@
 // A study's readings, grouped into cells. A cell holds one inspector's repeats on one part.
 import ./fraction { Fraction }
-import ./sheet { Reading, Sheet }
+import ./reading { Reading }
+import ./sheet { Sheet }
 
 // It takes two parts, two inspectors or two repeats to see a difference between them.
 pub const fewest_to_compare = 2
