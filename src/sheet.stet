@@ -1,7 +1,8 @@
 // Reads the CSV sheet that the readings were written down in.
 import csv
 import unicode
-import ./reading { DecimalMarks, Reading, round_off_float_error }
+import ./joined_rows { are_headings_joined, has_taken_in_a_row }
+import ./reading { DecimalMarks, Number, Reading, round_off_float_error }
 
 const separators: [csv.Separator] = [',', ';', '\t', '|']
 
@@ -26,6 +27,9 @@ pub table Column | headings: [Str] {
 fn Column.is_named(self, heading: Str) -> Bool {
   @headings.any(name => name == unicode.name_key(heading))
 }
+
+// How many columns the sheet has, and the positions of those that are read.
+data Layout { columns: Size, part: Size, inspector: Size, reading: Size }
 
 pub type Problem =
   | not_csv(csv.ParseError)
@@ -89,17 +93,8 @@ fn read_rows(text: Str, separator: csv.Separator, marks: DecimalMarks) -> Sheet 
   // A named reader would refuse a heading that's repeated, even among the columns that are ignored.
   var reader = csv.reader(text, separator)
   if not reader.next() { fail Problem.no_readings }
-  headings = copy reader.row
-  check_not_joined(reader, headings.size, separator)
-
-  // Headings that have taken in part of a row would set the bar too high for that check.
-  if headings.any(heading => is_between_ditto_marks(heading, separator)) {
-    fail Problem.joined_rows(reader.line)
-  }
-
-  part_at = find_column(headings, :part)
-  inspector_at = find_column(headings, :inspector)
-  reading_at = find_column(headings, :reading)
+  if are_headings_joined(reader.row, separator) { fail Problem.joined_rows(reader.line) }
+  layout = Layout.of(reader.row)
 
   var parts = Set<Text>(), inspectors = Set<Text>(), readings = List<Reading>()
   var blanks = List<(Text, Text)>()
@@ -108,56 +103,45 @@ fn read_rows(text: Str, separator: csv.Separator, marks: DecimalMarks) -> Sheet 
       parts.has(reading.part) and inspectors.has(reading.inspector)
     }
 
-    check_not_joined(reader, headings.size, separator)
-    if reader.row.all(cell => cell.is_blank()) { continue }
     line = reader.line
-    if reader.row.size != headings.size { fail csv.ParseError { line, kind: :wrong_cell_count } }
-    part = parse_name(reader.row[part_at]) else fail Problem.no_name(line, :part)
-    inspector = parse_name(reader.row[inspector_at]) else fail Problem.no_name(line, :inspector)
+    if has_taken_in_a_row(reader.row, layout.columns, separator) { fail Problem.joined_rows(line) }
+    if reader.row.all(cell => cell.is_blank()) { continue }
+    (part, inspector, written) = layout.cells_of(reader.row, line)
     parts.add(part)
     inspectors.add(inspector)
-
-    written = unicode.trim(reader.row[reading_at])
     if written.is_empty() {
       blanks.push((part, inspector))
       continue
     }
 
-    number = marks.parse(written) else fail Problem.not_a_number(line, written)
-    readings.push(Reading {
-      line,
-      part,
-      inspector,
-      value: number.value,
-      written,
-      is_long: number.is_long,
-    })
+    Number { value, is_long } = marks.parse(written) else fail Problem.not_a_number(line, written)
+    readings.push(Reading { line, part, inspector, value, written, is_long })
   }
 
   Sheet { parts: parts.keys(), inspectors: inspectors.keys(), readings, blanks }
 }
 
-// A lone quote mark, such as a ditto mark, opens a cell that runs on to the next one. That's valid
-// CSV, and only shows in that the cell has taken in a whole row's separators.
-fn check_not_joined(reader: csv.Reader, columns: Size, separator: csv.Separator) {
-  for cell in reader.row {
-    has_line_break = cell.has('\n') or cell.has('\r')
-    if has_line_break and cell.bytes.count(byte => byte == separator) >= columns - 1 {
-      fail Problem.joined_rows(reader.line)
-    }
+fn Layout.of(headings: [Text]) -> Layout {
+  Layout {
+    columns: headings.size,
+    part: find_column(headings, :part),
+    inspector: find_column(headings, :inspector),
+    reading: find_column(headings, :reading),
   }
-}
-
-// True if the cell has several lines, and each of its quote marks stood alone in a cell of one.
-fn is_between_ditto_marks(cell: Str, separator: csv.Separator) -> Bool {
-  cell.has('\n')
-    and [cell[0], cell[cell.size - 1]].all(byte => byte == separator or byte is '\r' | '\n')
 }
 
 fn find_column(headings: [Text], column: Column) -> Size {
   matches = headings.map(heading => column.is_named(heading))
   if matches.count(is_match => is_match) > 1 { fail Problem.two_columns(column) }
   matches.find(true) else fail Problem.no_column(column)
+}
+
+// Returns a row's part, its inspector, and its reading as it's written.
+fn Layout.cells_of(self, row: [Text], line: Size) -> (Text, Text, Str) {
+  if row.size != @columns { fail csv.ParseError { line, kind: :wrong_cell_count } }
+  part = parse_name(row[@part]) else fail Problem.no_name(line, :part)
+  inspector = parse_name(row[@inspector]) else fail Problem.no_name(line, :inspector)
+  (part, inspector, unicode.trim(row[@reading]))
 }
 
 fn parse_name(cell: Str) -> Text? {
