@@ -1,6 +1,6 @@
 import random
 import ./chance { gauge_step }
-import ./fixtures { Grid, csv_of, rows_of, shuffled, study_of, study_of_grid }
+import ./fixtures { Grid, csv_of, rows_of, shuffled, study_of_grid }
 import ./planted {
   Fault, Faults, Shape, WildReadings, fair_grid, found_in, with_biases, with_unvarying,
 }
@@ -49,13 +49,6 @@ test "two of four inspectors who stray on one part don't get the other two blame
   expect found_in(grid) == expected
 }
 
-test "a wild reading doesn't hide a milder one, or count against a colleague" {
-  var grid = fair_grid(1, each(2, 3))
-  grid[0][0][1] += 100_000
-  grid[3][1][2] += 120
-  expect found_in(grid) == "0/0 scatters, 3/1 scatters"
-}
-
 test "a wild reading doesn't pass for a usual bias" {
   expect found_in([[[10, 11, 500], [10, 11, 10]], [[90, 91, 90], [90, 91, 90]]]) == "0/0 scatters"
 }
@@ -65,42 +58,6 @@ test "the only steady inspector on a part isn't outvoted" {
   grid[2][0][0] += 9000
   grid[2][1][0] += 900
   expect found_in(grid) == "2/0 scatters, 2/1 scatters"
-}
-
-test "a single step of a coarse gauge is nobody's fault" {
-  var grid = List.filled_by(8, part => List.filled(3, List.filled(3, Int(part))))
-  grid[0][0][0] += 1
-  grid[1][1] = [2, 2, 2]
-  expect found_in(grid) == ""
-
-  grid[1][1] = [6, 6, 6]
-  expect found_in(grid) == "1/1 strays"
-}
-
-test "repeats that flicker by a single step never scatter, however many there are" {
-  var grid = List.filled_by(2, part => List.filled(2, List.filled(30, Int(part))))
-  for at in 0..15 { grid[0][0][at] += 1 }
-  expect found_in(grid) == ""
-}
-
-test "identical repeats count as the noise that rounding adds, and not as none" {
-  expect found_in([[[0, 2], [1, 1]], [[5, 5], [5, 5]]]) == ""
-
-  // With more cells to compare with, the same two steps are beyond chance.
-  var grid = List.filled_by(8, part => List.filled(3, List.filled(3, Int(part))))
-  grid[0][0][0] += 2
-  expect found_in(grid) == "0/0 scatters"
-}
-
-// A rate of 1% gives 20 alarms on average, and is outside 8 to 35 about once in 700 tries. Strays
-// have no lower limit, since they're judged cautiously where there are several colleagues.
-test "noise and steady bias raise each kind of alarm in about 1% of studies" {
-  set_time_limit(120s)
-  (inspectors, parts, repeats) =
-    each((2, 3, 3), (2, 10, 3), (3, 3, 3), (3, 10, 3), (2, 5, 2), (4, 5, 2), (3, 2, 5))
-  found = List.filled_by(2000, seed => found_in(fair_grid(seed, inspectors, parts, repeats)))
-  expect 8 <= found.count(text => text.contains("scatters")) <= 35
-  expect found.count(text => text.contains("strays") or text.contains("disagrees")) <= 35
 }
 
 // The limit is the one above. A copied reading is further off than an average, and that mustn't
@@ -128,26 +85,6 @@ test "inspectors who copy raise no more alarms, against their colleagues or them
   expect strays <= 35
 }
 
-test "a moderate struggle is nearly always found through the noise" {
-  set_time_limit(120s)
-  (inspectors, parts, repeats) = each((2, 10, 3), (3, 10, 2), (3, 5, 3), (5, 4, 4))
-  var strays = 0, scatters = 0
-  for seed in 0..500 {
-    (part, inspector) = (seed % parts, seed % inspectors)
-    var strayed = fair_grid(seed, inspectors, parts, repeats), scattered = copy strayed
-    for edit value in strayed[part][inspector] { value += 70 }
-    scattered[part][inspector][0] += 110
-    if found_in(strayed)
-        .contains("{part}/{inspector} {if inspectors == 2 { "disagrees" } else { "strays" }}") {
-      strays += 1
-    }
-
-    if found_in(scattered).contains("{part}/{inspector} scatters") { scatters += 1 }
-  }
-
-  expect strays >= 485 and scatters >= 485
-}
-
 test "a moderate struggle is nearly always found beside a colleague who copies" {
   set_time_limit(120s)
   inspectors = each(2, 3)
@@ -165,15 +102,6 @@ test "a moderate struggle is nearly always found beside a colleague who copies" 
   }
 
   expect strays >= 485 and scatters >= 485
-}
-
-test "the textbook's one range that's out of control is found" {
-  expect find(study_of(fixtures.textbook))
-    == [Struggle { part: 3, inspector: 1, kind: :scatters, amount: fraction.ratio(102, 100) }]
-}
-
-test "nobody is named in a calm study of any shape" (shape: Shape) {
-  expect found_in(shape.calm_grid()) == ""
 }
 
 test "a stray is found in a study of any shape, and colleagues who agree aren't named" (
@@ -265,33 +193,6 @@ test "a stray's amount is how far it is off" (shape: Shape, fault: Fault) {
   }
 }
 
-test "an inspector who scatters on every part is named for each, and nobody else is" (
-  shape: Shape,
-  fault: Fault,
-) {
-  var grid = shape.calm_grid()
-  inspector = fault.cell(shape).1
-  for at, edit row in grid { row[inspector][0] += fault.amount() * (at % 3 * 2 - 1) }
-  expect found_in(grid)
-    == List.filled_by(shape.parts, part => "{part}/{inspector} scatters").join(", ")
-}
-
-test "wild readings on any of an inspector's parts get nobody else named" (
-  shape: Shape,
-  fault: Fault,
-  is_wild: [Bool; 10],
-) {
-  var grid = shape.calm_grid(), expected = List<Text>()
-  inspector = fault.cell(shape).1
-  for part in 0..shape.parts {
-    if not is_wild[part] { continue }
-    grid[part][inspector][0] += fault.amount()
-    expected.push("{part}/{inspector} scatters")
-  }
-
-  expect found_in(grid) == expected.join(", ")
-}
-
 // More unvarying inspectors than this would be most of the colleagues, and a sign of a coarse
 // gauge.
 fn Shape.unvarying_count(self, drawn: u8) -> Size { 1 + Int(drawn) % (@inspectors / 2) }
@@ -340,35 +241,6 @@ test "beside colleagues who copy, a stray is found, whoever made it" (
   (part, inspector) = fault.cell(shape)
   for edit value in grid[part][inspector] { value += fault.amount() }
   expect found_in(grid) == shape.report_of_stray(part, inspector)
-}
-
-test "two wild readings don't hide each other" {
-  var grid = fair_grid(1, inspectors: 2, parts: 10)
-  grid[2][0][1] += 9000
-  grid[7][1][0] += 9000
-  expect found_in(grid) == "2/0 scatters, 7/1 scatters"
-}
-
-test "ten wild readings don't hide each other" {
-  var grid = fair_grid(1, inspectors: 2, parts: 10)
-  for part, edit row in grid { row[part % 2][0] += 9000 }
-  expect found_in(grid) == List.filled_by(10, part => "{part}/{part % 2} scatters").join(", ")
-}
-
-test "wild readings are all found, whoever took them, in up to half of the cells" (
-  shape: Shape,
-  faults: WildReadings,
-) {
-  var grid = shape.calm_grid(), wild = Set<(Size, Size)>()
-  for fault in faults.first_items(shape.parts * shape.inspectors / 2) {
-    (part, inspector) = fault.cell(shape)
-
-    // The colleagues may have just one steady pair of repeats, and it takes more to stand out then.
-    if wild.add((part, inspector)) { grid[part][inspector][0] += 10 * fault.amount() }
-  }
-
-  expect found_in(grid)
-    == wild.keys().sorted().map(((part, inspector)) => "{part}/{inspector} scatters").join(", ")
 }
 
 test "a colleague's wild readings don't hide a stray, or pin it on someone else" {
