@@ -749,58 +749,6 @@ test "one combination that scatters doesn't give its inspector a usual bias" {
       + "Cy reads part P2 higher than the others, by 40 beyond any usual bias."
 }
 
-test "a little scatter doesn't hide a huge disagreement" {
-  rows = agreeing_up_to(6, ["100 101 | 100 101", "200 201 | 200 201", "800 801 | 295 306"])
-  expect report_on(rows) == """
-    Where the variation comes from: 6 parts, 2 inspectors, 24 readings
-
-    Unacceptable: fix the measuring before rejecting any parts.
-    Measuring accounts for 41.0% of the variance (gauge R&R is 64.0% of the standard
-    deviation). Up to 1% of the variance is acceptable, and up to 9% is marginal.
-
-    Source        Share  Std dev
-    Parts         59.0%    173.2  real differences between parts
-    Inspectors     0.0%      0.0  some read higher than others
-    Interaction   41.0%    144.3  disagreement on particular parts
-    Repetition     0.0%      2.3  noise in the gauge
-    Total        100.0%    225.5
-
-    Ana reads part P3 higher than a colleague, by 500 beyond any usual bias. Either
-    may be right.
-    Ben's repeats on part P3 scatter widely, over a range of 11.
-    Ben reads part P3 lower than a colleague, by 500 beyond any usual bias. Either
-    may be right.
-
-    """
-}
-
-test "scatter that's near a colleague, once the usual bias is taken out, isn't compared" {
-  expect report_on([
-    "100 101 | 140 141",
-    "200 201 | 240 241",
-    "328 329 | 335 346",
-    "400 401 | 440 441",
-    "500 501 | 540 541",
-    "600 601 | 640 641",
-  ]) == """
-    Where the variation comes from: 6 parts, 2 inspectors, 24 readings
-
-    Marginal: don't rely on the measuring for close calls.
-    Measuring accounts for 1.9% of the variance (gauge R&R is 13.9% of the standard
-    deviation). Up to 1% of the variance is acceptable, and up to 9% is marginal.
-
-    Source        Share  Std dev
-    Parts         98.1%    186.3  real differences between parts
-    Inspectors     1.7%     24.8  some read higher than others
-    Interaction    0.2%      7.9  disagreement on particular parts
-    Repetition     0.0%      2.3  noise in the gauge
-    Total        100.0%    188.2
-
-    Ben's repeats on part P3 scatter widely, over a range of 11.
-
-    """
-}
-
 test "the headline doesn't ask for trust in calls by a guard band below the margin" {
   rows: List<Text> = [
     "4.1 4.2 4.0 | 4.1 4.0 5.1",

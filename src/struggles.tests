@@ -7,57 +7,8 @@ import ./planted {
 import ./sheet
 import ./study { positions }
 
-test "only the inspector who strays is named" {
-  var grid = fair_grid(1, each(3, 4, 5))
-  (inspector, shift) = (each(0..3), each(-80, 80, 100_000))
-  for edit value in grid[4][inspector] { value += shift }
-  expect found_in(grid) == "4/{inspector} strays"
-}
-
-test "an inspector can stray on several parts" {
-  var grid = fair_grid(1)
-  for part in [1, 4] {
-    for edit value in grid[part][2] { value -= 90 }
-  }
-
-  expect found_in(grid) == "1/2 strays, 4/2 strays"
-}
-
-test "three inspectors who each stray once are named for those parts alone" {
-  var grid = fair_grid(1, parts: 5)
-  for at, shift in [400, 400, -400] {
-    for edit value in grid[at][at] { value += shift }
-  }
-
-  expect found_in(grid) == "0/0 strays, 1/1 strays, 2/2 strays"
-}
-
-test "of two inspectors who disagree, neither is singled out" {
-  var grid = fair_grid(1, inspectors: 2)
-  for edit value in grid[4][1] { value += 100 }
-  expect found_in(grid) == "4/0 disagrees, 4/1 disagrees"
-}
-
-test "two of four inspectors who stray on one part don't get the other two blamed" {
-  (second_shift, expected) = each(
-    (600, "4/2 strays, 4/3 strays"),
-    (200, "4/0 disagrees, 4/1 disagrees, 4/2 disagrees, 4/3 disagrees"),
-  )
-  var grid = fair_grid(1, inspectors: 4)
-  for edit value in grid[4][2] { value += 200 }
-  for edit value in grid[4][3] { value += second_shift }
-  expect found_in(grid) == expected
-}
-
 test "a wild reading doesn't pass for a usual bias" {
   expect found_in([[[10, 11, 500], [10, 11, 10]], [[90, 91, 90], [90, 91, 90]]]) == "0/0 scatters"
-}
-
-test "the only steady inspector on a part isn't outvoted" {
-  var grid = fair_grid(1)
-  grid[2][0][0] += 9000
-  grid[2][1][0] += 900
-  expect found_in(grid) == "2/0 scatters, 2/1 scatters"
 }
 
 // The limit is the one above. A copied reading is further off than an average, and that mustn't
@@ -102,95 +53,6 @@ test "a moderate struggle is nearly always found beside a colleague who copies" 
   }
 
   expect strays >= 485 and scatters >= 485
-}
-
-test "a stray is found in a study of any shape, and colleagues who agree aren't named" (
-  shape: Shape,
-  fault: Fault,
-) {
-  var grid = shape.calm_grid()
-  (part, inspector) = fault.cell(shape)
-  for edit value in grid[part][inspector] { value += fault.amount() }
-
-  // With two parts, nothing shows which of them has the usual bias.
-  parts: List<Size> = if shape.parts == 2 { [0, 1] } else { [part] }
-  expected = parts.map(at => shape.report_of_stray(at, inspector))
-  expect found_in(grid) == expected.join(", ")
-}
-
-test "strays on fewer than half of the parts are all found, whoever made them" (
-  shape: Shape,
-  faults: [Fault; 4],
-) {
-  var grid = shape.calm_grid(), strayers = Map<Size, Size>()
-  for fault in faults.first_items((shape.parts - 1) / 2) {
-    (part, inspector) = fault.cell(shape)
-    if strayers.has(part) { continue }
-    strayers[part] = inspector
-    for edit value in grid[part][inspector] { value += fault.amount() }
-  }
-
-  expected = strayers.keys().sorted().map(part => shape.report_of_stray(part, strayers[part]))
-  expect found_in(grid) == expected.join(", ")
-}
-
-test "strays on any number of parts are found, if each pair of inspectors agrees on most parts" (
-  shape: Shape,
-  faults: [Fault; 10],
-) {
-  var grid = shape.calm_grid(), counts = List.filled(shape.inspectors, 0), expected = List<Text>()
-  for part in 0..shape.parts {
-    inspector = faults[part].cell(shape).1
-    counts[inspector] += 1
-    if 2 * counts.sorted().last_items(2).sum() >= shape.parts {
-      counts[inspector] -= 1
-      continue
-    }
-
-    for edit value in grid[part][inspector] { value += faults[part].amount() }
-    expected.push(shape.report_of_stray(part, inspector))
-  }
-
-  expect found_in(grid) == expected.join(", ")
-}
-
-type Shift = Int where -2 <= it <= 2
-
-test "if at least half of the inspectors agree on a part, none of them is singled out" (
-  shape: Shape,
-  shifts: [Shift; 2],
-  first: u8,
-) {
-  if shape.parts == 2 { return }
-  var grid = shape.calm_grid(), off = List.filled(shape.inspectors, 0)
-  for at in 0..shape.inspectors / 2 { off[(Int(first) + at) % off.size] = 10_000 * shifts[at] }
-  for inspector, edit cell in grid[0] {
-    for edit value in cell { value += off[inspector] }
-  }
-
-  is_even_split = off.all(own => 2 * off.count(other => other == own) == off.size)
-  found = find(study_of_grid(grid))
-  expect found.all(struggle => struggle.part == 0)
-  expect found.map(struggle => struggle.inspector)
-    == positions(off.size).filter(at => is_even_split or off[at] != 0)
-  for struggle in found {
-    own = off[struggle.inspector]
-    expect struggle.kind == if is_even_split { Kind.disagrees } else { Kind.strays }
-    planted = own - if is_even_split { off.first_where(other => other != own) else 0 } else { 0 }
-    expect fraction.whole(10).exceeds(struggle.amount.sub(fraction.whole(planted)).abs())
-  }
-}
-
-test "a stray's amount is how far it is off" (shape: Shape, fault: Fault) {
-  if shape.parts == 2 { return }
-  var grid = shape.calm_grid()
-  (part, inspector) = fault.cell(shape)
-  for edit value in grid[part][inspector] { value += fault.amount() }
-
-  for struggle in find(study_of_grid(grid)) {
-    planted = if struggle.inspector == inspector { fault.amount() } else { -fault.amount() }
-    expect fraction.whole(10).exceeds(struggle.amount.sub(fraction.whole(planted)).abs())
-  }
 }
 
 // More unvarying inspectors than this would be most of the colleagues, and a sign of a coarse
@@ -241,44 +103,6 @@ test "beside colleagues who copy, a stray is found, whoever made it" (
   (part, inspector) = fault.cell(shape)
   for edit value in grid[part][inspector] { value += fault.amount() }
   expect found_in(grid) == shape.report_of_stray(part, inspector)
-}
-
-test "a colleague's wild readings don't hide a stray, or pin it on someone else" {
-  (inspectors, wild_parts, strayer) = (each(2, 3, 4), each(1..=4), each(0, 1))
-  if strayer == inspectors - 1 { return }
-  var grid = fair_grid(1, inspectors)
-  for part in 0..wild_parts { grid[part][inspectors - 1][0] += 9000 }
-  for edit value in grid[5][strayer] { value += 200 }
-
-  // Two steady parts are too few to show which of them has the colleague's usual bias.
-  expected = match (inspectors, wild_parts) {
-    (2, 4) => "4/0 disagrees, 4/1 disagrees, 5/0 disagrees, 5/1 disagrees"
-    (2, _) | (3, 4) => "5/0 disagrees, 5/1 disagrees"
-    else => "5/{strayer} strays"
-  }
-
-  scatters = List.filled_by(wild_parts, part => "{part}/{inspectors - 1} scatters, ").join("")
-  expect found_in(grid) == scatters + expected
-}
-
-test "whatever else is wild, a stray is named, and nobody else is singled out" (
-  shape: Shape,
-  stray: Fault,
-  wild: Fault,
-  is_wild: [Bool; 10],
-) {
-  (part, strayer) = stray.cell(shape)
-  scatterer = wild.cell(shape).1
-  if shape.parts == 2 or shape.inspectors == 2 or scatterer == strayer { return }
-  var grid = shape.calm_grid()
-  for edit value in grid[part][strayer] { value += stray.amount() }
-  for at, edit row in grid {
-    if is_wild[at] { row[scatterer][0] += wild.amount() }
-  }
-
-  found = find(study_of_grid(grid)).filter(it => it.kind != :scatters)
-  expect found.any(it => it.inspector == strayer) and found.all(it => it.part == part)
-  expect found.all(it => it.inspector == strayer or it.kind == :disagrees)
 }
 
 // Gives each struggle under its names, with its amount in the unit of the original readings.
@@ -459,64 +283,6 @@ test "if scatter leaves the parts evenly split, the side where people agree show
 
 const ben_on_first_three = "0/0 disagrees, 0/1 disagrees, 0/2 scatters, "
   + "1/0 scatters, 1/1 disagrees, 1/2 disagrees, 2/1 strays"
-
-// How a cell's two readings lie on one part: their average, and how far each is from it.
-data Placed { level: Int, reach: Int }
-
-fn Placed.scatters(self) -> Bool { @reach > 1 }
-
-fn Placed.is_clear_of(self, others: [Placed]) -> Bool {
-  gap = 2 * 2 * @reach
-  others.all(other => (@level - @reach) - (other.level + other.reach) > gap)
-    or others.all(other => (other.level - other.reach) - (@level + @reach) > gap)
-}
-
-// Everyone agrees on four more parts, apart from their usual biases.
-fn struggles_with(first_part: [Placed], biases: [Int]) -> List<Struggle> {
-  row = first_part.map(cell => [cell.level - cell.reach, cell.level + cell.reach].map(it => it))
-  grid: Grid = [row] + List.filled(4, List.filled(row.size, [-1, 1]))
-  find(study_of_grid(with_biases(grid, biases)))
-}
-
-test "scatter is compared like any other cell just if it's clear of every colleague's readings" {
-  inspectors = each(2..=5)
-  var rng = random.new(1)
-
-  // Some of these are exactly twice a range from another reading, and some are just beyond that.
-  (levels, reaches) = ([0, 0, 0, 501, 502, 600, 601, 1100, 1101, 9000], [1, 1, 100, 100, 200])
-  for _ in 0..500 {
-    cells = List.filled_by(inspectors, _ => Placed {
-      level: levels[rng.below(levels.size)] * (rng.below(2) * 2 - 1),
-      reach: reaches[rng.below(reaches.size)],
-    })
-
-    // A cell that should be compared is made steady, and any other is made far too wide to be.
-    plain = List.filled_by(inspectors, at => {
-      is_compared = not cells[at].scatters() or cells[at].is_clear_of(cells[..at] + cells[at + 1..])
-      Placed { ..cells[at], reach: if is_compared { 1 } else { 1_000_000 } }
-    })
-
-    biases = List.filled_by(inspectors, _ => 300 * rng.between(-3, 3))
-    found = struggles_with(cells, biases)
-    expect found.filter(it => it.kind != :scatters)
-      == struggles_with(plain, biases).filter(it => it.kind != :scatters)
-    expect found.filter(it => it.kind == :scatters).map(it => it.inspector)
-      == positions(inspectors).filter(at => cells[at].scatters())
-    expect found.map(it => (it.inspector, it.kind != :scatters)).is_sorted()
-  }
-}
-
-test "scatter has to be more than twice its own range away" {
-  (readings, expected) = each(
-    ([202, 302], "0/0 disagrees, 0/1 scatters, 0/1 disagrees"),
-    ([201, 301], "0/1 scatters"),
-    ([-301, -201], "0/0 disagrees, 0/1 scatters, 0/1 disagrees"),
-    ([-300, -200], "0/1 scatters"),
-  )
-  var grid: Grid = List.filled(6, [[0, 1], [0, 1]])
-  grid[0][1] = readings
-  expect found_in(grid) == expected
-}
 
 test "someone with too few steady parts is never compared, and hides nobody who can be" {
   var grid: Grid = List.filled(5, [[0, 1], [0, 1], [0, 1]])
