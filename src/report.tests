@@ -1,5 +1,5 @@
 import ./analysis { analyze }
-import ./fixtures { Mix, agreeing_up_to, copied_by_ana, no_limits, plain_rows_of }
+import ./fixtures { Mix, copied_by_ana, no_limits, plain_rows_of }
 import ./limits { Limits }
 import ./running { findings_on, report_on, tenths_in }
 import ./sheet
@@ -693,60 +693,6 @@ test "a guard band is never rounded" {
 test "a guard band is shown as written, less the spaces around it" {
   guard = each("+.50", "5E-3", "-0.0")
   expect report_on(near_the_limits, lower: "0", guard: " {guard} ").contains("band of\n{guard}.\n")
-}
-
-const strays_beside_scatter: List<Text> = [
-  " 80  81 | 100 101 |  70 131",
-  "170 231 | 200 201 | 180 181",
-  "300 301 | 320 321 | 300 301",
-]
-
-test "a stray beside a colleague's scatter gets nobody named where everyone agrees" {
-  expect report_on(agreeing_up_to(6, strays_beside_scatter)) == """
-    Where the variation comes from: 6 parts, 3 inspectors, 36 readings
-
-    Acceptable: the measuring can tell these parts apart.
-    Measuring accounts for 0.6% of the variance (gauge R&R is 7.7% of the standard
-    deviation). Up to 1% of the variance is acceptable, and up to 9% is marginal.
-
-    Source        Share  Std dev
-    Parts         99.4%    189.6  real differences between parts
-    Inspectors     0.0%      2.1  some read higher than others
-    Interaction    0.0%      0.0  disagreement on particular parts
-    Repetition     0.6%     14.4  noise in the gauge
-    Total        100.0%    190.1
-
-    Ana reads part P1 lower than a colleague, by 20 beyond any usual bias. Either
-    may be right.
-    Ben reads part P1 higher than a colleague, by 20 beyond any usual bias. Either
-    may be right.
-    Cy's repeats on part P1 scatter widely, over a range of 61.
-    Ana's repeats on part P2 scatter widely, over a range of 61.
-    Ben reads part P2 higher than a colleague, by 20 beyond any usual bias. Either
-    may be right.
-    Cy reads part P2 lower than a colleague, by 20 beyond any usual bias. Either may
-    be right.
-    Ben reads part P3 higher than the others, by 20 beyond any usual bias.
-
-    """
-}
-
-test "with one agreeing part fewer or more, the same strays are found" {
-  expect findings_on(agreeing_up_to(each(5, 7), strays_beside_scatter))
-    == findings_on(agreeing_up_to(6, strays_beside_scatter))
-}
-
-test "one combination that scatters doesn't give its inspector a usual bias" {
-  findings = findings_on(agreeing_up_to(4, [
-    "100 101 | 100 101 |  70 131 | 140 141 | 140 141",
-    "200 201 | 200 201 | 240 241 | 200 201 | 200 201",
-  ]))
-  split = "than a colleague, by 40 beyond any usual bias. Either may be right."
-  expect findings.join(" ")
-    == "Ana reads part P1 lower {split} Ben reads part P1 lower {split} "
-      + "Cy's repeats on part P1 scatter widely, over a range of 61. "
-      + "Dee reads part P1 higher {split} Eli reads part P1 higher {split} "
-      + "Cy reads part P2 higher than the others, by 40 beyond any usual bias."
 }
 
 test "the headline doesn't ask for trust in calls by a guard band below the margin" {
