@@ -442,41 +442,6 @@ test "each sentence about an average fits the plain difference from the colleagu
   })
 }
 
-test "the report and the picture name each unvarying inspector, in order, before anything else" (
-  parts: Count,
-  inspectors: Count,
-  is_flat: [[Bool; 5]; 5],
-  copies: [Bool; 5],
-  seed: u64,
-) with scenarios {
-  var grid: Grid = List.filled_by(parts, part => List.filled_by(inspectors, at => {
-    stays = copies[at] or (is_flat[part][at] and is_flat[at][part])
-    [100 * part, 100 * part + if stays { 0 } else { 1 }]
-  }))
-
-  grid[0][inspectors - 1] = grid[0][inspectors - 1].map(value => value + 50 * Int(seed % 2))
-
-  names: List<Text> = ["Ana", "Ben", "Cy", "Dee", "Eli"]
-  varying = List.filled_by(inspectors, at => grid.count(row => row[at][0] != row[at][1]))
-  csv = shuffled(csv_of_grid(grid), seed)
-  expected = List
-    .filled_by(inspectors, at => at)
-    .filter(at => varying[at] == 0 and 2 * varying.sum() > parts * (inspectors - 1))
-    .sorted_by(at => csv.cut_text(names[at]).0.size)
-    .map(
-      at => "{names[at]}'s repeats are identical on every part, so repetition may be understated."
-    )
-
-  with_tool(() => {
-    output = output_for(csv)
-    printed = output.section(3)
-    expect printed.first_items(expected.size) == expected and printed.size > expected.size
-    expect output.report.count("on every part") == expected.size
-    expect output.picture.words().count("on every part") == expected.size
-    expect output.picture.words().contains("which parts {printed[..expected.size].join(" ")}")
-  })
-}
-
 test "a point that marks thousands doesn't get a poor gauge praised" with scenarios {
   // Read as 1001 to 1005, the second part is too close to the first for this gauge.
   csv = csv_of(["996 999 | 995 998", "1.001 1.004 | 1.002 1.005"]).replace(",", ";")

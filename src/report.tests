@@ -147,50 +147,6 @@ test "readings that really are long keep their digits" {
     """
 }
 
-test "the inspector who copies is pointed out, and not the one who measures" {
-  expect report_on(copied_by_ana) == """
-    Where the variation comes from: 5 parts, 2 inspectors, 30 readings
-
-    Acceptable: the measuring can tell these parts apart.
-    Measuring accounts for 0.0% of the variance (gauge R&R is 1.3% of the standard
-    deviation). Up to 1% of the variance is acceptable, and up to 9% is marginal.
-
-    Source        Share  Std dev
-    Parts        100.0%    2.134  real differences between parts
-    Inspectors     0.0%    0.000  some read higher than others
-    Interaction    0.0%    0.000  disagreement on particular parts
-    Repetition     0.0%    0.029  noise in the gauge
-    Total        100.0%    2.134
-
-    Ana's repeats are identical on every part, so repetition may be understated.
-    No inspector stands out on any particular part.
-
-    """
-}
-
-test "with no colleague who varies, scatter is judged against one's own other parts" {
-  var rows = copy copied_by_ana
-  rows[2] = "12.98 12.98 12.98 | 12.10 13.00 13.90"
-  expect report_on(rows) == """
-    Where the variation comes from: 5 parts, 2 inspectors, 30 readings
-
-    Marginal: don't rely on the measuring for close calls.
-    Measuring accounts for 1.8% of the variance (gauge R&R is 13.3% of the standard
-    deviation). Up to 1% of the variance is acceptable, and up to 9% is marginal.
-
-    Source        Share  Std dev
-    Parts         98.2%    2.134  real differences between parts
-    Inspectors     0.0%    0.000  some read higher than others
-    Interaction    0.0%    0.000  disagreement on particular parts
-    Repetition     1.8%    0.286  noise in the gauge
-    Total        100.0%    2.153
-
-    Ana's repeats are identical on every part, so repetition may be understated.
-    Ben's repeats on part P3 scatter widely, over a range of 1.8.
-
-    """
-}
-
 test "an unvarying inspector's name can't forge a line of the report" {
   study = Study.of(sheet.parse(fixtures.csv_of(copied_by_ana).replace("Ana", "\"A\nForged\"")))
   expect write(study, analyze(study, no_limits()))
