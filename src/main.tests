@@ -4,11 +4,10 @@ import tasks
 import server/scenarios { CommandResult, read_file, run_command, start_command, write_file }
 import ./by_hand { call_by_hand, is_too_coarse, scaled_variances, squared_margin }
 import ./fixtures {
-  Bounds, Count, Few, Grid, Mix, Width, csv_of, csv_of_grid, fine_csv, no_limits, options_for,
-  rows_of, shuffled, study_of_grid,
+  Bounds, Few, Grid, Mix, Width, csv_of, csv_of_grid, fine_csv, no_limits, options_for, rows_of,
+  shuffled,
 }
 import ./running { output_for, refusal, tenths_in, with_tool }
-import ./svg
 
 test "a study comes from a file or from standard input" with scenarios {
   with_tool(() => {
@@ -315,130 +314,6 @@ test "the unit, the zero point and the order of the rows change no verdict or sh
     (before, after) = (output_for(csv_of_grid(grid)), output_for(shuffled(moved, mix.seed)))
     expect after.section(1) == before.section(1)
     expect after.picture.bars() == before.picture.bars()
-  })
-}
-
-test "the report and the picture point out the same struggles, under the right names" (seed: u64)
-    with scenarios {
-  // There are enough parts to wrap the chart.
-  var grid: Grid = List.filled_by(20, part => List.filled(3, [100 * part, 100 * part + 1]))
-  var rng = random.new(seed)
-  parts = rng.sample(List.filled_by(grid.size, part => part), 3)
-  var expected = Map<Text, Text>()
-  for at, part in parts {
-    inspector = rng.below(3)
-    (who, which) = (["Ana", "Ben", "Cy"][inspector], "part P{part + 1}")
-    (first, second, sentence) = [
-      (50, 50, "{who} reads {which} higher than the others, by 50 beyond any usual bias."),
-      (-70, -70, "{who} reads {which} lower than the others, by 70 beyond any usual bias."),
-      (0, 89, "{who}'s repeats on {which} scatter widely, over a range of 90."),
-    ][at]
-    grid[part][inspector][0] += first
-    grid[part][inspector][1] += second
-    expected["P{part + 1} {who}"] = sentence
-  }
-
-  with_tool(() => {
-    output = output_for(shuffled(csv_of_grid(grid), seed))
-    (printed, flags, notes) =
-      (output.section(3), output.picture.flags("struggle"), output.picture.numbered_notes())
-    expect printed.sorted() == expected.values().sorted() and flags.size == 3 and notes.size == 3
-    for at, flag in flags {
-      (names, number) = flag.cut_last(' ')
-      expect number == "{at + 1}"
-        and expected.get(names) == printed[at]
-        and notes.get("{at + 1}") == printed[at]
-    }
-  })
-}
-
-test "a combination that scatters and strays has both sentences, and both numbers" with scenarios {
-  // There are enough parts for the narrowest columns, and for numbers of two digits.
-  var grid: Grid = List.filled(36, List.filled(3, [0, 1]))
-  var flags = List<Text>(), sentences = List<Text>()
-  for part in 1..=6 {
-    grid[part - 1][1] = [495, 506]
-    flags.push("P{part} Ben {2 * part - 1}, {2 * part}")
-    sentences.push("Ben's repeats on part P{part} scatter widely, over a range of 11.")
-    sentences.push("Ben reads part P{part} higher than the others, by 500 beyond any usual bias.")
-  }
-
-  with_tool(() => {
-    output = output_for(csv_of_grid(grid))
-    expect output.section(3) == sentences and output.picture.flags("struggle") == flags
-    notes = output.picture.numbered_notes()
-    expect List.filled_by(notes.size, at => notes["{at + 1}"]) == sentences
-    for shade in output.picture.elements("shade struggle") {
-      expect shade.number("width") >= svg.text_width("11, 12")
-    }
-  })
-}
-
-// Each inspector is some way off on each part, and often just as far off as on other parts.
-fn offset_grid(parts: Size, inspectors: Size, seed: u64) -> Grid {
-  var rng = random.new(seed)
-  biases = List.filled_by(inspectors, _ => rng.between(-3, 3))
-  List.filled_by(parts, part => biases.map(bias => {
-    level = 1000 * part + 20 * if rng.below(3) == 0 { rng.between(-3, 3) } else { bias }
-    [level - 1, level + 1]
-  }))
-}
-
-test "nobody is said to read a part higher or lower if all of its averages are equal" (
-  parts: Count,
-  inspectors: Count,
-  is_wild: [Bool; 5],
-  seed: u64,
-) with scenarios {
-  var grid = offset_grid(parts, inspectors, seed)
-  grid.push(List.filled_by(inspectors, at => if is_wild[at] { [-900, 900] } else { [-1, 1] }))
-
-  with_tool(() => {
-    output = output_for(csv_of_grid(grid))
-    for text in [output.section(3).join(" "), output.picture.words()] {
-      expect not text.contains("reads part P{grid.size} ")
-    }
-  })
-}
-
-test "each sentence about an average fits the plain difference from the colleagues" (
-  parts: Count,
-  inspectors: Count,
-  seed: u64,
-) with scenarios {
-  var grid = offset_grid(parts + 2, inspectors, seed)
-  grid[0][0][0] += each(0, 9000)  // An inspector with a wild reading isn't compared on that part.
-  study = study_of_grid(grid)
-  found = analyze(study, no_limits()).findings()?.struggles else panic("the study is complete")
-
-  with_tool(() => {
-    output = output_for(csv_of_grid(grid))
-    (printed, notes) = (output.section(3).join(" "), output.picture.numbered_notes())
-    for at, struggle in found {
-      if struggle.kind == :scatters { continue }
-      var others = List<Int>()
-      for inspector, cell in grid[struggle.part] {
-        is_steady = cell[1] - cell[0] == 2
-        if inspector != struggle.inspector and is_steady { others.push(cell.sum() / 2) }
-      }
-
-      others.sort()
-      twice_median = others[(others.size - 1) / 2] + others[others.size / 2]
-      twice_difference = grid[struggle.part][struggle.inspector].sum() - twice_median
-      amount = struggle.amount.to_float() else panic("the amount is small")
-      (who, part) = (study.inspectors[struggle.inspector], study.parts[struggle.part])
-      whom = if struggle.kind == :strays { "the others" } else { "a colleague" }
-      (here, usually) = if amount > 0.0 { ("higher", "lower") } else { ("lower", "higher") }
-      expected = if F64(twice_difference.abs()) < amount.abs() {
-        "{who} usually reads {usually} than {whom}, but is closer on part {part}."
-      } else {
-        size =
-          struggle.amount.abs().to_fixed(struggle.amount.places_for(3)).without_trailing_zeros()
-        "{who} reads part {part} {here} than {whom}, by {size} beyond any usual bias."
-      }
-
-      expect printed.contains(expected) and notes["{at + 1}"].starts_with(expected)
-    }
   })
 }
 

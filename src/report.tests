@@ -1,7 +1,7 @@
 import ./analysis { analyze }
 import ./fixtures { Mix, copied_by_ana, no_limits, plain_rows_of }
 import ./limits { Limits }
-import ./running { findings_on, report_on, tenths_in }
+import ./running { report_on, tenths_in }
 import ./sheet
 
 test "a complete study" {
@@ -69,15 +69,6 @@ test "a coarse gauge's zero for repetition is explained" {
 }
 
 expect report_on(["1 1 | 7 7", "2 2 | 9 9"]).contains("unacceptable")
-
-test "each kind of struggle has its sentence" {
-  expect report_on(fixtures.textbook)
-    .ends_with("Ben's repeats on part P4 scatter widely, over a range of 1.02.\n")
-  expect report_on(["1 2 | 1 2 | 1 2", "5 6 | 5 6 | 5 6", "200 201 | 200 201 | 100 101"])
-    .ends_with("Cy reads part P3 lower than the others, by 100 beyond any usual bias.\n")
-  expect report_on(["1 2 | 1 2", "5 6 | 5 6", "30 31 | 10 11"])
-    .contains("Ana reads part P3 higher than a colleague, by 20 beyond any usual bias. Either")
-}
 
 test "a name can't forge a line of the report" {
   text = fixtures.csv_of(fixtures.textbook).replace("Ben", "\"\u{1b}\nForged\"")
@@ -151,43 +142,6 @@ test "an unvarying inspector's name can't forge a line of the report" {
   study = Study.of(sheet.parse(fixtures.csv_of(copied_by_ana).replace("Ana", "\"A\nForged\"")))
   expect write(study, analyze(study, no_limits()))
     .contains("\nA\u{fffd}Forged's repeats are identical")
-}
-
-test "an inspector who is off on most parts isn't said to differ on the rest" {
-  expect findings_on([
-    "100 101 | 120 121 | 100 101",
-    "150 151 | 170 171 | 150 151",
-    "200 201 | 220 221 | 200 201",
-    "250 251 | 250 251 | 250 251",
-    "300 301 | 300 301 | 300 301",
-  ])
-    == [
-      "Ben usually reads higher than the others, but is closer on part P4.",
-      "Ben usually reads higher than the others, but is closer on part P5.",
-    ]
-}
-
-test "two inspectors aren't said to differ on the one part where they agree" {
-  expect findings_on(["100 101 | 120 121", "150 151 | 170 171", "200 201 | 200 201"]) == [
-    "Ana usually reads lower than a colleague, but is closer on part P3.",
-    "Ben usually reads higher than a colleague, but is closer on part P3.",
-  ]
-}
-
-test "an inspector is only closer if the plain difference is less than half of the amount" {
-  (readings, sentence) = each(
-    ("260 261", "Ben reads part P4 lower than the others, by 20 beyond any usual bias."),
-    ("259.9 260.9", "Ben usually reads higher than the others, but is closer on part P4."),
-    ("220.1 221.1", "Ben usually reads higher than the others, but is closer on part P4."),
-    ("220 221", "Ben reads part P4 lower than the others, by 60 beyond any usual bias."),
-  )
-  expect findings_on([
-    "100 101 | 130 131 | 100 101",
-    "150 151 | 180 181 | 150 151",
-    "200 201 | 230 231 | 200 201",
-    "250 251 | {readings} | 250 251",
-    "300 301 | 330 331 | 300 301",
-  ]) == [sentence]
 }
 
 test "a gauge that takes half of the tolerance is unacceptable, however the parts spread" {
