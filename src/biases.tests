@@ -2,7 +2,7 @@
 import random
 import ./chance { gauge_step }
 import ./fixtures { Grid, agreeing_up_to, csv_of, shuffled, study_of_grid }
-import ./planted { Faults, Shape, fair_grid, found_in, with_biases }
+import ./planted { Fault, Faults, Shape, fair_bias, fair_grid, found_in, with_biases }
 import ./running { findings_on, report_on }
 import ./sheet
 import ./struggles { Struggle }
@@ -19,26 +19,78 @@ fn apart_from_closeness(found: [Struggle]) -> List<Struggle> {
   found.map(struggle => Struggle { ..struggle, is_closer: false })
 }
 
-test "the inspectors' usual biases change no struggle" (
-  shape: Shape,
-  faults: Faults,
-  biases: [i16; 5],
-) {
-  var grid = shape.troubled_grid(faults)
+// True if scatter leaves two inspectors' steady parts evenly split between differences that are far
+// apart. No bias changes that.
+fn has_tie(grid: Grid) -> Bool {
+  scatter = Scatter.of(study_of_grid(grid))
+  noise = scatter.noise()
+  positions(grid[0].size).any(one => positions(one).any(other => {
+    totals = positions(grid.size)
+      .filter(part => scatter.is_steady(part, one) and scatter.is_steady(part, other))
+      .map(part => grid[part][one].sum() - grid[part][other].sum())
+      .sorted()
+    if not (0 < totals.size < grid.size and totals.size % 2 == 0) { return false }
+    gap = fraction.ratio(totals[totals.size / 2] - totals[totals.size / 2 - 1], grid[0][0].size)
+    noise.is_far(gap, scatter.is_unvarying(one) or scatter.is_unvarying(other))
+  }))
+}
 
-  // Where scatter leaves a bias in doubt, it counts that two inspectors agree. So then they're kept
-  // too far apart for that, with the drawn biases or without.
-  if found_in(grid).contains("scatters") {
-    grid = with_biases(grid, List.filled_by(shape.inspectors, at => 100_000 * at))
-  }
+// True if two inspectors are both steady on just one part, and their scatter is compared elsewhere.
+fn is_compared_by_one_part(grid: Grid) -> Bool {
+  found = struggles.find(study_of_grid(grid))
+  troubled = Set.of(found.filter(it => it.kind == :scatters).map(it => it.part))
+  grid[0].size == 2 and troubled.size == grid.size - 1 and found.any(it => it.kind != :scatters)
+}
 
-  before = study_of_grid(grid)
-  after = study_of_grid(with_biases(grid, biases.map(bias => Int(bias))))
+// Two rules go by whether inspectors agree, so a bias can change what they find. Returns the study
+// as it is if neither applies, and otherwise with the inspectors too far apart to agree.
+fn apart_if_agreement_counts(grid: Grid) -> Grid {
+  apart = with_biases(grid, List.filled_by(grid[0].size, at => 100_000 * at))
+  if has_tie(grid) or is_compared_by_one_part(apart) { apart } else { copy grid }
+}
+
+fn expect_no_change(grid: Grid, biases: [Int]) {
+  (before, after) = (study_of_grid(grid), study_of_grid(with_biases(grid, biases)))
 
   // A bias that isn't a whole number of steps is a sign of a finer gauge.
   if gauge_step(before) == gauge_step(after) {
     expect apart_from_closeness(struggles.find(after))
       == apart_from_closeness(struggles.find(before))
+  }
+}
+
+test "the inspectors' usual biases change no struggle" (
+  shape: Shape,
+  faults: Faults,
+  biases: [i16; 5],
+) {
+  grid = apart_if_agreement_counts(shape.troubled_grid(faults))
+  expect_no_change(grid, biases.map(bias => Int(bias)))
+}
+
+// Drawn biases seldom make the inspectors agree, which is where a slip would show.
+test "with scatter and no tie, taking the usual biases away changes no struggle" {
+  var rng = random.new(1), tried = 0
+  while tried < 500 {
+    shape = Shape {
+      parts: rng.between(2, 10),
+      inspectors: rng.between(2, 5),
+      repeats: rng.between(2, 5),
+      seed: u64(rng.below(1_000_000)),
+    }
+
+    faults = List.filled_by(6, at => {
+      (part, inspector, size) = (rng.below(10), rng.below(5), rng.between(-127, 127))
+      (Fault { part: u8(part), inspector: u8(inspector), size: i8(size) }, at >= 2)
+    })
+
+    grid = shape.troubled_grid(faults)
+    if not found_in(grid).contains("scatters") or apart_if_agreement_counts(grid) != grid {
+      continue
+    }
+
+    tried += 1
+    expect_no_change(grid, List.filled_by(shape.inspectors, at => -fair_bias * at))
   }
 }
 
@@ -107,7 +159,7 @@ test "through noise too, strays beside scatter get nobody named where everyone a
   for seed in 0..200 {
     var grid = fair_grid(seed, parts: parts, repeats: 2)
     for edit row in grid {
-      for inspector, edit cell in row { cell = cell.map(value => value - inspector * 150) }
+      for inspector, edit cell in row { cell = cell.map(value => value - inspector * fair_bias) }
     }
 
     for (part, inspector, shift) in [(0, 0, -400), (1, 2, -400), (2, 1, 400)] {
@@ -241,3 +293,10 @@ test "if scatter leaves the parts evenly split, the side where people agree show
 
 const ben_on_first_three = "0/0 disagrees, 0/1 disagrees, 0/2 scatters, "
   + "1/0 scatters, 1/1 disagrees, 1/2 disagrees, 2/1 strays"
+
+test "with one steady part, a bias can change whether scatter is compared, though there's no tie" {
+  grid: Grid = [[[0, 1], [500, 501]], [[0, 1], [-50, 50]]]
+  expect not has_tie(grid)
+  expect found_in(grid) == "1/1 scatters"
+  expect found_in(with_biases(grid, [0, -500])) == "1/0 disagrees, 1/1 scatters, 1/1 disagrees"
+}

@@ -9,6 +9,9 @@ pub fn found_in(grid: Grid) -> Text {
   found.map(struggle => "{struggle.part}/{struggle.inspector} {struggle.kind.name}").join(", ")
 }
 
+// Each inspector in a fair grid reads this much higher than the one before.
+pub const fair_bias = 150
+
 // Nobody struggles here. The noise has a standard deviation of 10, and the biases are far larger.
 pub fn fair_grid(seed: Int, inspectors: Size = 3, parts: Size = 6, repeats: Size = 3) -> Grid {
   var rng = random.new(u64(seed))
@@ -16,7 +19,7 @@ pub fn fair_grid(seed: Int, inspectors: Size = 3, parts: Size = 6, repeats: Size
     parts,
     part => List.filled_by(inspectors, inspector => List.filled_by(repeats, _ => {
       noise = (rng.normal() * 10.0).round().to_int() else panic("the noise is small")
-      part * 1000 + inspector * 150 + noise
+      part * 1000 + inspector * fair_bias + noise
     })),
   )
 }
