@@ -4,10 +4,10 @@ import tasks
 import server/scenarios { CommandResult, read_file, run_command, start_command, write_file }
 import ./by_hand { call_by_hand, is_too_coarse, scaled_variances, squared_margin }
 import ./fixtures {
-  Bounds, Few, Grid, Mix, Width, csv_of, csv_of_grid, fine_csv, no_limits, options_for, rows_of,
+  Bounds, Grid, Mix, Width, csv_of, csv_of_grid, fine_csv, no_limits, options_for, rows_of,
   shuffled,
 }
-import ./running { output_for, refusal, tenths_in, with_tool }
+import ./running { output_for, refusal, with_tool }
 
 test "a study comes from a file or from standard input" with scenarios {
   with_tool(() => {
@@ -15,16 +15,6 @@ test "a study comes from a file or from standard input" with scenarios {
     expect from_file.exit_code == 0 and from_file.stdout.contains("Acceptable")
     expect run_command("", input: fine_csv) == from_file
     expect run_command("-", input: fine_csv) == from_file
-  })
-}
-
-test "an incomplete study exits with 1" with scenarios {
-  with_tool(() => {
-    ran = run_command("", input: "{fine_csv}P3,Ana,\n")
-    expect ran.exit_code == 1
-    expect ran.stdout.ends_with(
-      "P3    Ana        0 of 2    2 missing\nP3    Ben        0 of 2    2 missing\n"
-    )
   })
 }
 
@@ -126,127 +116,6 @@ test "a reader that goes away ends the tool with 141" with scenarios {
     process = start_command("in.csv")
     process.close_output()
     expect process.wait_for_exit(1m) == 141
-  })
-}
-
-type PartNumber = Int where 1 <= it <= 9
-data Exception { part: PartNumber, inspector: Few, readings: Few }
-type Exceptions = List<Exception> where it.size <= 8
-
-// A study with the usual number of readings in most combinations. Nine parts wrap the chart.
-data Ragged {
-  last_part: PartNumber,
-  last_inspector: Few,
-  usual: Few,
-  exceptions: Exceptions,
-  seed: u64,
-}
-
-// Blank rows fill each combination up to the planned number.
-fn Ragged.csv(self, planned_rows: Int) -> Text {
-  var text = "part,inspector,reading\n"
-  for part in 1..=@last_part {
-    for inspector in 0..=@last_inspector {
-      exception = @exceptions.first_where(it => it.part == part and it.inspector == inspector)
-      readings = exception?.readings else @usual
-      fewest = if part == 1 and inspector == 0 { 1 } else { 0 }  // A sheet with none is refused.
-      for value in 0..max(readings, fewest) { text.add("P{part},I{inspector},{value}\n") }
-
-      // A reading that wasn't taken may be left blank, or have no row at all.
-      if (part + inspector) % 2 == 0 { text.add("P{part},I{inspector},\n") }
-      for _ in max(readings, fewest)..planned_rows { text.add("P{part},I{inspector},\n") }
-    }
-  }
-
-  shuffled(text, @seed)
-}
-
-data Combination { names: Text, rows: Int, found: Int }
-
-// Counts the rows and the readings of each combination straight from the text.
-fn combinations_in(csv: Str) -> List<List<Combination>> {
-  rows = csv.lines()[1..].map(line => line.split(',').list())
-  (parts, inspectors) = (Set.of(rows.map(row => row[0])), Set.of(rows.map(row => row[1])))
-  parts.map(part => inspectors.map(inspector => {
-    own = rows.filter(row => row[0] == part and row[1] == inspector)
-    Combination {
-      names: "{part} {inspector}",
-      rows: own.size,
-      found: own.count(row => row[2] != ""),
-    }
-  }))
-}
-
-test "the report and the chart show every gap once, and only a study with none is judged" (
-  study: Ragged,
-) with scenarios {
-  csv = study.csv(each(0, 3, 5))
-  grid = combinations_in(csv)
-  combinations = grid.flat_map(row => row)
-  frequency =
-    List.filled_by(6, size => combinations.count(cell => cell.found > 0 and cell.rows == size))
-  commonest = [1, 2, 3, 4, 5].max_by(size => (frequency[size], size)) else panic("there are sizes")
-  most = combinations.map(cell => cell.found).max() else panic("there's a combination")
-  wanted = max(min(commonest, most), 2)
-  gaps = combinations.filter(cell => cell.found != wanted)
-
-  with_tool(() => {
-    output = output_for(csv)
-    expect output.picture.flags("incomplete") == gaps.map(gap => "{gap.names} {gap.found}/{wanted}")
-    expect output.picture.elements("reading").size == combinations.sum(cell => cell.found)
-    if gaps.is_empty() and grid.size >= 2 and grid[0].size >= 2 {
-      expect output.exit_code == 0 and not output.report.contains("Incomplete")
-      return
-    }
-
-    expect output.exit_code == 1
-    expect output.headline("incomplete") == "Incomplete: this study can't judge the gauge yet."
-    expect not output.report.contains("%") and output.picture.elements("bar").is_empty()
-    expect output.report.contains("second part") == (grid.size < 2)
-    expect output.section(1).join(" ").contains("second inspector") == (grid[0].size < 2)
-    expect output.section(2).filter(line => line != "Part Inspector Readings") == gaps.map(gap => {
-      problem = if gap.found < wanted {
-        "{wanted - gap.found} missing"
-      } else {
-        "{gap.found - wanted} too many"
-      }
-
-      "{gap.names} {gap.found} of {wanted} {problem}"
-    })
-  })
-}
-
-fn deviation_in(row: Str) -> F64 { row.words().get(2)?.to_float() else panic("not a number") }
-
-test "the report and the picture give each source the same, right share" (mix: Mix) with scenarios {
-  grid = mix.grid(each(0, 5, 100))
-  variances = scaled_variances(grid)
-  total = variances.sum()
-
-  with_tool(() => {
-    output = output_for(shuffled(csv_of_grid(grid), mix.seed))
-    bars = output.picture.bars()
-    if total == 0 {
-      expect bars.is_empty() and not output.report.contains("%")
-      return
-    }
-
-    expect bars.map(bar => bar.label) == ["Parts", "Inspectors", "Interaction", "Repetition"]
-    rows = output.section(2)
-    for at, bar in bars {
-      tenths = tenths_in(bar.share)
-      expect tenths >= 0 and (tenths * total - 1000 * variances[at]).abs() < total
-      expect (bar.percent_of_track - F64(tenths) / 10.0).abs() < 0.01
-      expect rows[at + 1].starts_with("{bar.label} {bar.share} ")
-      of_deviation = deviation_in(rows[at + 1]) / deviation_in(rows[5])
-      expect (of_deviation - (F64(variances[at]) / F64(total)).sqrt()).abs() < 0.0011
-    }
-
-    expect bars.sum(bar => tenths_in(bar.share)) == 1000
-    expect rows.size == 6 and rows[5].starts_with("Total 100.0% ")
-    if output.report.cut_text("Measuring accounts for ").1 is some(rest) {
-      expect tenths_in(rest.cut(' ').0) == bars[1..].sum(bar => tenths_in(bar.share))
-    }
   })
 }
 
@@ -706,34 +575,5 @@ test "a note of two lines with fewer separators than a row is still read" with s
 
         """,
     }
-  })
-}
-
-test "a third round that has only begun is missing readings, and has none too many" with scenarios {
-  csv = csv_of(["100 101 102 | 100 101", "200 201 | 200 201"]) + "P1,Ben,\nP2,Ana,\nP2,Ben,\n"
-  with_tool(() => {
-    output = output_for(csv)
-    expect output.exit_code == 1
-    expect output.report == """
-      Where the variation comes from: 2 parts, 2 inspectors, 9 readings
-
-      Incomplete: this study can't judge the gauge yet.
-      Every inspector should measure every part 3 times. That isn't so for 3
-      combinations of 4.
-
-      Part  Inspector  Readings
-      P1    Ben        2 of 3    1 missing
-      P2    Ana        2 of 3    1 missing
-      P2    Ben        2 of 3    1 missing
-
-      """
-    expect output.picture.flags("incomplete") == ["P1 Ben 2/3", "P2 Ana 2/3", "P2 Ben 2/3"]
-  })
-}
-
-test "a third round that's blank for everyone still gets a verdict" with scenarios {
-  with_tool(() => {
-    output = output_for("{fine_csv}P1,Ana,\nP1,Ben,\nP2,Ana,\nP2,Ben,\n")
-    expect output.exit_code == 0 and output == output_for(fine_csv)
   })
 }

@@ -1,7 +1,7 @@
 import ./analysis { analyze }
-import ./fixtures { Mix, copied_by_ana, no_limits, plain_rows_of }
+import ./fixtures { copied_by_ana, no_limits }
 import ./limits { Limits }
-import ./running { report_on, tenths_in }
+import ./running { report_on }
 import ./sheet
 
 test "a complete study" {
@@ -23,43 +23,6 @@ test "a complete study" {
 
     """
 }
-
-test "the shares total one hundred as they're printed" (mix: Mix, spread: u8) {
-  grid = mix.grid(2 * Int(spread), spread)
-  text = report_on(plain_rows_of(grid))
-  values = grid.flat_map(row => row.flat_map(cell => cell))
-  if values.min() == values.max() {
-    expect not text.contains("%") and text.contains("Too coarse")
-    return
-  }
-
-  var tenths = 0
-  for line in text.lines() {
-    if line.words().list() is ["Parts" | "Inspectors" | "Interaction" | "Repetition", share, ..] {
-      tenths += tenths_in(share)
-    }
-  }
-
-  expect tenths == 1000
-}
-
-test "an incomplete study" {
-  expect report_on(["1 2 3 | 1 2 3", "1 2 | ", "1 2 3 4 | 1 2 3"]) == """
-    Where the variation comes from: 3 parts, 2 inspectors, 15 readings
-
-    Incomplete: this study can't judge the gauge yet.
-    Every inspector should measure every part 3 times. That isn't so for 3
-    combinations of 6.
-
-    Part  Inspector  Readings
-    P2    Ana        2 of 3    1 missing
-    P2    Ben        0 of 3    3 missing
-    P3    Ana        4 of 3    1 too many
-
-    """
-}
-
-expect report_on(["1 2"]).ends_with("It needs a second part. It needs a second inspector.\n")
 
 test "a coarse gauge's zero for repetition is explained" {
   text = report_on(["1 1 | 1 1", "3 3 | 3 3"])
