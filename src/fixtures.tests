@@ -138,3 +138,5 @@ pub fn options_for(lower: Text?, upper: Text?) -> Text {
 pub fn Bounds.options(self) -> Text {
   options_for(@lower().map(limit => "{limit}"), @upper().map(limit => "{limit}"))
 }
+
+pub type GuardWidth = Int where 0 <= it <= 60

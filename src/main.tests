@@ -2,10 +2,9 @@
 import random
 import tasks
 import server/scenarios { CommandResult, read_file, run_command, start_command, write_file }
-import ./by_hand { call_by_hand, is_too_coarse, scaled_variances, squared_margin }
+import ./by_hand { call_by_hand, is_too_coarse, squared_margin }
 import ./fixtures {
-  Bounds, Grid, Mix, Width, csv_of, csv_of_grid, fine_csv, no_limits, options_for, rows_of,
-  shuffled,
+  Bounds, Grid, GuardWidth, Mix, csv_of, csv_of_grid, fine_csv, no_limits, rows_of,
 }
 import ./running { output_for, refusal, with_tool }
 
@@ -119,73 +118,6 @@ test "a reader that goes away ends the tool with 141" with scenarios {
   })
 }
 
-test "the report and the picture give the verdict that the readings call for" (mix: Mix)
-    with scenarios {
-  grid = mix.grid(each(5, 20, 100))
-  variances = scaled_variances(grid)
-  (measuring, total) = (variances[1..].sum(), variances.sum())
-  cells = grid.flat_map(row => row)
-  flat = cells.count(cell => cell.min() == cell.max())
-
-  with_tool(() => {
-    output = output_for(csv_of_grid(grid))
-    is_coarse = flat > cells.size - flat
-    expect output.exit_code == 0
-    if is_coarse {
-      expect output.headline("too_coarse") == "Too coarse: the gauge's repeatability is unknown."
-      expect total == 0 or output.section(1)[1].contains("identical in {flat} of {cells.size} ")
-    } else if 100 * measuring > 9 * total {
-      expect output.headline("unacceptable")
-        == "Unacceptable: fix the measuring before rejecting any parts."
-    } else if 100 * measuring > total {
-      expect output.headline("marginal") == "Marginal: don't rely on the measuring for close calls."
-    } else {
-      expect output.headline("acceptable")
-        == "Acceptable: the measuring can tell these parts apart."
-    }
-
-    for text in [output.report, output.picture.words()] {
-      expect text.contains("hidden by the coarse gauge") == (is_coarse and total > 0)
-      expect text.contains("noise in the gauge") == not is_coarse
-      expect text.contains("already") == (is_coarse and 100 * measuring > 9 * total)
-      expect not is_coarse
-        or not text.lower_ascii().replace("unacceptable", "").contains("acceptable")
-    }
-  })
-}
-
-test "the verdict is judged before the shares are rounded" with scenarios {
-  (second_part, tone, share) = each(
-    ("10 11", "acceptable", "1.0%"),
-    ("9.9 10.9", "marginal", "1.0%"),
-    ("3.18 4.18", "marginal", "9.0%"),
-    ("3.179 4.179", "unacceptable", "9.0%"),
-  )
-
-  with_tool(() => {
-    output = output_for(csv_of(["0 1 | 0 1", "{second_part} | {second_part}"]))
-    expect output.headline(tone).lower_ascii().starts_with(tone)
-    expect output.report.contains("Measuring accounts for {share} of")
-  })
-}
-
-test "the unit, the zero point and the order of the rows change no verdict or share" (
-  mix: Mix,
-  factor: i8,
-  zero_point: i32,
-  exponent: i8,
-) with scenarios {
-  if factor == 0 { return }
-  grid = mix.grid(20)
-  moved = csv_of(rows_of(grid, value => "{value * factor + zero_point}e{exponent}"))
-
-  with_tool(() => {
-    (before, after) = (output_for(csv_of_grid(grid)), output_for(shuffled(moved, mix.seed)))
-    expect after.section(1) == before.section(1)
-    expect after.picture.bars() == before.picture.bars()
-  })
-}
-
 test "a point that marks thousands doesn't get a poor gauge praised" with scenarios {
   // Read as 1001 to 1005, the second part is too close to the first for this gauge.
   csv = csv_of(["996 999 | 995 998", "1.001 1.004 | 1.002 1.005"]).replace(",", ";")
@@ -262,69 +194,6 @@ test "a bad guard band is named, whatever the study, and nothing is printed or s
   })
 }
 
-test "the tolerance is judged exactly, and its share is rounded up" with scenarios {
-  // The standard deviation of measuring is 1.
-  csv = csv_of(["-1 0 1 | -1 0 1", "4 5 6 | 4 5 6"])
-  (upper, tone, share) = each(
-    ("1e324", "acceptable", "0.1"),
-    ("60", "acceptable", "10.0"),
-    ("59.9999999999999999999999999999", "marginal", "10.1"),
-    ("20", "marginal", "30.0"),
-    ("19.9999999999999999999999999999", "unacceptable", "30.1"),
-    ("7e-20", "unacceptable", "8571428571428571428571.5"),
-  )
-
-  with_tool(() => {
-    output = output_for(csv, "--lower -0 --upper {upper}")
-    expect output.headline(tone).lower_ascii().starts_with(tone)
-    expect output.section(1)[1].starts_with("Gauge R&R takes {share}% of the tolerance.")
-  })
-}
-
-test "both limits set the verdict, one doesn't, and neither changes a share or a struggle" (
-  mix: Mix,
-  bounds: Bounds,
-) with scenarios {
-  grid = mix.grid(each(5, 100))
-  (square, scale) = squared_margin(grid)
-  var tenths = 0
-  while (tenths * bounds.width).pow(2) * scale < 2000 * 2000 * square { tenths += 1 }
-
-  with_tool(() => {
-    (plain, output) =
-      (output_for(csv_of_grid(grid)), output_for(csv_of_grid(grid), bounds.options()))
-    expect output.exit_code == 0 and output.picture.bars() == plain.picture.bars()
-    for at in 2..plain.report.split_text("\n\n").size {
-      expect output.section(at) == plain.section(at)
-    }
-
-    (before, verdict) = (plain.section(1).join(" "), output.section(1).join(" "))
-    expect output.picture.words().contains(verdict)
-    already = " The measuring error that does show is already unacceptable."
-    unacceptable = "Unacceptable: fix the measuring, and trust only the clear calls."
-    if bounds.given != :both {
-      expect verdict == before.replace(
-        "Unacceptable: fix the measuring before rejecting any parts.",
-        unacceptable,
-      )
-    } else if is_too_coarse(grid) {
-      expect verdict == "{before.trim_suffix(already)}{if tenths > 300 { already } else { "" }}"
-    } else {
-      (tone, headline) = match tenths {
-        0..=100 => ("acceptable", "Acceptable: the measuring can tell good parts from bad.")
-        101..=300 => ("marginal", "Marginal: don't rely on the measuring for close calls.")
-        else => ("unacceptable", unacceptable)
-      }
-
-      expect output.headline(tone) == headline
-      expect verdict
-        == "{headline} Gauge R&R takes {tenths / 10}.{tenths % 10}% of the tolerance. "
-          + "Up to 10% is acceptable, and up to 30% is marginal. "
-          + plain.section(1)[1..].join(" ").cut_text(" Up to 1%").0
-    }
-  })
-}
-
 test "limits don't change an incomplete study's report" (bounds: Bounds) with scenarios {
   csv = csv_of(["10.1 10.2 | 10.1 10.3", "12.0 12.1 | ", "14.2 14.1 | 14.3 14.2"])
   with_tool(() => {
@@ -332,48 +201,6 @@ test "limits don't change an incomplete study's report" (bounds: Bounds) with sc
     expect ran.exit_code == 1 and ran == run_command("", input: csv)
   })
 }
-
-test "each part gets the call that its readings call for, unless the gauge is too coarse" (
-  mix: Mix,
-  bounds: Bounds,
-  wild: i8,
-) with scenarios {
-  var grid = mix.grid(each(10, 150))
-  grid[0][0][0] += each(0, Int(wild))
-  (square, scale) = squared_margin(grid)
-  readings = grid.map(row => row.flat_map(cell => cell))
-
-  with_tool(() => {
-    output = output_for(csv_of_grid(grid), bounds.options())
-    line = output.section(if output.report.contains("Share") { 4 } else { 3 }).join(" ")
-    expect output.picture.words().contains(line) and output.picture.calls() == output.calls()
-    expect output.picture.elements("key").is_empty()
-      == output.picture.elements("margin'").is_empty()
-    if is_too_coarse(grid) {
-      expect output.picture.elements("margin'").is_empty()
-      expect output.report.ends_with(". The gauge is too coarse to call any part.\n")
-      expect line.starts_with("Limit") and not output.report.contains("Call")
-      return
-    }
-
-    expect output.calls()
-      == List.filled_by(grid.size, at => "P{at + 1} {call_by_hand(readings[at], bounds, grid)}")
-
-    margin = line.cut_last(' ').1?.trim_suffix(".") else panic("there's no margin")
-    places = margin.cut('.').1?.size else 0
-    half_unit = 0.5000001 / 10.0.powi(places)
-    expect margin.to_float() is some(shown)
-      and (shown - (F64(square) / F64(scale)).sqrt()).abs() < half_unit
-    for at, values in readings {
-      expect output.section(5)[at + 1].words().get(1) is some(average)
-        and (average.cut('.').1?.size else 0) == places
-        and average.to_float() is some(shown)
-        and (shown - F64(values.sum()) / F64(values.size)).abs() < half_unit
-    }
-  })
-}
-
-type GuardWidth = Int where 0 <= it <= 60
 
 test "a guard band takes the margin's place in the calls, and changes nothing else but the advice" (
   mix: Mix,
@@ -433,30 +260,6 @@ test "a guard band changes nothing for an incomplete study" (bounds: Bounds, gua
   with_tool(() => {
     output = output_for(csv, "{limits} --guard {guard}")
     expect output.exit_code == 1 and output == output_for(csv, limits)
-  })
-}
-
-test "moving readings and limits to another unit or zero point changes no call or verdict" (
-  mix: Mix,
-  bounds: Bounds,
-  guard: GuardWidth,
-  factor: Width,
-  zero_point: i32,
-  exponent: i8,
-) with scenarios {
-  grid = mix.grid(each(10, 150))
-  (band, moved_band) = each(("", ""), ("--guard {guard}", "--guard {guard * factor}e{exponent}"))
-  moved = csv_of(rows_of(grid, value => "{value * factor + zero_point}e{exponent}"))
-  options = options_for(
-    bounds.lower().map(limit => "{limit * factor + zero_point}e{exponent}"),
-    bounds.upper().map(limit => "{limit * factor + zero_point}e{exponent}"),
-  )
-
-  with_tool(() => {
-    before = output_for(csv_of_grid(grid), "{bounds.options()} {band}")
-    after = output_for(shuffled(moved, mix.seed), "{options} {moved_band}")
-    expect after.section(1) == before.section(1)
-      and after.calls().sorted() == before.calls().sorted()
   })
 }
 

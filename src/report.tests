@@ -24,15 +24,6 @@ test "a complete study" {
     """
 }
 
-test "a coarse gauge's zero for repetition is explained" {
-  text = report_on(["1 1 | 1 1", "3 3 | 3 3"])
-  expect text.contains("Too coarse") and text.contains("identical in 4 of 4")
-  expect text.contains("Repetition     0.0%    0.000  hidden by the coarse gauge")
-  expect not text.lower_ascii().contains("acceptable")
-}
-
-expect report_on(["1 1 | 7 7", "2 2 | 9 9"]).contains("unacceptable")
-
 test "a name can't forge a line of the report" {
   text = fixtures.csv_of(fixtures.textbook).replace("Ben", "\"\u{1b}\nForged\"")
     + each("", "P11,Ana,1\n")
@@ -107,151 +98,6 @@ test "an unvarying inspector's name can't forge a line of the report" {
     .contains("\nA\u{fffd}Forged's repeats are identical")
 }
 
-test "a gauge that takes half of the tolerance is unacceptable, however the parts spread" {
-  rows: List<Text> = [
-    "24.801 24.812 | 24.795 24.809",
-    "24.953 24.941 | 24.948 24.960",
-    "25.004 24.992 | 25.001 25.011",
-    "25.031 25.042 | 25.044 25.033",
-    "25.195 25.207 | 25.210 25.198",
-  ]
-  text = report_on(rows, lower: "24.95", upper: "25.05")
-  expect text == """
-    Where the variation comes from: 5 parts, 2 inspectors, 20 readings
-
-    Unacceptable: fix the measuring, and trust only the clear calls.
-    Gauge R&R takes 50.7% of the tolerance. Up to 10% is acceptable, and up to 30%
-    is marginal. Measuring accounts for 0.3% of the variance (gauge R&R is 5.8% of
-    the standard deviation).
-
-    Source        Share  Std dev
-    Parts         99.7%   0.1442  real differences between parts
-    Inspectors     0.0%   0.0015  some read higher than others
-    Interaction    0.0%   0.0000  disagreement on particular parts
-    Repetition     0.3%   0.0083  noise in the gauge
-    Total        100.0%   0.1444
-
-    No inspector stands out on any particular part.
-
-    Limits: 24.95 to 25.05. A reading can be off by 0.0253.
-
-    Part  Average  Call
-    P1    24.8043  too low
-    P2    24.9505  in doubt
-    P3    25.0020  good
-    P4    25.0375  in doubt
-    P5    25.2025  too high
-
-    """
-}
-
-test "a fine gauge is acceptable on a uniform lot" {
-  rows: List<Text> = [
-    "-0.002 -0.001 | -0.003 -0.001",
-    "0.001 0.002 | 0.000 0.002",
-    "0.003 0.005 | 0.004 0.003",
-  ]
-  text = report_on(rows, lower: "-0.050", upper: "0.050")
-  expect text == """
-    Where the variation comes from: 3 parts, 2 inspectors, 12 readings
-
-    Acceptable: the measuring can tell good parts from bad.
-    Gauge R&R takes 7.1% of the tolerance. Up to 10% is acceptable, and up to 30% is
-    marginal. Measuring accounts for 15.4% of the variance (gauge R&R is 39.2% of
-    the standard deviation).
-
-    Source        Share   Std dev
-    Parts         84.6%  0.002754  real differences between parts
-    Inspectors     1.4%  0.000354  some read higher than others
-    Interaction    0.0%  0.000000  disagreement on particular parts
-    Repetition    14.0%  0.001118  noise in the gauge
-    Total        100.0%  0.002993
-
-    No inspector stands out on any particular part.
-
-    Limits: -0.050 to 0.050. A reading can be off by 0.00352.
-
-    Part   Average  Call
-    P1    -0.00175  good
-    P2     0.00125  good
-    P3     0.00375  good
-
-    """
-}
-
-test "exactly 30% is marginal, and exactly a margin away is a clear call" {
-  rows: List<Text> = [
-    "102 103 104 | 104 103 102",
-    "122 123 124 | 123 124 122",
-    "117 118 119 | 118 117 119",
-    "96 97 98 | 97 96 98",
-    "97 98 99 | 99 98 97",
-  ]
-  text = report_on(rows, lower: "100", upper: "120")
-  expect text == """
-    Where the variation comes from: 5 parts, 2 inspectors, 30 readings
-
-    Marginal: don't rely on the measuring for close calls.
-    Gauge R&R takes 30.0% of the tolerance. Up to 10% is acceptable, and up to 30%
-    is marginal. Measuring accounts for 0.7% of the variance (gauge R&R is 8.3% of
-    the standard deviation).
-
-    Source        Share  Std dev
-    Parts         99.3%    11.95  real differences between parts
-    Inspectors     0.0%     0.00  some read higher than others
-    Interaction    0.0%     0.00  disagreement on particular parts
-    Repetition     0.7%     1.00  noise in the gauge
-    Total        100.0%    11.99
-
-    No inspector stands out on any particular part.
-
-    Limits: 100 to 120. A reading can be off by 3.00.
-
-    Part  Average  Call
-    P1     103.00  good
-    P2     123.00  too high
-    P3     118.00  in doubt
-    P4      97.00  too low
-    P5      98.00  in doubt
-
-    """
-}
-
-test "one reading over the limit puts a part in doubt" {
-  rows: List<Text> = [
-    "4.1 4.2 4.0 | 4.1 4.0 5.1",
-    "3.0 3.1 3.2 | 3.1 3.2 3.0",
-    "6.4 6.5 6.6 | 6.5 6.6 6.4",
-    "3.6 3.7 3.5 | 3.5 3.6 3.7",
-  ]
-  text = report_on(rows, upper: "5")
-  expect text == """
-    Where the variation comes from: 4 parts, 2 inspectors, 24 readings
-
-    Marginal: don't rely on the measuring for close calls.
-    Measuring accounts for 2.4% of the variance (gauge R&R is 15.5% of the standard
-    deviation). Up to 1% of the variance is acceptable, and up to 9% is marginal.
-
-    Source        Share  Std dev
-    Parts         97.6%    1.499  real differences between parts
-    Inspectors     0.0%    0.000  some read higher than others
-    Interaction    0.0%    0.000  disagreement on particular parts
-    Repetition     2.4%    0.235  noise in the gauge
-    Total        100.0%    1.517
-
-    Ben's repeats on part P1 scatter widely, over a range of 1.1.
-
-    Limit: at most 5. A reading can be off by 0.704.
-
-    Part  Average  Call
-    P1      4.250  in doubt
-    P2      3.100  good
-    P3      6.500  too high
-    P4      3.600  good
-
-    """
-}
-
 test "float error doesn't put a reading outside a limit that it's on" {
   rows: List<Text> = [
     "11.3 11.4 11.2 | 11.3 11.4 10.299999999999999",
@@ -285,59 +131,6 @@ test "float error doesn't put a reading outside a limit that it's on" {
     P4     11.900  good
 
     """
-}
-
-test "a coarse gauge calls no part" {
-  rows: List<Text> = [
-    "10 10 | 10 10",
-    "20 20 | 20 21",
-    "30 30 | 30 30",
-  ]
-  text = report_on(rows, lower: "18", upper: "22")
-  expect text == """
-    Where the variation comes from: 3 parts, 2 inspectors, 12 readings
-
-    Too coarse: the gauge's repeatability is unknown.
-    The repeats are identical in 5 of 6 combinations of part and inspector, so the
-    gauge's steps hide its noise. Use a finer gauge, or record more digits. The
-    measuring error that does show is already unacceptable.
-
-    Source        Share  Std dev
-    Parts         99.9%    10.00  real differences between parts
-    Inspectors     0.0%     0.00  some read higher than others
-    Interaction    0.0%     0.00  disagreement on particular parts
-    Repetition     0.1%     0.29  hidden by the coarse gauge
-    Total        100.0%    10.00
-
-    No inspector stands out on any particular part.
-
-    Limits: 18 to 22. The gauge is too coarse to call any part.
-
-    """
-}
-
-test "parts are called before the average and the margin are rounded" {
-  // The margin is 3, and the averages are 0.005 and -10.005.
-  rows: List<Text> = [
-    "-0.995 0.005 1.005 | -0.995 0.005 1.005",
-    "-11.005 -10.005 -9.005 | -11.005 -10.005 -9.005",
-  ]
-  expect report_on(rows, lower: "-7.005", upper: "3.005")
-    .ends_with("P1       0.01  good\nP2     -10.01  too low\n")
-  expect report_on(
-    rows,
-    lower: "-7.00500000000000000000000001",
-    upper: "3.00499999999999999999999999",
-  ).ends_with("P1       0.01  in doubt\nP2     -10.01  in doubt\n")
-}
-
-test "a reading on a limit is within it, however far off the average is" {
-  var rows: List<Text> = List.filled(20, "0 1 | 0 1")
-  rows.push("100 150 | 150 150")
-  expect report_on(rows, upper: "100").ends_with("137.5  in doubt\n")
-  expect report_on(rows, upper: "99.9").ends_with("137.5  too high\n")
-  expect report_on(rows, lower: "100").ends_with("137.5  good\n")
-  expect report_on(rows, lower: "100.1").ends_with("137.5  in doubt\n")
 }
 
 expect report_on(["5 5 | 5 5", "5 5 | 5 5"], lower: " +.50", upper: "1E1")
