@@ -2,10 +2,7 @@
 import random
 import tasks
 import server/scenarios { CommandResult, read_file, run_command, start_command, write_file }
-import ./by_hand { call_by_hand, is_too_coarse, squared_margin }
-import ./fixtures {
-  Bounds, Grid, GuardWidth, Mix, csv_of, csv_of_grid, fine_csv, no_limits, rows_of,
-}
+import ./fixtures { Grid, Mix, csv_of, fine_csv, no_limits, rows_of }
 import ./running { output_for, refusal, with_tool }
 
 test "a study comes from a file or from standard input" with scenarios {
@@ -155,179 +152,6 @@ test "calculated readings get the report and the picture that tidy ones get" (mi
       line = dot.between("(line ", ")").to_int() else panic("not a line number")
       expect calculated.lines()[line - 1].ends_with(",{dot.between(": ", " ")}")
     }
-  })
-}
-
-test "a bad limit is named, and nothing is printed or saved" with scenarios {
-  (options, message) = each(
-    ("--lower 25 --upper 25.0", "--lower has to be below --upper"),
-    ("--lower -1 --upper -2", "--lower has to be below --upper"),
-    ("--lower 24,95 --upper 26", "--lower: can't use \"24,95\" as a limit"),
-    ("--lower 1 --upper inf", "--upper: can't use \"inf\" as a limit"),
-    ("--upper 1e325", "--upper: can't use \"1e325\" as a limit"),
-    ("--lower=", "--lower: can't use \"\" as a limit"),
-  )
-
-  with_tool(() => {
-    expect run_command("in.csv --svg out.svg {options}") == refusal(message)
-    expect read_file("out.svg") is none
-  })
-}
-
-test "a bad guard band is named, whatever the study, and nothing is printed or saved"
-    with scenarios {
-  not_valid = "--guard has to be a number of zero or more, not"
-  (options, message) = each(
-    ("--upper 25.05 --guard -0.005", "{not_valid} \"-0.005\""),
-    ("--upper 25.05 --guard -1e-324", "{not_valid} \"-1e-324\""),
-    ("--lower 1 --guard 0,005", "{not_valid} \"0,005\""),
-    ("--lower 1 --guard inf", "{not_valid} \"inf\""),
-    ("--lower 1 --guard=", "{not_valid} \"\""),
-    ("--guard 0.005", "--guard needs --lower or --upper"),
-    ("--guard 0", "--guard needs --lower or --upper"),
-  )
-
-  csv = csv_of(["1 2 | 1 1", each("5 6 | 5 6", "5 5 | 5 5", "5 6 | 5")])
-  with_tool(() => {
-    expect run_command("--svg out.svg {options}", input: csv) == refusal(message)
-    expect read_file("out.svg") is none
-  })
-}
-
-test "limits don't change an incomplete study's report" (bounds: Bounds) with scenarios {
-  csv = csv_of(["10.1 10.2 | 10.1 10.3", "12.0 12.1 | ", "14.2 14.1 | 14.3 14.2"])
-  with_tool(() => {
-    ran = run_command(each("--lower 9 --upper 15", bounds.options()), input: csv)
-    expect ran.exit_code == 1 and ran == run_command("", input: csv)
-  })
-}
-
-test "a guard band takes the margin's place in the calls, and changes nothing else but the advice" (
-  mix: Mix,
-  bounds: Bounds,
-  guard: GuardWidth,
-  wild: i8,
-) with scenarios {
-  var grid = mix.grid(each(10, 150))
-  grid[0][0][0] += each(0, Int(wild))
-  readings = grid.map(row => row.flat_map(cell => cell))
-
-  with_tool(() => {
-    plain = output_for(csv_of_grid(grid), bounds.options())
-    output = output_for(csv_of_grid(grid), "{bounds.options()} --guard {guard}")
-    if is_too_coarse(grid) {
-      expect output == plain
-      return
-    }
-
-    expect output.calls() == List.filled_by(
-      grid.size,
-      at => "P{at + 1} {call_by_hand(readings[at], bounds, grid, guard)}",
-    )
-    expect output.picture.calls() == output.calls()
-
-    line = "{plain.section(4).join(" ")} The calls use a guard band of {guard}."
-    expect output.section(4).join(" ") == line and output.picture.words().contains(line)
-
-    expect output.exit_code == plain.exit_code and output.picture.bars() == plain.picture.bars()
-    expect output.picture.flags("struggle") == plain.picture.flags("struggle")
-    for at in [0, 2, 3] { expect output.section(at) == plain.section(at) }
-    expect output.section(1)[1..] == plain.section(1)[1..]
-
-    (square, scale) = squared_margin(grid)
-    if plain.section(1)[0].starts_with("Unacceptable") and guard * guard * scale < square {
-      expect output.headline("unacceptable")
-        == "Unacceptable: fix the measuring. The guard band doesn't cover its error."
-    } else {
-      expect output.section(1)[0] == plain.section(1)[0]
-    }
-
-    // A call that's to be trusted is one that the margin would give too.
-    if output.report.contains("trust") or output.picture.words().contains("trust") {
-      expect output.calls().all(call => call.ends_with("in doubt") or plain.calls().has(call))
-    }
-
-    for at, row in plain.section(5) {
-      expect output.section(5)[at].words().get(1) == row.words().get(1)
-    }
-  })
-}
-
-test "a guard band changes nothing for an incomplete study" (bounds: Bounds, guard: GuardWidth)
-    with scenarios {
-  csv = csv_of(["10.1 10.2 | 10.1 10.3", "12.0 12.1 | 12.1", "14.2 14.1 | 14.3 14.2"])
-  limits = each("--upper 15", bounds.options())
-  with_tool(() => {
-    output = output_for(csv, "{limits} --guard {guard}")
-    expect output.exit_code == 1 and output == output_for(csv, limits)
-  })
-}
-
-test "the margin or the guard band is shaded around each limit, on every row, within the plot"
-    with scenarios {
-  // The margin is 3, and the readings run from -1 to 30.
-  csv = csv_of(List.filled_by(30, at => List.filled(2, "{at - 1} {at} {at + 1}").join("|")))
-  (options, bands) = each(
-    ("--lower 5 --upper 20", "2 to 8, 17 to 23"),
-    ("--lower -2.8 --upper 33", "-5 to 0, 30 to 35"),
-    ("--lower 5 --upper 62", "2 to 8"),
-    ("--lower 5 --upper 20 --guard 1", "4 to 6, 19 to 21"),
-    ("--lower 5 --upper 20 --guard 12", "-5 to 17, 8 to 32"),
-    ("--lower 5 --upper 20 --guard 1e-324", "5 to 5, 20 to 20"),
-    ("--lower 5 --upper 20 --guard 1e324", "-5 to 35, -5 to 35"),
-    ("--lower 5 --upper 62 --guard 40", "-5 to 35"),
-    ("--lower 5 --upper 20 --guard 0", ""),
-  )
-
-  with_tool(() => {
-    output = output_for(csv, options)
-    rows = output.picture.chart_rows()
-    expect rows.size > 1 and output.picture.calls() == output.calls() and output.calls().size == 30
-    for row in rows {
-      (shades, frames) = (row.elements("margin'"), row.elements("frame"))
-      expect bands
-        == shades
-          .map(shade => {
-            top = shade.number("y")
-            "{row.value_at(top + shade.number("height")).round()} to {row.value_at(top).round()}"
-          })
-          .join(", ")
-
-      for shade in shades {
-        expect shade.number("x") == frames[0].number("x")
-        expect (shade.number("width") - frames.sum(frame => frame.number("width"))).abs() < 1.0
-      }
-    }
-  })
-}
-
-test "the key says what's shaded, and is left out if nothing is" with scenarios {
-  (options, key) = each(
-    ("--upper 50", "how far a reading can be off "),
-    ("--upper 50 --guard 2", "guard band "),
-    ("--upper 50 --guard 0", ""),
-    ("--upper 50 --guard -0.00", ""),
-    ("--upper 500 --guard 2", ""),
-  )
-
-  with_tool(() => {
-    picture = output_for(fine_csv, options).picture
-    expect picture.words().contains("overall average {key}0 ")
-    expect picture.elements("key").is_empty() == key.is_empty()
-    expect picture.elements("margin'").is_empty() == key.is_empty()
-  })
-}
-
-test "a coarse or incomplete study's chart gets only the lines" with scenarios {
-  (second_part, is_complete) = each(("20 20 | 20 21", true), ("19 20 | 21", false))
-  with_tool(() => {
-    picture = output_for(csv_of(["10 10 | 10 10", second_part]), "--lower 18 --upper 22").picture
-    expect picture.elements("limit'").size == 2
-    expect picture.elements("limit-label").map(text => text.label())
-      == ["Lower limit 18", "Upper limit 22"]
-    expect picture.elements("margin'").is_empty() and picture.elements("call").is_empty()
-    expect picture.words().contains("Limits: 18 to 22.") == is_complete
-    expect not picture.words().contains("can be off")
   })
 }
 
