@@ -1,3 +1,6 @@
+// No row is silently lost inside another.
+import server/scenarios { CommandResult, read_file, run_command }
+import ./running { refusal, with_tool }
 import ./sheet
 
 // A row as it's typed by hand, with a ditto mark in at most one of its cells.
@@ -71,4 +74,54 @@ expect sheet.parse("part,inspector,reading,\"note,\nif any\n\"\n1,Ana,2,ok\n").r
 test "a CR with no LF doesn't put a heading between ditto marks" {
   expect sheet.parse("part,inspector,reading,\",\r,\"\n1,Ana,2,\n").readings.size == 1
   expect sheet.parse("part,inspector,reading,\",\n,\"\n1,Ana,2,\n") fails :joined_rows(1)
+}
+
+// Each combination has three readings, with these notes.
+fn sheet_with_notes(notes: [Str], has_blank_row: Bool) -> Text {
+  var text = "part,inspector,reading,note\n"
+  for part in [1, 2] {
+    for inspector in ["Ann", "Ben"] {
+      for at, offset in [0, 1, 60] {
+        text.add("{part},{inspector},{100 * part + offset},{notes[at]}\n")
+      }
+
+      if has_blank_row { text.add("{part},{inspector},,\n") }
+    }
+  }
+
+  text
+}
+
+test "ditto marks that join rows are refused, and no picture is saved" with scenarios {
+  with_tool(() => {
+    expect run_command("--svg out.svg", input: sheet_with_notes(["ok", "\"", "\""], false))
+      == refusal("line 3: a quote mark may have joined rows into one cell")
+    expect read_file("out.svg") is none
+  })
+}
+
+test "a note of two lines with fewer separators than a row is still read" with scenarios {
+  csv = sheet_with_notes(["ok", "", "\"burr, dent, rust\nchecked twice\""], true)
+  with_tool(() => {
+    expect run_command("", input: csv) == CommandResult {
+      exit_code: 0,
+      stdout: """
+        Where the variation comes from: 2 parts, 2 inspectors, 12 readings
+
+        Unacceptable: fix the measuring before rejecting any parts.
+        Measuring accounts for 19.1% of the variance (gauge R&R is 43.7% of the standard
+        deviation). Up to 1% of the variance is acceptable, and up to 9% is marginal.
+
+        Source        Share  Std dev
+        Parts         80.9%    70.71  real differences between parts
+        Inspectors     0.0%     0.00  some read higher than others
+        Interaction    0.0%     0.00  disagreement on particular parts
+        Repetition    19.1%    34.36  noise in the gauge
+        Total        100.0%    78.62
+
+        No inspector stands out on any particular part.
+
+        """,
+    }
+  })
 }

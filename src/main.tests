@@ -1,9 +1,8 @@
-// These tests run the real main on a simulated machine.
-import random
+// The command's input, output and exit codes. Each other rule is tested beside its own module.
 import tasks
-import server/scenarios { CommandResult, read_file, run_command, start_command, write_file }
-import ./fixtures { Grid, Mix, csv_of, fine_csv, no_limits, rows_of }
-import ./running { output_for, refusal, with_tool }
+import server/scenarios { read_file, run_command, start_command, write_file }
+import ./fixtures { csv_of, fine_csv, no_limits }
+import ./running { refusal, with_tool }
 
 test "a study comes from a file or from standard input" with scenarios {
   with_tool(() => {
@@ -112,95 +111,5 @@ test "a reader that goes away ends the tool with 141" with scenarios {
     process = start_command("in.csv")
     process.close_output()
     expect process.wait_for_exit(1m) == 141
-  })
-}
-
-test "a point that marks thousands doesn't get a poor gauge praised" with scenarios {
-  // Read as 1001 to 1005, the second part is too close to the first for this gauge.
-  csv = csv_of(["996 999 | 995 998", "1.001 1.004 | 1.002 1.005"]).replace(",", ";")
-  with_tool(() => {
-    ran = run_command("", input: csv)
-    expect ran.exit_code == 2 and ran.stdout == "" and ran.stderr.contains("line 6: ")
-  })
-}
-
-// Weighs each reading, in tenths, in a container of its own, and takes the tare off as a script
-// would.
-fn net_weights(grid: Grid, seed: u64) -> Text {
-  var rng = random.new(seed)
-  csv_of(rows_of(grid, tenths => {
-    tare = rng.below(1000)
-    "{F64(tenths + tare) / 10.0 - F64(tare) / 10.0}"
-  }))
-}
-
-test "calculated readings get the report and the picture that tidy ones get" (mix: Mix)
-    with scenarios {
-  // The coarse gauge's steps hide most of the noise.
-  step = each(1, 5)
-  var grid = mix.grid(100).map(row => row.map(cell => cell.map(value => value.floor_div(step))))
-  grid[0] = grid[0].map(cell => cell.map(value => value + 300))  // So the range isn't just error.
-  gap = each("", "P1,Zoe,\n")
-  tidy = csv_of(rows_of(grid, tenths => "{tenths}e-1")) + gap
-  calculated = net_weights(grid, mix.seed) + gap
-
-  with_tool(() => {
-    (expected, output) = (output_for(tidy), output_for(calculated))
-    expect output.report == expected.report
-    expect output.picture.without_tooltips() == expected.picture.without_tooltips()
-    for dot in output.picture.elements("reading") {
-      line = dot.between("(line ", ")").to_int() else panic("not a line number")
-      expect calculated.lines()[line - 1].ends_with(",{dot.between(": ", " ")}")
-    }
-  })
-}
-
-// Each combination has three readings, with these notes.
-fn sheet_with_notes(notes: [Str], has_blank_row: Bool) -> Text {
-  var text = "part,inspector,reading,note\n"
-  for part in [1, 2] {
-    for inspector in ["Ann", "Ben"] {
-      for at, offset in [0, 1, 60] {
-        text.add("{part},{inspector},{100 * part + offset},{notes[at]}\n")
-      }
-
-      if has_blank_row { text.add("{part},{inspector},,\n") }
-    }
-  }
-
-  text
-}
-
-test "ditto marks that join rows are refused, and no picture is saved" with scenarios {
-  with_tool(() => {
-    expect run_command("--svg out.svg", input: sheet_with_notes(["ok", "\"", "\""], false))
-      == refusal("line 3: a quote mark may have joined rows into one cell")
-    expect read_file("out.svg") is none
-  })
-}
-
-test "a note of two lines with fewer separators than a row is still read" with scenarios {
-  csv = sheet_with_notes(["ok", "", "\"burr, dent, rust\nchecked twice\""], true)
-  with_tool(() => {
-    expect run_command("", input: csv) == CommandResult {
-      exit_code: 0,
-      stdout: """
-        Where the variation comes from: 2 parts, 2 inspectors, 12 readings
-
-        Unacceptable: fix the measuring before rejecting any parts.
-        Measuring accounts for 19.1% of the variance (gauge R&R is 43.7% of the standard
-        deviation). Up to 1% of the variance is acceptable, and up to 9% is marginal.
-
-        Source        Share  Std dev
-        Parts         80.9%    70.71  real differences between parts
-        Inspectors     0.0%     0.00  some read higher than others
-        Interaction    0.0%     0.00  disagreement on particular parts
-        Repetition    19.1%    34.36  noise in the gauge
-        Total        100.0%    78.62
-
-        No inspector stands out on any particular part.
-
-        """,
-    }
   })
 }
