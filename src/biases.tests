@@ -273,6 +273,36 @@ test "a stray on the only steady part gets nobody named where scattered readings
   expect found_in([[[0, 1], first], [[0, 1], second], [[0, 1], [-50, 50]]]) == expected
 }
 
+test "a tie goes to the side where the pair agree" {
+  rows: List<Text> = [
+    "100 101 | 100 101 | 70 131",
+    "170 231 | 200 201 | 200 201",
+    "300 301 | 300 301 | 300 301",
+    "400 401 | 420 421 | 400 401",
+    "500 501 | 520 521 | 500 501",
+  ]
+  expect report_on(rows) == """
+    Where the variation comes from: 5 parts, 3 inspectors, 30 readings
+
+    Acceptable: the measuring can tell these parts apart.
+    Measuring accounts for 1.0% of the variance (gauge R&R is 10.0% of the standard
+    deviation). Up to 1% of the variance is acceptable, and up to 9% is marginal.
+
+    Source        Share  Std dev
+    Parts         99.0%    161.2  real differences between parts
+    Inspectors     0.1%      3.7  some read higher than others
+    Interaction    0.0%      0.0  disagreement on particular parts
+    Repetition     0.9%     15.8  noise in the gauge
+    Total        100.0%    162.1
+
+    Cy's repeats on part P1 scatter widely, over a range of 61.
+    Ana's repeats on part P2 scatter widely, over a range of 61.
+    Ben reads part P4 higher than the others, by 20 beyond any usual bias.
+    Ben reads part P5 higher than the others, by 20 beyond any usual bias.
+
+    """
+}
+
 // Ben is steady on four parts with each colleague, and differs from them on two of those.
 test "if scatter leaves the parts evenly split, the side where people agree shows the bias" {
   (ben, expected) = each(
@@ -299,4 +329,31 @@ test "with one steady part, a bias can change whether scatter is compared, thoug
   expect not has_tie(grid)
   expect found_in(grid) == "1/1 scatters"
   expect found_in(with_biases(grid, [0, -500])) == "1/0 disagrees, 1/1 scatters, 1/1 disagrees"
+}
+
+test "with one steady part, scatter has to be clear with the biases left in too" {
+  rows: List<Text> = [
+    "100 101 | 600 601",
+    "200 201 | 150 250",
+    "300 301 | 250 350",
+  ]
+  expect report_on(rows) == """
+    Where the variation comes from: 3 parts, 2 inspectors, 12 readings
+
+    Unacceptable: fix the measuring before rejecting any parts.
+    Measuring accounts for 100.0% of the variance (gauge R&R is 100.0% of the
+    standard deviation). Up to 1% of the variance is acceptable, and up to 9% is
+    marginal.
+
+    Source        Share  Std dev
+    Parts          0.0%      0.0  real differences between parts
+    Inspectors     0.0%      0.0  some read higher than others
+    Interaction   96.1%    202.3  disagreement on particular parts
+    Repetition     3.9%     40.8  noise in the gauge
+    Total        100.0%    206.4
+
+    Ben's repeats on part P2 scatter widely, over a range of 100.
+    Ben's repeats on part P3 scatter widely, over a range of 100.
+
+    """
 }

@@ -1,6 +1,6 @@
 // The command's input, output and exit codes. Each other rule is tested beside its own module.
 import tasks
-import server/scenarios { read_file, run_command, start_command, write_file }
+import server/scenarios { CommandResult, read_file, run_command, start_command, write_file }
 import ./fixtures { csv_of, fine_csv, no_limits }
 import ./running { refusal, with_tool }
 
@@ -29,6 +29,50 @@ test "--svg saves the picture as well as printing the report" with scenarios {
   with_tool(() => {
     expect run_command("in.csv --svg out.svg") == run_command("in.csv")
     expect read_file("out.svg") is some(image) and image.count("<circle") == 8
+  })
+}
+
+test "a spreadsheet's export gets its report, and a dot for each reading" with scenarios {
+  exported = """
+    Trial;Operator;Measurement;Part
+    1;Ann;10,01;1
+    2;Ann;10,03;1
+    1;Ben;10,04;1
+    2;Ben;10,05;1
+    1;Ann;10,52;2
+    2;Ann;10,50;2
+    1;Ben;10,53;2
+    2;Ben;10,55;2
+    1;Ann;9,76;3
+    2;Ann;9,75;3
+    1;Ben;9,77;3
+    2;Ben;9,79;3
+
+    """
+  with_tool(() => {
+    write_file("study.csv", exported.replace("\n", "\r\n"))
+    expect run_command("study.csv --svg chart.svg") == CommandResult {
+      exit_code: 0,
+      stdout: """
+        Where the variation comes from: 3 parts, 2 inspectors, 12 readings
+
+        Acceptable: the measuring can tell these parts apart.
+        Measuring accounts for 0.3% of the variance (gauge R&R is 5.8% of the standard
+        deviation). Up to 1% of the variance is acceptable, and up to 9% is marginal.
+
+        Source        Share  Std dev
+        Parts         99.7%   0.3844  real differences between parts
+        Inspectors     0.2%   0.0188  some read higher than others
+        Interaction    0.0%   0.0000  disagreement on particular parts
+        Repetition     0.1%   0.0122  noise in the gauge
+        Total        100.0%   0.3851
+
+        No inspector stands out on any particular part.
+
+        """,
+    }
+
+    expect read_file("chart.svg") is some(image) and image.count("<circle") == 12
   })
 }
 

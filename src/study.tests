@@ -1,6 +1,6 @@
 // Readings are filed under their own names, and an incomplete study is reported with all of its
 // gaps.
-import server/scenarios { run_command }
+import server/scenarios { CommandResult, run_command }
 import ./fixtures { Few, csv_of, fine_csv, shuffled, study_of }
 import ./running { output_for, report_on, with_tool }
 
@@ -75,6 +75,27 @@ test "an incomplete study" {
 }
 
 expect report_on(["1 2"]).ends_with("It needs a second part. It needs a second inspector.\n")
+
+test "a reading too many and a combination with no rows are both listed" with scenarios {
+  csv = csv_of(["10 11 | 10 11 12", "20 21 | ", "30 31 | 31 30"])
+  with_tool(() => {
+    expect run_command("", input: csv) == CommandResult {
+      exit_code: 1,
+      stdout: """
+        Where the variation comes from: 3 parts, 2 inspectors, 11 readings
+
+        Incomplete: this study can't judge the gauge yet.
+        Every inspector should measure every part 2 times. That isn't so for 2
+        combinations of 6.
+
+        Part  Inspector  Readings
+        P1    Ben        3 of 2    1 too many
+        P2    Ben        0 of 2    2 missing
+
+        """,
+    }
+  })
+}
 
 test "an incomplete study exits with 1" with scenarios {
   with_tool(() => {

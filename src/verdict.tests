@@ -1,5 +1,5 @@
 // The verdict follows the thresholds, and a coarse gauge is never praised.
-import server/scenarios
+import server/scenarios { CommandResult, run_command }
 import ./analysis { analyze }
 import ./by_hand { is_too_coarse, scaled_variances, squared_margin }
 import ./fixtures { Bounds, Mix, csv_of, csv_of_grid, no_limits, rows_of, shuffled, study_of }
@@ -39,6 +39,25 @@ test "a share that's exactly at a limit meets it" {
   expect verdict_at(10_001) == :marginal
   expect verdict_at(90_000) == :marginal
   expect verdict_at(90_001) == :unacceptable
+}
+
+test "one number written in several ways leaves no variation to divide" with scenarios {
+  csv = csv_of(["5 5.0 | 5.00 5e0", "5 5 | 5.0 5"]).replace(",", "\t")
+  with_tool(() => {
+    expect run_command("", input: csv) == CommandResult {
+      exit_code: 0,
+      stdout: """
+        Where the variation comes from: 2 parts, 2 inspectors, 8 readings
+
+        Too coarse: the gauge's repeatability is unknown.
+        Every reading is the same, so there is no variation to divide. Use a finer
+        gauge.
+
+        No inspector stands out on any particular part.
+
+        """,
+    }
+  })
 }
 
 test "a coarse gauge's zero for repetition is explained" {
