@@ -14,30 +14,20 @@ pub data Reading {
   part: Text,
   inspector: Text,
   value: Fraction,
-  written: Text,          // The value as the sheet has it, with any trailing zeros or float error.
-  is_long: Bool = false,  // It's written with more digits than are trusted.
+  written: Text,  // The value as the sheet has it, with any trailing zeros or float error.
 }
 
 // What a sheet's readings may have before their decimals.
 pub type DecimalMarks = point | point_or_comma
 
-pub data Number { value: Fraction, is_long: Bool }
-
-pub fn DecimalMarks.parse(self, written: Str) -> Number? {
+fn DecimalMarks.with_point(self, written: Str) -> Text {
   match self {
-    :point => parse_with_point(written)
-    :point_or_comma => parse_with_point(written.replace(",", "."))
+    :point => written
+    :point_or_comma => written.replace(",", ".")
   }
 }
 
-fn parse_with_point(text: Str) -> Number? {
-  value = try fraction.parse(text)
-
-  // Most readings are too short for their digits to need counting.
-  is_long = text.size > most_trusted_digits
-    and (try decimal.split(text)).significant().0.size > most_trusted_digits
-  Number { value, is_long }
-}
+pub fn DecimalMarks.parse(self, written: Str) -> Fraction? { fraction.parse(@with_point(written)) }
 
 // Returns the first reading whose mark may stand for thousands. Where either mark is read as a
 // decimal one, 1.002 would be far from 998. If every reading has the mark, mistaking it only
@@ -68,17 +58,24 @@ fn may_mark_thousands(written: Str, mark: Str) -> Bool {
 // Gross minus tare can give 10.299999999999999, which would pass for a different reading from 10.3.
 // The range sets the place, since a reading's own size says nothing about which digits are real:
 // 1.4210854715202004e-14 may be all error, and 10000000.0000123 may have none.
-pub fn round_off_float_error(edit readings: [Reading]) {
+pub fn round_off_float_error(edit readings: [Reading], marks: DecimalMarks) {
   // Only values change, so every reading keeps its place, its names and what was written.
   claim every at, reading in readings {
     reading == Reading { ..(old readings)[at], value: reading.value }
   }
 
-  if not readings.any(reading => reading.is_long) { return }
+  if not readings.any(reading => reading.is_long(marks)) { return }
   range = statistics.range(readings.map(reading => reading.value))
   if range == fraction.zero { return }
   place = fraction.power_of_ten(range.order_of_magnitude() - (last_digit_of_range - 1))
   for edit reading in readings {
-    if reading.is_long { reading.value = reading.value.div(place).round().mul(place) }
+    if reading.is_long(marks) { reading.value = reading.value.div(place).round().mul(place) }
   }
+}
+
+fn Reading.is_long(self, marks: DecimalMarks) -> Bool {
+  if @written.size <= most_trusted_digits { return false }
+  with_point = marks.with_point(@written)
+  number = decimal.split(with_point) else panic("a reading is a number")
+  number.significant().0.size > most_trusted_digits
 }

@@ -2,7 +2,7 @@
 import csv
 import unicode
 import ./joined_rows { are_headings_joined, has_taken_in_a_row }
-import ./reading { DecimalMarks, Number, Reading, round_off_float_error }
+import ./reading { DecimalMarks, Reading, round_off_float_error }
 
 const separators: [csv.Separator] = [',', ';', '\t', '|']
 
@@ -71,7 +71,7 @@ pub fn parse(text: Str) -> Sheet {
     fail Problem.unclear_mark(unclear.line, unclear.written)
   }
 
-  round_off_float_error(edit sheet.readings)
+  round_off_float_error(edit sheet.readings, marks)
   sheet
 }
 
@@ -114,8 +114,8 @@ fn read_rows(text: Str, separator: csv.Separator, marks: DecimalMarks) -> Sheet 
       continue
     }
 
-    Number { value, is_long } = marks.parse(written) else fail Problem.not_a_number(line, written)
-    readings.push(Reading { line, part, inspector, value, written, is_long })
+    value = marks.parse(written) else fail Problem.not_a_number(line, written)
+    readings.push(Reading { line, part, inspector, value, written })
   }
 
   Sheet { parts: parts.keys(), inspectors: inspectors.keys(), readings, blanks }
